@@ -1,0 +1,119 @@
+// One cell of gel, and the chemistry inside it. It's all in whole numbers, so nothing is ever lost
+// to rounding.
+import ./salts { Amount, Salt, Solid, capacity, habit, measure }
+
+pub const most_seeds = 256
+
+pub type Seeds = i32 where 0 <= it <= most_seeds
+
+// A drop lies on the gel as a `puddle` until it has soaked in. That and `dissolved` have an amount
+// for each Salt, and `solids` has one for each Solid.
+//
+// A cell joins a band when it gets seeds, which happens just once. They weigh nothing, but solid
+// grows only on them, and faster where there are more. It `is_fresh` for that one step.
+pub data Cell {
+  is_open: Bool = false,
+  is_fresh: Bool = false,
+  seeds: Seeds = 0,
+  puddle: [Amount; 5] = [0; 5],
+  dissolved: [Amount; 5] = [0; 5],
+  solids: [Amount; 4] = [0; 4],
+}
+
+// Every grain of this salt that the cell has: on top, dissolved, or locked in a solid.
+pub fn Cell.held(self, salt: Salt) -> Int {
+  Int(@puddle[Int(salt)]) + @dissolved[Int(salt)] + @locked(salt)
+}
+
+// The recipes are written out again here, so that a slip in the table of solids fails the proofs.
+fn Cell.locked(self, salt: Salt) -> Int {
+  (emberstone, honeyglass) = (Int(@solid(:emberstone)), Int(@solid(:honeyglass)))
+  (tidespar, fernite) = (Int(@solid(:tidespar)), Int(@solid(:fernite)))
+  match salt {
+    :rubine => emberstone
+    :aurel => 2 * honeyglass
+    :cerule => 4 * tidespar
+    :viridine => 3 * fernite
+    :limpid => emberstone + 3 * honeyglass + 3 * tidespar + 4 * fernite
+  }
+}
+
+pub fn Cell.solid(self, solid: Solid) -> Amount { @solids[Int(solid)] }
+
+// The concentration of a solid's pair is the product of the two, so it takes both. More than four
+// measures of either makes no difference.
+pub fn Cell.concentration(self, solid: Solid) -> i32 {
+  dye = min(@dissolved[Int(solid.dye)], 4 * measure)
+  limpid = min(@dissolved[Int(Salt.limpid)], 4 * measure)
+  dye * limpid / measure
+}
+
+// One step of all that happens within a cell.
+pub fn Cell.react(edit self, is_beside_fresh: Bool) {
+  claim every salt: Salt { @held(salt) == old @held(salt) }
+  claim every solid: Solid { @solid(solid) >= old @solid(solid) }
+
+  // Clear gel stays clear below the concentration that starts a band, unless one spreads into it.
+  spec is_weak = every solid: Solid { old @concentration(solid) < habit(solid).to_start }
+  claim if old @seeds == 0 and is_weak and not is_beside_fresh {
+    @seeds == 0 and @solids == old @solids
+  }
+
+  @take_seeds(is_beside_fresh)
+  if @seeds > 0 {
+    for solid in Solid.all { @thicken(solid) }
+  }
+
+  for salt in Salt.all { @soak_in(salt) }
+}
+
+// Only a fresh cell passes seeds on. So a new band races round the front, and has stopped spreading
+// by the time that it drains the gel. If old cells passed them on too, it would creep outward like
+// coral, and if none did, it would be a ring of dots.
+fn Cell.take_seeds(edit self, is_beside_fresh: Bool) {
+  spec can_start = any solid: Solid { old @concentration(solid) >= habit(solid).to_start }
+  spec can_spread = any solid: Solid { old @concentration(solid) >= habit(solid).to_spread }
+  claim @is_fresh == (old @seeds == 0 and (can_start or (is_beside_fresh and can_spread)))
+  claim if @is_fresh { @seeds > 0 } else { @seeds == old @seeds }
+
+  seeds = max(
+    max(@seeds_from(:emberstone, is_beside_fresh), @seeds_from(:honeyglass, is_beside_fresh)),
+    max(@seeds_from(:tidespar, is_beside_fresh), @seeds_from(:fernite, is_beside_fresh)),
+  )
+  @is_fresh = @seeds == 0 and seeds > 0
+  if @is_fresh { @seeds = seeds }
+}
+
+// The seeds thin out toward a band's edges, which keeps those smooth.
+fn Cell.seeds_from(self, solid: Solid, is_beside_fresh: Bool) -> Seeds {
+  (to_start, to_spread) = (habit(solid).to_start, habit(solid).to_spread)
+  concentration = @concentration(solid)
+  if concentration >= to_start { return most_seeds }
+  if concentration < to_spread or not is_beside_fresh { return 0 }
+  1 + (concentration - to_spread) * (most_seeds - 1) / (to_start - to_spread)
+}
+
+fn Cell.thicken(edit self, solid: Solid) {
+  claim every salt: Salt { @held(salt) == old @held(salt) }
+  claim (@solid(solid) > old @solid(solid))
+    == (old @concentration(solid) >= habit(solid).to_thicken and old @solid(solid) < capacity)
+
+  if @concentration(solid) < habit(solid).to_thicken { return }
+  (dye, limpid) = (Int(solid.dye), Int(Salt.limpid))
+  possible = min(@dissolved[dye] / solid.dye_parts, @dissolved[limpid] / solid.limpid_parts)
+  share = min(possible, 100 * measure) * @seeds / (most_seeds * habit(solid).slowness)
+  grains = min(max(share, 1), capacity - @solid(solid))
+  @dissolved[dye] -= grains * solid.dye_parts
+  @dissolved[limpid] -= grains * solid.limpid_parts
+  @solids[Int(solid)] += grains
+}
+
+// A puddle soaks in slowly at first, and faster as the gel under it gets wet. A sudden flood would
+// pack the first rings closer than the cells can show.
+fn Cell.soak_in(edit self, salt: Salt) {
+  (puddle, dissolved) = (@puddle[Int(salt)], @dissolved[Int(salt)])
+  pace = min(40 + dissolved / 150, (puddle + 4095) / 4096)
+  grains = min(pace, capacity - dissolved)
+  @puddle[Int(salt)] = puddle - grains
+  @dissolved[Int(salt)] = dissolved + grains
+}
