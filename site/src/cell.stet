@@ -48,6 +48,15 @@ pub fn Cell.concentration(self, solid: Solid) -> i32 {
   dye * limpid / measure
 }
 
+// Adds to the puddle, as far as there's room.
+pub fn Cell.wet(edit self, salt: Salt, grains: Amount) {
+  claim @held(salt) == old @held(salt) + min(grains, capacity - old @puddle[Int(salt)])
+  claim every other: Salt { other == salt or @held(other) == old @held(other) }
+  claim @solids == old @solids
+
+  @puddle[Int(salt)] = min(@puddle[Int(salt)] + grains, capacity)
+}
+
 // One step of all that happens within a cell.
 pub fn Cell.react(edit self, is_beside_fresh: Bool) {
   claim every salt: Salt { @held(salt) == old @held(salt) }

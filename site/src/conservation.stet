@@ -37,7 +37,9 @@ proof fn gain_crosses_the_cut(cells: [Cell], next: [Cell], cut: Size, row: Row, 
   require cut <= cells.size and next.size == cells.size
   require every k in 0..cells.size { next[k] == stepped(cells, k, row) }
   claim total(next[..cut], salt) - total(cells[..cut], salt)
-    == across(cells, cut, 1, salt) + across(cells, cut, row, salt) + across(cells, cut, row + 1, salt)
+    == across(cells, cut, 1, salt)
+      + across(cells, cut, row, salt)
+      + across(cells, cut, row + 1, salt)
 
   if cut > 0 {
     gain_crosses_the_cut(cells, next, cut - 1, row, salt)

@@ -11,19 +11,19 @@ pub type Amount = i32 where 0 <= it <= capacity
 // The gel is steeped in limpid, which is clear, and the other four are dyes. At each step, one part
 // in `drag` of the difference between two neighbors seeps across.
 pub table Salt | title: Str | drag: i32 {
-  rubine   | "Rubine"   | 7
-  aurel    | "Aurel"    | 7
-  cerule   | "Cerule"   | 7
-  viridine | "Viridine" | 7
-  limpid   | "Limpid"   | 12
+  rubine       | "Rubine"   | 7
+  aurel        | "Aurel"    | 7
+  cerule       | "Cerule"   | 7
+  viridine     | "Viridine" | 7
+  limpid       | "Limpid"   | 12
 }
 
 // One grain of a solid is made of exactly this many grains of its dye, and this many of limpid.
-pub table Solid | title: Str | dye: Salt | dye_parts: i32 | limpid_parts: i32 {
-  emberstone | "Emberstone" | :rubine   | 1 | 1
-  honeyglass | "Honeyglass" | :aurel    | 2 | 3
-  tidespar   | "Tidespar"   | :cerule   | 4 | 3
-  fernite    | "Fernite"    | :viridine | 3 | 4
+pub table Solid | title: Str   | dye: Salt | dye_parts: i32 | limpid_parts: i32 {
+  emberstone    | "Emberstone" | :rubine   | 1              | 1
+  honeyglass    | "Honeyglass" | :aurel    | 2              | 3
+  tidespar      | "Tidespar"   | :cerule   | 4              | 3
+  fernite       | "Fernite"    | :viridine | 3              | 4
 }
 
 // How a solid crystallizes. The first three are the concentrations that it takes to start a band in
@@ -34,8 +34,8 @@ pub data Habit { to_start: i32, to_spread: i32, to_thicken: i32, slowness: i32 }
 pub table habit(solid: Solid) -> Habit {
   :emberstone => Habit { to_start: 3600, to_spread: 2550, to_thicken: 90, slowness: 24 }
   :honeyglass => Habit { to_start: 4400, to_spread: 3100, to_thicken: 90, slowness: 24 }
-  :tidespar => Habit { to_start: 3000, to_spread: 2050, to_thicken: 70, slowness: 28 }
-  :fernite => Habit { to_start: 1800, to_spread: 1560, to_thicken: 50, slowness: 14 }
+  :tidespar   => Habit { to_start: 3000, to_spread: 2050, to_thicken: 70, slowness: 28 }
+  :fernite    => Habit { to_start: 1800, to_spread: 1560, to_thicken: 50, slowness: 14 }
 }
 
 // A new band needs a higher concentration to start than an existing one needs to grow.
@@ -44,4 +44,6 @@ claim every solid: Solid {
 }
 
 // Every solid takes some of each of two different salts.
-claim every solid: Solid { solid.dye != :limpid and solid.dye_parts > 0 and solid.limpid_parts > 0 }
+claim every solid: Solid {
+  solid.dye != :limpid and solid.dye_parts > 0 and solid.limpid_parts > 0
+}
