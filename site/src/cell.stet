@@ -57,6 +57,15 @@ pub fn Cell.wet(edit self, salt: Salt, grains: Amount) {
   @puddle[Int(salt)] = min(@puddle[Int(salt)] + grains, capacity)
 }
 
+// The same for salt that goes straight into the gel.
+pub fn Cell.steep(edit self, salt: Salt, grains: Amount) {
+  claim @held(salt) == old @held(salt) + min(grains, capacity - old @dissolved[Int(salt)])
+  claim every other: Salt { other == salt or @held(other) == old @held(other) }
+  claim @solids == old @solids
+
+  @dissolved[Int(salt)] = min(@dissolved[Int(salt)] + grains, capacity)
+}
+
 // One step of all that happens within a cell.
 pub fn Cell.react(edit self, is_beside_fresh: Bool) {
   claim every salt: Salt { @held(salt) == old @held(salt) }
@@ -69,8 +78,14 @@ pub fn Cell.react(edit self, is_beside_fresh: Bool) {
   }
 
   @take_seeds(is_beside_fresh)
+
+  // A loop over these would be too long to unroll, and would keep the cell out of a GPU's
+  // registers.
   if @seeds > 0 {
-    for solid in Solid.all { @thicken(solid) }
+    @thicken(:emberstone)
+    @thicken(:honeyglass)
+    @thicken(:tidespar)
+    @thicken(:fernite)
   }
 
   for salt in Salt.all { @soak_in(salt) }

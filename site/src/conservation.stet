@@ -2,9 +2,23 @@
 // have gained just what seeped across it. Nothing seeps across a cut at the very end.
 import ./cell { Cell }
 import ./salts { Salt }
-import ./seepage { Row, flow, inflow, stepped }
+import ./seepage { Row, is_open, stepped, trade }
 
 pub spec fn total(cells: [Cell], salt: Salt) -> Int { cells.sum(cell => cell.held(salt)) }
+
+spec fn flow(cells: [Cell], from: Int, to: Int, salt: Salt) -> Int {
+  if is_open(cells, from) and is_open(cells, to) { trade(cells[from], cells[to], salt) } else { 0 }
+}
+
+// What cell k gains from its six neighbors, less what it loses to them.
+pub spec fn inflow(cells: [Cell], k: Size, row: Row, salt: Salt) -> Int {
+  flow(cells, k - 1, k, salt)
+    + flow(cells, k + 1, k, salt)
+    + flow(cells, k - row, k, salt)
+    + flow(cells, k + row, k, salt)
+    + flow(cells, k - row - 1, k, salt)
+    + flow(cells, k + row + 1, k, salt)
+}
 
 // What the cells before `cut` gain from the cells that are `apart` places after each of them.
 spec fn gained(cells: [Cell], cut: Int, apart: Size, salt: Salt) -> Int {

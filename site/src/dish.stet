@@ -44,17 +44,27 @@ pub fn ground_at(ground: Grid<Ground>, place: Vec2) -> Ground {
   ground.sample(lattice.uv_of(place), (a, b, t) => a + (b - a) * t)
 }
 
+// The direction in which the gel's edge is nearest, from inside it.
+pub fn outward(ground: Grid<Ground>, place: Vec2) -> Vec2 {
+  across = ground_at(ground, place - vec2(1, 0)) - ground_at(ground, place + vec2(1, 0))
+  down = ground_at(ground, place - vec2(0, 1)) - ground_at(ground, place + vec2(0, 1))
+  vec2(across.depth, down.depth) / 2
+}
+
 pub fn Dish.step(edit self) {
   @spare.edit_items((edit next) => seepage.step(@cells.items(), edit next, lattice.row))
   swap(edit @cells, edit @spare)
   @steps += 1
 }
 
-// `measures` is how much salt lands on each cell in the middle of the drop.
+// `measures` is how much salt lands on each cell in the middle of the drop. A little more goes
+// straight in, so that its first solid shows at once.
 pub fn Dish.place_drop(edit self, salt: Salt, center: Vec2, measures: F32) {
   @cells.each((k, edit cell) => {
     cover = smoothstep(drop_radius, drop_radius / 2, (place_of(k) - center).length())
-    if cell.is_open { cell.wet(salt, grains(measures * cover)) }
+    if not cell.is_open { return }
+    cell.wet(salt, grains(measures * cover))
+    cell.steep(salt, grains(3 * cover))
   })
 }
 

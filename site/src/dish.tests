@@ -29,6 +29,6 @@ test "a drop lands where it's placed, if there's gel there, and its salt is all 
   before = dish.totals()
   expect before[Int(Salt.cerule)] == 0
   for _ in 0..3 { dish.step() }
-  expect dish.at(50, -20).dissolved[Int(Salt.aurel)] > 0
+  expect dish.at(50, -20).puddle[Int(Salt.aurel)] < 100 * measure
   expect dish.totals() == before
 }

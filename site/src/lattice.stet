@@ -4,7 +4,7 @@ import shading { Vec2, round, vec2 }
 
 pub const row = 520
 const rows = 462
-const row_height = 0.8660254
+pub const row_height = 0.8660254
 
 pub const cell_count = rows * row + rows / 2
 pub const size = vec2(520, 400)

@@ -5,8 +5,11 @@
 // side.
 import gpu
 import ./cell { Cell }
-import ./conservation { total }
-import ./salts { Salt, Solid }
+import ./conservation { inflow, total }
+import ./salts { Amount, Salt, Solid }
+
+// No sum here overflows, and no amount goes below zero.
+must only panic explicitly
 
 pub type Row = Int where 2 <= it <= 4096
 
@@ -47,35 +50,71 @@ pub fn stepped(cells: [Cell], k: Size, row: Row) -> Cell {
   claim every solid: Solid { result.solid(solid) >= cells[k].solid(solid) }
   claim if not cells[k].is_open { result == cells[k] }
 
-  var cell = cells[k]
-  if not cell.is_open { return cell }
-  for salt in Salt.all { cell.dissolved[Int(salt)] += inflow(cells, k, row, salt) }
-
-  cell.react(is_beside_fresh(cells, k, row))
+  if not cells[k].is_open { return cells[k] }
+  var cell = after_seeping(cells, k, row)
+  cell.react(is_beside_fresh: neighbors(cells, k, row).any(other => other.is_fresh))
   cell
 }
 
-// What cell k gains from its six neighbors, less what it loses to them.
-pub fn inflow(cells: [Cell], k: Size, row: Row, salt: Salt) -> i32 {
-  flow(cells, k - 1, k, salt)
-    + flow(cells, k + 1, k, salt)
-    + flow(cells, k - row, k, salt)
-    + flow(cells, k + row, k, salt)
-    + flow(cells, k - row - 1, k, salt)
-    + flow(cells, k + row + 1, k, salt)
+fn after_seeping(cells: [Cell], k: Size, row: Row) -> Cell {
+  require k < cells.size and cells[k].is_open
+  claim every salt: Salt {
+    result.held(salt) == cells[k].held(salt) + inflow(cells, k, row, salt)
+  }
+
+  claim result.solids == cells[k].solids
+
+  dissolved = [
+    seeped(cells, k, row, :rubine),
+    seeped(cells, k, row, :aurel),
+    seeped(cells, k, row, :cerule),
+    seeped(cells, k, row, :viridine),
+    seeped(cells, k, row, :limpid),
+  ]
+
+  Cell { ..cells[k], dissolved }
+}
+
+// How much of a salt is dissolved in cell k once it has traded with its neighbors.
+fn seeped(cells: [Cell], k: Size, row: Row, salt: Salt) -> Amount {
+  require k < cells.size and cells[k].is_open
+  claim result == cells[k].dissolved[Int(salt)] + inflow(cells, k, row, salt)
+
+  own = cells[k]
+  [a, b, c, d, e, f] = neighbors(cells, k, row)
+  own.dissolved[Int(salt)]
+    + trade(a, own, salt)
+    + trade(b, own, salt)
+    + trade(c, own, salt)
+    + trade(d, own, salt)
+    + trade(e, own, salt)
+    + trade(f, own, salt)
 }
 
 // How much seeps from one cell to another, which is negative if it goes the other way. Division
 // rounds toward zero, so the two cells agree on it to the grain.
-pub fn flow(cells: [Cell], from: Int, to: Int, salt: Salt) -> i32 {
-  if not (is_open(cells, from) and is_open(cells, to)) { return 0 }
-  (cells[from].dissolved[Int(salt)] - cells[to].dissolved[Int(salt)]) / salt.drag
+pub fn trade(from: Cell, to: Cell, salt: Salt) -> i32 {
+  (from.dissolved[Int(salt)] - to.dissolved[Int(salt)]) / salt.drag
 }
 
-fn is_open(cells: [Cell], k: Int) -> Bool { 0 <= k < cells.size and cells[k].is_open }
+fn neighbors(cells: [Cell], k: Size, row: Row) -> [Cell; 6] {
+  require k < cells.size
 
-fn is_fresh(cells: [Cell], k: Int) -> Bool { is_open(cells, k) and cells[k].is_fresh }
-
-fn is_beside_fresh(cells: [Cell], k: Size, row: Row) -> Bool {
-  [1, row, row + 1].any(apart => is_fresh(cells, k - apart) or is_fresh(cells, k + apart))
+  [
+    neighbor(cells, k, k - 1),
+    neighbor(cells, k, k + 1),
+    neighbor(cells, k, k - row),
+    neighbor(cells, k, k + row),
+    neighbor(cells, k, k - row - 1),
+    neighbor(cells, k, k + row + 1),
+  ]
 }
+
+// A cell stands in for any of its neighbors that's closed, since it trades nothing with itself.
+fn neighbor(cells: [Cell], k: Size, other: Int) -> Cell {
+  require k < cells.size
+
+  cells[if is_open(cells, other) { other } else { k }]
+}
+
+pub fn is_open(cells: [Cell], k: Int) -> Bool { 0 <= k < cells.size and cells[k].is_open }
