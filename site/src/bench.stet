@@ -1,9 +1,8 @@
 // The dish as it lies on the bench, wet and lit from above.
-import graphics { Grid }
 import shading {
   Rgb, Vec2, Vec3, exp, fract, gray, noise, rgb, saturate, smoothstep, sqrt, vec2, vec3, white,
 }
-import ./dish { Ground, ground_at }
+import ./form { Form, wire_radius }
 import ./pigments
 import ./scan { Contents, Scan, sum }
 
@@ -12,9 +11,9 @@ const mat = rgb(0.011, 0.014, 0.019)
 const clear_gel = rgb(0.028, 0.062, 0.078)
 
 // `pixel` is the width of one, in the dish's units.
-pub fn color_at(place: Vec2, pixel: F32, scan: Scan, ground: Grid<Ground>) -> Rgb {
-  depth = ground_at(ground, place).depth
-  shadow = smoothstep(-14, 6, ground_at(ground, place + toward_lamp * 8).depth)
+pub fn color_at(place: Vec2, pixel: F32, scan: Scan, form: Form) -> Rgb {
+  depth = form.at(place).depth
+  shadow = smoothstep(-14, 6, form.at(place + toward_lamp * 8).depth)
   below = cutting_mat(place, pixel) * (1 - shadow * 0.7)
   if depth < -pixel { return below }
 
@@ -24,8 +23,8 @@ pub fn color_at(place: Vec2, pixel: F32, scan: Scan, ground: Grid<Ground>) -> Rg
     color.mix(bands(contents, place, pixel, scan), smoothstep(0.08, 0.6, sum(contents.solids)))
   color += (pigments.dye_color(contents.dyes) + gray(0.5))
     * (smoothstep(0.1, 0.6, contents.growth) * 0.7)
-  color = with_puddle(color, contents, place, scan)
-  below.mix(with_wet_edge(color, place, ground), smoothstep(-pixel, pixel, depth))
+  color = with_wire(with_puddle(color, contents, place, scan), place, pixel, form)
+  below.mix(with_wet_edge(color, place, form), smoothstep(-pixel, pixel, depth))
 }
 
 fn cutting_mat(place: Vec2, pixel: F32) -> Rgb {
@@ -72,9 +71,20 @@ fn with_puddle(color: Rgb, contents: Contents, place: Vec2, scan: Scan) -> Rgb {
 
 fn bead_height(scan: Scan, place: Vec2) -> F32 { sqrt(max(scan.puddle_at(place), 0)) / 36 }
 
-fn with_wet_edge(color: Rgb, place: Vec2, ground: Grid<Ground>) -> Rgb {
-  steepness = saturate(1 - ground_at(ground, place).depth / 6).powi(2)
-  downhill = dish.outward(ground, place) * (steepness * 2)
+// A wire is drawn a little wider than the cells that it closes, to hide their ragged edge.
+fn with_wire(color: Rgb, place: Vec2, pixel: F32, form: Form) -> Rgb {
+  distance = form.at(place).to_wire
+  if distance > 6 { return color }
+  shadow = smoothstep(4, 1, form.at(place + toward_lamp * 1.5).to_wire)
+  downhill = form.away_from_wire(place) * (distance * 0.7)
+  metal = pigments.brass
+    * (0.4 + downhill.dot(toward_lamp) * 0.2 - distance * 0.06 + glint(downhill) * 1.5)
+  (color * (1 - shadow * 0.6)).mix(metal, smoothstep(pixel, -pixel, distance - wire_radius - 0.4))
+}
+
+fn with_wet_edge(color: Rgb, place: Vec2, form: Form) -> Rgb {
+  steepness = saturate(1 - form.at(place).depth / 6).powi(2)
+  downhill = form.outward(place) * (steepness * 2)
   color * (1 - steepness * 0.3 + downhill.dot(toward_lamp) * 0.2) + white * (glint(downhill) * 0.6)
 }
 

@@ -1,25 +1,25 @@
 // A dish of gel, which is kept on the GPU, and what a pattern maker can do to it.
 import gpu
-import graphics { Grid }
 import shading { Vec2, noise, smoothstep, vec2 }
 import ./cell { Cell }
+import ./form { Form, Line }
 import ./lattice { cell_count, place_of }
 import ./salts { Amount, Salt, capacity, measure }
 import ./seepage
-import ./shapes
 
 pub const drop_radius: F32 = 12
 
-// The dish's shape is kept as distances, so that its edges can be drawn smoothly. `depth` is how
-// far a place is inside the gel's outline.
-pub data Ground { depth: F32 }
-pub Ground is vector
+// Something that's done to a dish. `measures` is how much salt each cell gets where there's most.
+pub type Mark =
+  | drop(salt: Salt, center: Vec2, measures: F32)
+  | dip(salt: Salt, measures: F32)
+  | line(kind: Line, path: List<Vec2>)
 
 // Each step works out the new cells from the old, so `cells` and `spare` take turns.
 pub type Dish {
   pub readonly cells: gpu.Buffer<Cell>,
   spare: gpu.Buffer<Cell>,
-  pub readonly ground: Grid<Ground>,
+  pub readonly form: Form,
   pub readonly steps: Int = 0,
 }
 
@@ -33,23 +33,12 @@ pub fn Dish.new(outline: [Vec2], seed: Int) -> Dish {
     cell
   })
 
-  var dish = Dish { cells, spare: cells, ground: Grid.filled(520, 400, Ground { depth: 0 }) }
-  dish.cut_to(outline)
+  var dish = Dish { cells, spare: cells, form: Form() }
+  dish.reshape(:outline, outline)
   dish
 }
 
 fn grains(measures: F32) -> Amount { i32((measures * F32(measure)).to_int_clamped(0, capacity)) }
-
-pub fn ground_at(ground: Grid<Ground>, place: Vec2) -> Ground {
-  ground.sample(lattice.uv_of(place), (a, b, t) => a + (b - a) * t)
-}
-
-// The direction in which the gel's edge is nearest, from inside it.
-pub fn outward(ground: Grid<Ground>, place: Vec2) -> Vec2 {
-  across = ground_at(ground, place - vec2(1, 0)) - ground_at(ground, place + vec2(1, 0))
-  down = ground_at(ground, place - vec2(0, 1)) - ground_at(ground, place + vec2(0, 1))
-  vec2(across.depth, down.depth) / 2
-}
 
 pub fn Dish.step(edit self) {
   @spare.edit_items((edit next) => seepage.step(@cells.items(), edit next, lattice.row))
@@ -57,9 +46,16 @@ pub fn Dish.step(edit self) {
   @steps += 1
 }
 
-// `measures` is how much salt lands on each cell in the middle of the drop. A little more goes
-// straight in, so that its first solid shows at once.
-pub fn Dish.place_drop(edit self, salt: Salt, center: Vec2, measures: F32) {
+pub fn Dish.apply(edit self, mark: Mark) {
+  match mark {
+    :drop(salt, center, measures) => @place_drop(salt, center, measures)
+    :dip(salt, measures) => @dip_edge(salt, measures)
+    :line(kind, path) => @reshape(kind, path)
+  }
+}
+
+// A little extra goes straight into the gel, so that the drop's first solid shows at once.
+fn Dish.place_drop(edit self, salt: Salt, center: Vec2, measures: F32) {
   @cells.each((k, edit cell) => {
     cover = smoothstep(drop_radius, drop_radius / 2, (place_of(k) - center).length())
     if not cell.is_open { return }
@@ -68,15 +64,17 @@ pub fn Dish.place_drop(edit self, salt: Salt, center: Vec2, measures: F32) {
   })
 }
 
-// Gel that's cut away is only set aside, with all that's in it. A wider outline brings it back.
-pub fn Dish.cut_to(edit self, outline: [Vec2]) {
-  corners = gpu.Buffer.of(outline)
-  @ground.update((x, y, edit ground) => {
-    place = vec2(F32(x), F32(y)) + 0.5 - lattice.size / 2
-    to_sheet_edge = lattice.size / 2 - 4 - place.abs()
-    ground.depth =
-      min(shapes.depth_inside(corners.items(), place), min(to_sheet_edge.x, to_sheet_edge.y))
+// Bands then grow inward, and follow the outline.
+fn Dish.dip_edge(edit self, salt: Salt, measures: F32) {
+  @cells.each((k, edit cell) => {
+    cover = smoothstep(8, 0, @form.at(place_of(k)).depth)
+    if cell.is_open { cell.steep(salt, grains(measures * cover)) }
   })
+}
 
-  @cells.each((k, edit cell) => { cell.is_open = ground_at(@ground, place_of(k)).depth > 0 })
+// A cell that's cut away or under a wire is only closed. It keeps all that's in it, and carries on
+// if it's opened again.
+fn Dish.reshape(edit self, kind: Line, path: [Vec2]) {
+  @form.draw(kind, path)
+  @cells.each((k, edit cell) => { cell.is_open = @form.at(place_of(k)).is_open() })
 }

@@ -32,3 +32,46 @@ test "a drop lands where it's placed, if there's gel there, and its salt is all 
   expect dish.at(50, -20).puddle[Int(Salt.aurel)] < 100 * measure
   expect dish.totals() == before
 }
+
+test "a dip reaches the edge of the gel, and the edges of a cut, but not the middle" {
+  var dish = Dish(triangle, 1)
+  dish.apply(:line(:cut, [vec2(-50, 0), vec2(50, 0)]))
+  dish.apply(:dip(:rubine, 10))
+  expect not dish.at(0, 0).is_open and dish.at(0, 0).held(:rubine) == 0
+  expect dish.at(0, -98).held(:rubine) > measure and dish.at(0, 6).held(:rubine) > measure
+  expect dish.at(0, -50).held(:rubine) == 0
+}
+
+test "a wire leaves no gap for salt to seep through, at any slant" {
+  along = shading.direction(F32(each(0..12)) * 0.2618)
+  var dish = Dish(triangle, 1)
+  dish.apply(:line(:wire, [along * -300, along * 300]))
+  cells = dish.cells.items()
+  for k, cell in cells {
+    if not cell.is_open { continue }
+    for other in [k + 1, k + lattice.row, k + lattice.row + 1] {
+      is_across = along.cross(place_of(k)) * along.cross(place_of(other)) <= 0
+      expect not (is_across and cells[other].is_open)
+    }
+  }
+}
+
+test "tweezers open a gate in a wire" {
+  var dish = Dish(triangle, 1)
+  dish.apply(:line(:wire, [vec2(-50, 0), vec2(50, 0)]))
+  dish.apply(:line(:lift_wire, [vec2(20, 3)]))
+  expect dish.at(20, 0).is_open and not dish.at(0, 0).is_open
+}
+
+test "no line that's drawn through a band takes any salt or solid away" {
+  var dish = Dish(triangle, 1)
+  dish.apply(:drop(:cerule, vec2(0, 0), 100))
+  dish.step()
+  (totals, solid) = (dish.totals(), dish.at(0, 0).solid(:tidespar))
+  expect solid > 0
+
+  for kind in Line.all {
+    dish.apply(:line(kind, [vec2(-50, 0), vec2(50, 0), vec2(0, 50)]))
+    expect dish.totals() == totals and dish.at(0, 0).solid(:tidespar) == solid
+  }
+}

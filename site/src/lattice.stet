@@ -2,12 +2,15 @@
 // down, and neighboring cells are one unit apart.
 import shading { Vec2, round, vec2 }
 
-pub const row = 520
+pub const width = 520
+pub const height = 400
+pub const size = vec2(F32(width), F32(height))
+
+pub const row = width
 const rows = 462
 pub const row_height = 0.8660254
 
 pub const cell_count = rows * row + rows / 2
-pub const size = vec2(520, 400)
 
 pub type CellIndex = Int where 0 <= it < cell_count
 

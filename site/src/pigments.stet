@@ -1,6 +1,8 @@
-// The colors of the solids and the dyes.
+// The colors of the solids, the dyes and the wire.
 import shading { Rgb, Rgba, ln, sin, smoothstep, srgb }
 import ./scan { sum }
+
+pub const brass = srgb(0xf0c674)
 
 // A solid's color changes with its thickness, so each band shades from its pale side to its dark.
 data Pigment { thin: Rgb, medium: Rgb, thick: Rgb }

@@ -1,6 +1,9 @@
 // Strokes and outlines, and how far a place is from them.
 import shading { Vec2, saturate }
 
+// This is farther than anything on the sheet.
+pub const far: F32 = 1000
+
 pub data Stroke { from: Vec2, to: Vec2 }
 
 pub fn Stroke.distance_to(self, place: Vec2) -> F32 {
@@ -9,11 +12,23 @@ pub fn Stroke.distance_to(self, place: Vec2) -> F32 {
   (offset - span * along).length()
 }
 
+// How far a place is from a line through these points. A single point is a dot.
+pub fn distance_to_path(path: [Vec2], place: Vec2) -> F32 {
+  var nearest = far
+  var from = path.first() else return far
+  for to in path {
+    nearest = min(nearest, Stroke { from, to }.distance_to(place))
+    from = to
+  }
+
+  nearest
+}
+
 // How far inside a closed outline a place is, which is negative outside it. A hand-drawn loop often
 // overlaps itself, so whatever it winds round at all counts as inside.
 pub fn depth_inside(outline: [Vec2], place: Vec2) -> F32 {
-  var nearest: F32 = 1000, turns: F32 = 0
-  var from = outline.last() else return -nearest
+  var nearest = far, turns: F32 = 0
+  var from = outline.last() else return -far
   for to in outline {
     nearest = min(nearest, Stroke { from, to }.distance_to(place))
     side = (to - from).cross(place - from)

@@ -13,10 +13,10 @@ pub type World { dish: Dish }
 
 pub fn World.new(seed: Int) -> World {
   var dish = Dish(shapes.trace_curve(120, t => direction(t * tau) * vec2(240, 180)), seed)
-  dish.place_drop(:rubine, vec2(-110, -60), 1500)
-  dish.place_drop(:aurel, vec2(90, -70), 1500)
-  dish.place_drop(:cerule, vec2(-80, 70), 1500)
-  dish.place_drop(:viridine, vec2(110, 60), 1500)
+  dish.apply(:drop(:rubine, vec2(-110, -60), 1500))
+  dish.apply(:drop(:aurel, vec2(90, -70), 1500))
+  dish.apply(:drop(:cerule, vec2(-80, 70), 1500))
+  dish.apply(:drop(:viridine, vec2(110, 60), 1500))
   World { dish }
 }
 
@@ -38,6 +38,6 @@ pub fn World.draw(self, canvas: HTMLCanvasElement) {
   scan = Scan(edit frame, @dish.cells, pixel_size)
   frame.render_to_screen(black, (edit pass) => {
     pass.camera = camera
-    pass.fill(pixel => bench.color_at(pixel.position_2d(), pixel_size, scan, @dish.ground))
+    pass.fill(pixel => bench.color_at(pixel.position_2d(), pixel_size, scan, @dish.form))
   })
 }

@@ -1,0 +1,70 @@
+// The shape of a dish: its outline, and the wires that are pressed into it. They're kept as
+// distances, so that their edges can be drawn more smoothly than the cells lie.
+import gpu
+import graphics { Grid }
+import shading { Vec2, vec2 }
+import ./lattice
+import ./shapes { depth_inside, distance_to_path, far }
+
+// A wire is well over a cell wide, so that no two neighbors lie on opposite sides of it.
+pub const wire_radius: F32 = 1.2
+pub const knife_radius: F32 = 3.5
+pub const tweezers_radius: F32 = 9
+
+// `depth` is how far a place is inside the gel, and `to_wire` how far from the middle of a wire.
+pub data Ground { depth: F32, to_wire: F32 }
+pub Ground is vector
+
+pub fn Ground.is_open(self) -> Bool { @depth > 0 and @to_wire > wire_radius }
+
+// What a line across the sheet can do. An outline replaces the last one, and any cuts in that.
+pub type Line = outline | cut | wire | lift_wire
+
+pub type Form { ground: Grid<Ground> }
+
+pub fn Form.new() -> Form {
+  Form { ground: Grid.filled(lattice.width, lattice.height, Ground { depth: -far, to_wire: far }) }
+}
+
+pub fn Form.draw(edit self, kind: Line, path: [Vec2]) {
+  points = gpu.Buffer.of(path)
+  @ground.update((x, y, edit ground) => {
+    place = vec2(F32(x), F32(y)) + 0.5 - lattice.size / 2
+    distance = distance_to_path(points.items(), place)
+    match kind {
+      :outline => ground.depth = min(depth_inside(points.items(), place), depth_in_sheet(place))
+      :cut => ground.depth = min(ground.depth, distance - knife_radius)
+      :wire => ground.to_wire = min(ground.to_wire, distance)
+      :lift_wire => ground.to_wire = max(ground.to_wire, (tweezers_radius - distance) * 3)
+    }
+  })
+}
+
+// The gel stops short of the sheet's edge, where each row of cells runs on into the next.
+pub fn depth_in_sheet(place: Vec2) -> F32 {
+  inside = lattice.size / 2 - 4 - place.abs()
+  min(inside.x, inside.y)
+}
+
+pub fn Form.at(self, place: Vec2) -> Ground {
+  ground = @ground.sample(lattice.uv_of(place), (a, b, t) => a + (b - a) * t)
+  beyond_sheet = (place.abs() - lattice.size / 2).max(Vec2.zero()).length()
+  Ground { ..ground, depth: ground.depth - beyond_sheet }
+}
+
+// The direction that leads out of the gel.
+pub fn Form.outward(self, place: Vec2) -> Vec2 {
+  (across, down) = @slopes(place)
+  vec2(-across.depth, -down.depth)
+}
+
+pub fn Form.away_from_wire(self, place: Vec2) -> Vec2 {
+  (across, down) = @slopes(place)
+  vec2(across.to_wire, down.to_wire)
+}
+
+fn Form.slopes(self, place: Vec2) -> (Ground, Ground) {
+  across = @at(place + vec2(0.5, 0)) - @at(place - vec2(0.5, 0))
+  down = @at(place + vec2(0, 0.5)) - @at(place - vec2(0, 0.5))
+  (across, down)
+}

@@ -1,0 +1,16 @@
+import ./dish { drop_radius }
+import ./form
+
+test "every design fits the sheet, and its drops land on gel before it's finished" (
+  pattern: Pattern,
+  seed: u16,
+) {
+  design = pattern.design(seed)
+  expect design.outline.all(corner => form.depth_in_sheet(corner) > 0)
+  for move in design.moves {
+    expect 0 <= move.step < design.steps
+    if move.mark is :drop(_, center, _) {
+      expect shapes.depth_inside(design.outline, center) > drop_radius
+    }
+  }
+}
