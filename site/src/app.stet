@@ -1,7 +1,9 @@
-// The page: it passes input to the world, steps it 60 times a second, and draws it on each frame.
+// The page: it keeps the world in step with the controls, and draws it on each frame.
 import browser
 import gpu
 import graphics
+import ./panel { Panel }
+import ./studio
 import ./world { World }
 
 const tick_seconds = 1.0 / 60.0
@@ -24,32 +26,40 @@ task find_gpu {
 
 task play {
   run while @has_gpu == true and @screen is some(canvas)
+  restart on studio.dish_number
 
-  var world = World.new(1)
+  var world = World(studio.pattern.design(studio.dish_number), studio.dish_number)
   var last_frame = await Window.next_frame(), unspent = tick_seconds / 4.0
   loop {
     now = await Window.next_frame()
-
-    // Steps are all the same length. A hidden tab gets no frames, so the gap is limited.
-    unspent = min(unspent + (now - last_frame) / 1000.0, 2.25 * tick_seconds)
+    seconds = (now - last_frame) / 1000.0
     last_frame = now
-    graphics.resize_to_display(canvas)
+
+    // If the GPU can't keep up, the dish grows more slowly and the frames keep coming.
+    unspent = min(unspent + seconds, 2.25 * tick_seconds)
     while unspent >= tick_seconds {
-      world.tick()
+      for _ in 0..studio.pace.steps { world.step() }
       unspent -= tick_seconds
     }
 
+    studio.set_hours(world.hours())
+    graphics.resize_to_display(canvas)
     world.draw(canvas)
   }
 }
 
 view Page() {
-  <main>
-    <canvas
-      role="img"
-      aria-label="A dish of gel, in which drops of salt grow colored rings."
-      on.mount={@screen = element}
-    ></canvas>
-    if @has_gpu == false { <p>"This page needs WebGPU."</p> }
+  <main class="dark">
+    <div class="stage">
+      <canvas
+        role="img"
+        aria-label="A dish of gel, in which drops of salt grow colored rings."
+        on.mount={@screen = element}
+      ></canvas>
+      if @has_gpu == false {
+        <p class="notice" role="alert">"This page needs a browser that has WebGPU."</p>
+      }
+    </div>
+    <Panel/>
   </main>
 }

@@ -1,29 +1,34 @@
-// The dish on its bench.
+// A dish that's being made to a design.
 import browser
 import graphics { Frame }
-import math { tau }
-import shading { Camera2d, Vec2, black, direction, vec2 }
+import shading { Camera2d, Vec2, black, vec2 }
 import ./bench
+import ./design { Design }
 import ./dish { Dish }
 import ./lattice
 import ./scan { Scan }
-import ./shapes
 
-pub type World { dish: Dish }
+pub type World { design: Design, dish: Dish }
 
-pub fn World.new(seed: Int) -> World {
-  var dish = Dish(shapes.trace_curve(120, t => direction(t * tau) * vec2(240, 180)), seed)
-  dish.apply(:drop(:rubine, vec2(-110, -60), 1500))
-  dish.apply(:drop(:aurel, vec2(90, -70), 1500))
-  dish.apply(:drop(:cerule, vec2(-80, 70), 1500))
-  dish.apply(:drop(:viridine, vec2(110, 60), 1500))
-  World { dish }
+pub fn World.new(take design: Design, seed: Int) -> World {
+  var world = World { dish: Dish(design.outline, seed), design }
+  world.follow_design()
+  world
 }
 
-// The page calls this 60 times for each second that passes.
-pub fn World.tick(edit self) {
-  for _ in 0..3 { @dish.step() }
+pub fn World.step(edit self) {
+  @dish.step()
+  @follow_design()
 }
+
+fn World.follow_design(edit self) {
+  for move in @design.moves {
+    if move.step == @dish.steps { @dish.apply(move.mark) }
+  }
+}
+
+// A step stands for a minute, since a real dish takes days.
+pub fn World.hours(self) -> Int { @dish.steps / 60 }
 
 // Shows the whole sheet and a margin, in a picture of this size.
 pub fn camera_for(picture: Vec2) -> Camera2d {

@@ -1,0 +1,44 @@
+// The controls beside the dish.
+import ./patterns { Pattern }
+import ./studio { Pace }
+
+pub view Panel() {
+  <aside>
+    <header>
+      <h1>"Rings in the Gel"</h1>
+      <p class="muted">"Salts seep through jelly, and turn solid where they meet."</p>
+    </header>
+    <PatternBook/>
+    <Timing/>
+  </aside>
+}
+
+view PatternBook() {
+  <section>
+    <h2>"Start a new dish"</h2>
+    <div class="patterns">
+      for pattern in Pattern.all {
+        <button
+          class="small"
+          aria-pressed={pattern == studio.pattern}
+          on.click={studio.begin(pattern)}
+        >
+          {pattern.title}
+        </button>
+      }
+    </div>
+  </section>
+}
+
+view Timing() {
+  <section>
+    <h2>"Time" <span class="age">"Day {studio.hours / 24 + 1}, hour {studio.hours % 24}"</span></h2>
+    <div class="segmented" role="group" aria-label="Pace">
+      for pace in Pace.all {
+        <button aria-pressed={pace == studio.pace} on.click={studio.set_pace(pace)}>
+          {pace.title}
+        </button>
+      }
+    </div>
+  </section>
+}
