@@ -44,8 +44,8 @@ test "the moth has wings of gel on the mat, with wires between them and drops on
   tab = open_studio("Moth")
   redraw(tab)
   expect is_gel(color(tab, 100.0, -50.0)) and is_mat(color(tab, 0.0, -120.0))
-  expect is_brass(color(tab, 125.0, 10.0)) and is_gel(color(tab, 125.0, -10.0))
-  expect is_green(color(tab, 161.0, -73.0)) and is_blue(color(tab, -101.0, 102.0))
+  expect is_brass(color(tab, 125.0, 9.0)) and is_gel(color(tab, 125.0, -10.0))
+  expect is_green(color(tab, 153.0, -78.0)) and is_blue(color(tab, -101.0, 102.0))
 }
 
 test "a browser without WebGPU is told so" {

@@ -19,8 +19,7 @@ pub fn color_at(place: Vec2, pixel: F32, scan: Scan, form: Form) -> Rgb {
 
   contents = scan.at(place)
   var color = below * 1.5 + gel(contents, place, depth)
-  color =
-    color.mix(bands(contents, place, pixel, scan), smoothstep(0.08, 0.6, sum(contents.solids)))
+  color = color.mix(bands(contents, place, pixel), contents.cover())
   color += (pigments.dye_color(contents.dyes) + gray(0.5))
     * (smoothstep(0.1, 0.6, contents.growth) * 0.7)
   color = with_wire(with_puddle(color, contents, place, scan), place, pixel, form)
@@ -40,19 +39,15 @@ fn gel(contents: Contents, place: Vec2, depth: F32) -> Rgb {
   sheen = exp(-(place - toward_lamp * 150).length_squared() / 40_000)
   dye = sum(contents.dyes)
   clear_gel * (milkiness * (0.7 + sheen * 0.8) + exp(-max(depth, 0) / 7))
-    + pigments.dye_color(contents.dyes) * (0.13 * dye / (dye + 0.25))
+    + pigments.dye_color(contents.dyes) * (
+      0.09 * dye / (dye + 0.25) * saturate(0.25 + contents.limpid)
+    )
 }
 
-fn bands(contents: Contents, place: Vec2, pixel: F32, scan: Scan) -> Rgb {
-  thickness = sum(contents.solids)
-  slope = vec2(
-    scan.thickness_at(place + vec2(0.5, 0)) - scan.thickness_at(place - vec2(0.5, 0)),
-    scan.thickness_at(place + vec2(0, 0.5)) - scan.thickness_at(place - vec2(0, 0.5)),
-  )
-  relief = -slope.dot(toward_lamp) / (1 + slope.length())
-  lines = pigments.growth_lines(thickness, slope.length() * pixel)
-  pigments.solid_color(contents.solids)
-    * (0.68 + relief * 0.3 + lines * 0.05 + noise(place * 1.7) * 0.08)
+fn bands(contents: Contents, place: Vec2, pixel: F32) -> Rgb {
+  relief = -contents.slope.dot(toward_lamp) / (1 + contents.slope.length())
+  grain = pigments.growth_lines(contents, pixel) * 0.06 + noise(place * 1.7) * 0.08
+  pigments.solid_color(contents) * (0.74 + relief * 0.25 + grain)
 }
 
 // A drop stands on the gel as a shining bead, which flattens as it soaks in.

@@ -136,7 +136,7 @@ fn Cell.thicken(edit self, solid: Solid) {
 // pack the first rings closer than the cells can show.
 fn Cell.soak_in(edit self, salt: Salt) {
   (puddle, dissolved) = (@puddle[Int(salt)], @dissolved[Int(salt)])
-  pace = min(40 + dissolved / 150, (puddle + 4095) / 4096)
+  pace = min(40 + dissolved / 120, (puddle + 4095) / 4096)
   grains = min(pace, capacity - dissolved)
   @puddle[Int(salt)] = puddle - grains
   @dissolved[Int(salt)] = dissolved + grains

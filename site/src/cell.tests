@@ -29,8 +29,8 @@ test "a mixture too weak to start a band still spreads one, and thickens one" (s
 test "honeyglass takes two grains of aurel to three of limpid" {
   var cell = steeped(:aurel, 4800)
   cell.react(false)
-  expect cell.solids == [0, 100, 0, 0]
-  expect cell.dissolved == [0, 4600, 0, 0, 9700]
+  expect cell.solids == [0, 120, 0, 0]
+  expect cell.dissolved == [0, 4560, 0, 0, 9640]
 }
 
 test "dyes make nothing without limpid" {

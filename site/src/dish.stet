@@ -27,9 +27,9 @@ pub type Dish {
 pub fn Dish.new(outline: [Vec2], seed: Int) -> Dish {
   offset = vec2(shading.random(seed), shading.random(seed +% 1)) * 100
   cells = gpu.Buffer.filled_by(cell_count, k => {
-    unevenness = noise(place_of(k) / 60 + offset) * 0.2 + noise(place_of(k) / 22 - offset) * 0.16
+    unevenness = noise(place_of(k) / 60 + offset) * 0.2 + noise(place_of(k) / 26 - offset) * 0.1
     var cell = Cell {}
-    cell.dissolved[Int(Salt.limpid)] = grains(0.82 + unevenness)
+    cell.dissolved[Int(Salt.limpid)] = grains(0.85 + unevenness)
     cell
   })
 
@@ -54,22 +54,25 @@ pub fn Dish.apply(edit self, mark: Mark) {
   }
 }
 
-// A little extra goes straight into the gel, so that the drop's first solid shows at once.
 fn Dish.place_drop(edit self, salt: Salt, center: Vec2, measures: F32) {
   @cells.each((k, edit cell) => {
-    cover = smoothstep(drop_radius, drop_radius / 2, (place_of(k) - center).length())
-    if not cell.is_open { return }
-    cell.wet(salt, grains(measures * cover))
-    cell.steep(salt, grains(3 * cover))
+    distance = (place_of(k) - center).length()
+    pour(edit cell, salt, measures, cover: smoothstep(drop_radius, drop_radius / 2, distance))
   })
 }
 
 // Bands then grow inward, and follow the outline.
 fn Dish.dip_edge(edit self, salt: Salt, measures: F32) {
   @cells.each((k, edit cell) => {
-    cover = smoothstep(8, 0, @form.at(place_of(k)).depth)
-    if cell.is_open { cell.steep(salt, grains(measures * cover)) }
+    pour(edit cell, salt, measures, cover: smoothstep(10, 0, @form.at(place_of(k)).depth))
   })
+}
+
+// A little extra goes straight into the gel, so that the first solid shows at once.
+fn pour(edit cell: Cell, salt: Salt, measures: F32, cover: F32) {
+  if not cell.is_open { return }
+  cell.wet(salt, grains(measures * cover))
+  cell.steep(salt, grains(3 * cover))
 }
 
 // A cell that's cut away or under a wire is only closed. It keeps all that's in it, and carries on

@@ -53,17 +53,15 @@ fn tray() -> List<Vec2> {
   })
 }
 
-// Bands grow in from the rind to meet three eyes.
+// Bands grow in from the rind to meet two eyes.
 fn agate(dyes: Dyes, twist: F32) -> Design {
-  var design = Design { outline: nodule(twist, 0.05), steps: 9000 }
-  (large, middling, small) = (vec2(-70, 5), vec2(85, -45), vec2(80, 60))
-  design.dip(0, dyes[0], 25)
-  design.dip(1500, dyes[0], 20)
-  design.place(0, dyes[2], large, 700)
-  design.place(2200, dyes[3], large, 1500)
-  design.place(0, dyes[3], middling, 350)
-  design.place(2000, dyes[2], middling, 700)
-  design.place(700, dyes[1], small, 700)
+  var design = Design { outline: nodule(twist, 0.04), steps: 9000 }
+  (large, small) = (vec2(-52, 8), vec2(100, -18))
+  design.dip(0, dyes[0], 105)
+  design.place(0, dyes[2], large, 450)
+  design.place(1000, dyes[3], large, 3400)
+  design.place(0, dyes[3], small, 220)
+  design.place(700, dyes[2], small, 1100)
   design
 }
 
@@ -75,19 +73,19 @@ fn lobe(angle: F32, toward: F32, width: F32) -> F32 { exp(-abs((angle - toward) 
 fn moth(dyes: Dyes) -> Design {
   wing = trace_curve(110, t => {
     angle = (t - 0.5) * pi
-    reach = 58 + lobe(angle, -0.45, 0.5) * (190 - angle * 55) + lobe(angle, 0.75, 0.56) * 158
+    reach = 58 + lobe(angle, -0.5, 0.58) * (184 - angle * 50) + lobe(angle, 0.76, 0.64) * 160
     direction(angle) * reach + vec2(0, 2)
   })
 
   var design = Design { outline: wing + wing.reversed().map(mirrored), steps: 9000 }
-  design.dip(0, dyes[0], 9)
-  design.place(0, dyes[1], vec2(0, 0), 1800)
+  design.dip(0, dyes[0], 34)
+  design.place(0, dyes[1], vec2(0, 0), 1900)
   for side in [vec2(1, 1), vec2(-1, 1)] {
-    design.wire(trace_curve(16, t => vec2(45 + t * 160, 4 + t * t * 26) * side))
-    design.place(0, dyes[3], vec2(160, -75) * side, 250)
-    design.place(1800, dyes[2], vec2(160, -75) * side, 700)
-    design.place(0, dyes[2], vec2(102, 100) * side, 160)
-    design.place(1800, dyes[3], vec2(102, 100) * side, 450)
+    design.wire(trace_curve(16, t => vec2(45 + t * 175, 4 + t * t * 26) * side))
+    design.place(0, dyes[3], vec2(152, -80) * side, 200)
+    design.place(700, dyes[2], vec2(152, -80) * side, 1300)
+    design.place(0, dyes[2], vec2(102, 100) * side, 110)
+    design.place(500, dyes[3], vec2(102, 100) * side, 1300)
   }
 
   design
@@ -97,12 +95,12 @@ fn rose_window(dyes: Dyes) -> Design {
   outline = trace_curve(240, t => direction(t * tau) * (160 + 34 * abs(cos(t * tau * 4))))
   var design = Design { outline, steps: 8000 }
   design.place(0, dyes[2], Vec2.zero(), 300)
-  design.place(1500, dyes[1], Vec2.zero(), 1700)
+  design.place(900, dyes[1], Vec2.zero(), 2600)
   for petal in 0..8 {
     (heading, between) = (direction(F32(petal) * tau / 8), direction((F32(petal) + 0.5) * tau / 8))
     design.wire([between * 52, between * 170])
     design.place(0, dyes[2], heading * 148, 70)
-    design.place(1200, if petal % 2 == 0 { dyes[0] } else { dyes[3] }, heading * 148, 520)
+    design.place(700, if petal % 2 == 0 { dyes[0] } else { dyes[3] }, heading * 148, 850)
   }
 
   design
@@ -110,18 +108,18 @@ fn rose_window(dyes: Dyes) -> Design {
 
 // Rings squeeze through the gaps in two fences, and fan out again beyond them.
 fn sluices(dyes: Dyes) -> Design {
-  var design = Design { outline: tray(), steps: 13_000 }
+  var design = Design { outline: tray(), steps: 12_000 }
   for bank, side in [vec2(1, 1), vec2(-1, -1)] {
     for panel in 0..4 {
       design.wire(trace_curve(12, t => {
-        y = F32(panel) * 100 - 195 + t * 78
-        vec2(92 + sin(y / 70) * 22, y) * side
+        y = F32(panel) * 100 - 190 + t * 74
+        vec2(70 + sin(y / 70) * 22, y) * side
       }))
     }
 
-    for source in [vec2(165, -85) * side, vec2(175, 80) * side] {
+    for source in [vec2(135, -85) * side, vec2(165, 80) * side] {
       design.place(0, dyes[1 + bank], source, 600)
-      design.place(1800, dyes[bank * 3], source, 4500)
+      design.place(1000, dyes[bank * 3], source, 8000)
     }
   }
 
@@ -131,11 +129,11 @@ fn sluices(dyes: Dyes) -> Design {
 fn ammonite(dyes: Dyes) -> Design {
   var design = Design { outline: trace_curve(160, t => whorl(-t)), steps: 8000 }
   design.wire(trace_curve(120, t => whorl(-1 - t * 2.6)))
-  for chamber in 0..9 {
+  for chamber in 0..11 {
     turns = -0.06 - F32(chamber) * (0.105 + F32(chamber) * 0.007)
     (center, size) = (whorl(turns).mix(whorl(turns - 1), 0.5), exp(turns * 1.5))
-    design.place(chamber * 120, dyes[1 + chamber % 2], center, 300 * size)
-    design.place(1900 + chamber * 120, dyes[chamber % 2 * 3], center, 1200 * size)
+    design.place(chamber * 120, dyes[1 + chamber % 2], center, 260 * size)
+    design.place(900 + chamber * 120, dyes[chamber % 2 * 3], center, 2600 * size)
   }
 
   design
@@ -149,8 +147,9 @@ fn whorl(turns: F32) -> Vec2 {
 // The edge is dipped again and again, so all of the bands follow the rind.
 fn geode(dyes: Dyes, twist: F32) -> Design {
   var design = Design { outline: nodule(twist, 0.08), steps: 11_000 }
-  design.dip(0, dyes[0], 14)
-  design.dip(900, dyes[3], 45)
-  design.dip(3200, dyes[2], 220)
+  design.dip(0, dyes[0], 40)
+  design.dip(900, dyes[1], 30)
+  design.dip(1700, dyes[2], 110)
+  design.dip(3800, dyes[3], 600)
   design
 }

@@ -1,6 +1,6 @@
 // The colors of the solids, the dyes and the wire.
 import shading { Rgb, Rgba, ln, sin, smoothstep, srgb }
-import ./scan { sum }
+import ./scan { Contents, sum }
 
 pub const brass = srgb(0xf0c674)
 
@@ -13,28 +13,34 @@ const tidespar = Pigment { thin: srgb(0xcdf1f6), medium: srgb(0x349ad8), thick: 
 const fernite = Pigment { thin: srgb(0xe8f6c4), medium: srgb(0x58c088), thick: srgb(0x0a6456) }
 
 fn Pigment.color(self, thickness: F32) -> Rgb {
-  @thin.mix(@medium, smoothstep(0.35, 1, thickness)).mix(@thick, smoothstep(0.9, 1.9, thickness))
+  color =
+    @thin.mix(@medium, smoothstep(0.5, 1.1, thickness)).mix(@thick, smoothstep(1, 2, thickness))
+  color / (1 + smoothstep(1.8, 4, thickness))
 }
 
-// Where solids are mixed, the one that there's most of counts for more than its share, since an
-// even blend of them is muddy.
-pub fn solid_color(solids: Rgba) -> Rgb {
-  thickness = sum(solids)
-  shares = solids / max(thickness, 0.0001)
+// In a mixture, the one that there's most of counts for more than its share, since an even blend of
+// the colors is muddy.
+fn weights_of(amounts: Rgba) -> Rgba {
+  shares = amounts / max(sum(amounts), 0.0001)
   weights = shares * shares * shares * shares
-  color = emberstone.color(thickness) * weights.r
+  weights / max(sum(weights), 0.0001)
+}
+
+// A band's steep side takes the color of what it leads up to, or it would have a pale fringe.
+pub fn solid_color(contents: Contents) -> Rgb {
+  thickness = contents.thickness() + contents.slope.length_squared() * 0.8
+  weights = weights_of(contents.solids)
+  emberstone.color(thickness) * weights.r
     + honeyglass.color(thickness) * weights.g
     + tidespar.color(thickness) * weights.b
     + fernite.color(thickness) * weights.a
-  color / max(sum(weights), 0.0001)
 }
 
 // From -1.0 to 1.0 across the fine lines within a band, which follow its thickness as contours do.
-// `change` is how much that differs from one pixel to the next, and lines too fine to draw fade
-// out.
-pub fn growth_lines(thickness: F32, change: F32) -> F32 {
-  level = max(thickness, 0) + 0.3
-  sin(ln(level) * 26) * smoothstep(2.2, 0.6, change * 26 / level)
+// Lines that are too fine for a pixel of this width fade out.
+pub fn growth_lines(contents: Contents, pixel: F32) -> F32 {
+  level = max(contents.thickness(), 0) + 0.3
+  sin(ln(level) * 48) * smoothstep(2.4, 0.8, contents.slope.length() * pixel * 48 / level)
 }
 
 const rubine = srgb(0xff3c5a)
@@ -43,5 +49,6 @@ const cerule = srgb(0x2c8cff)
 const viridine = srgb(0x2cdc96)
 
 pub fn dye_color(dyes: Rgba) -> Rgb {
-  (rubine * dyes.r + aurel * dyes.g + cerule * dyes.b + viridine * dyes.a) / max(sum(dyes), 0.0001)
+  weights = weights_of(dyes)
+  rubine * weights.r + aurel * weights.g + cerule * weights.b + viridine * weights.a
 }

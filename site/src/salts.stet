@@ -15,7 +15,7 @@ pub table Salt | title: Str | drag: i32 {
   aurel        | "Aurel"    | 7
   cerule       | "Cerule"   | 7
   viridine     | "Viridine" | 7
-  limpid       | "Limpid"   | 12
+  limpid       | "Limpid"   | 20
 }
 
 // One grain of a solid is made of exactly this many grains of its dye, and this many of limpid.
@@ -32,10 +32,10 @@ pub data Habit { to_start: i32, to_spread: i32, to_thicken: i32, slowness: i32 }
 
 // Fernite spreads only a little more easily than it starts, so its rings break up into scales.
 pub table habit(solid: Solid) -> Habit {
-  :emberstone => Habit { to_start: 3600, to_spread: 2550, to_thicken: 90, slowness: 24 }
-  :honeyglass => Habit { to_start: 4400, to_spread: 3100, to_thicken: 90, slowness: 24 }
-  :tidespar   => Habit { to_start: 3000, to_spread: 2050, to_thicken: 70, slowness: 28 }
-  :fernite    => Habit { to_start: 1800, to_spread: 1560, to_thicken: 50, slowness: 14 }
+  :emberstone => Habit { to_start: 5000, to_spread: 3550, to_thicken: 120, slowness: 20 }
+  :honeyglass => Habit { to_start: 4200, to_spread: 2900, to_thicken: 100, slowness: 20 }
+  :tidespar   => Habit { to_start: 6000, to_spread: 4100, to_thicken: 140, slowness: 20 }
+  :fernite    => Habit { to_start: 2400, to_spread: 2050, to_thicken: 50, slowness: 14 }
 }
 
 // A new band needs a higher concentration to start than an existing one needs to grow.

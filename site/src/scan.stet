@@ -1,7 +1,7 @@
 // Pictures of what's in the cells, from which the dish can be drawn smoothly at any size.
 import gpu
 import graphics { Frame, Output, Texture }
-import shading { Rgba, Vec2, exp, floor, rgba, transparent, vec2 }
+import shading { Rgba, Vec2, floor, rgba, smoothstep, transparent, vec2 }
 import ./cell { Cell, most_seeds }
 import ./lattice
 import ./salts { Amount, Salt, Solid, measure }
@@ -10,12 +10,18 @@ pub type Scan { solids: Texture, dyes: Texture, others: Texture }
 
 // What's at one place, in measures. `solids` and `dyes` have a channel for each kind. `growth` is
 // how busily solid is forming.
-pub data Contents { solids: Rgba, dyes: Rgba, limpid: F32, puddle: F32, growth: F32 }
+pub data Contents { solids: Rgba, slope: Vec2, dyes: Rgba, limpid: F32, puddle: F32, growth: F32 }
+
+pub fn Contents.thickness(self) -> F32 { sum(@solids) }
+
+// From 0.0 in clear gel to 1.0 in a band. The scan blurs a thick band's edge outward, so the
+// steeper the slope is, the more solid it takes.
+pub fn Contents.cover(self) -> F32 { smoothstep(0.03, 0.5, @thickness() - @slope.length() * 0.55) }
 
 // `pixel_size` is the screen's, in the dish's units. There's no use in a scan that's finer than
 // that.
 pub fn Scan.new(edit frame: Frame, cells: gpu.Buffer<Cell>, pixel_size: F32) -> Scan {
-  size = lattice.size / max(pixel_size, 2.0 / 3.0)
+  size = lattice.size / max(pixel_size, 0.9)
   (width, height) = (size.x.to_int_clamped(1, 1024), size.y.to_int_clamped(1, 1024))
   formats = [graphics.Format.rgba16_float; 3]
   layers = frame.render_to_textures(width, height, formats, (edit pass) => {
@@ -32,7 +38,7 @@ fn blend_cells(cells: [Cell], place: Vec2) -> Output {
   for n in 0..9 {
     k = lattice.cell_at(place + vec2(F32(n % 3 - 1), F32(n / 3 - 1) * lattice.row_height))
     cell = cells.get(k) else continue
-    weight = exp(-(lattice.place_of(k) - place).length_squared() * 2)
+    weight = smoothstep(1.45, 0.1, (lattice.place_of(k) - place).length())
     solids += solids_in(cell) * weight
     dyes += dyes_in(cell) * weight
     others += others_in(cell) * weight
@@ -79,6 +85,7 @@ pub fn Scan.at(self, place: Vec2) -> Contents {
   others = @others.sample(uv)
   Contents {
     solids: sample_smoothly(@solids, uv),
+    slope: @slope_at(place),
     dyes: @dyes.sample(uv),
     limpid: others.r,
     puddle: others.g,
@@ -86,7 +93,15 @@ pub fn Scan.at(self, place: Vec2) -> Contents {
   }
 }
 
-pub fn Scan.thickness_at(self, place: Vec2) -> F32 { sum(@solids.sample(lattice.uv_of(place))) }
+// How quickly the solid thickens to the right, and downward.
+fn Scan.slope_at(self, place: Vec2) -> Vec2 {
+  vec2(
+    @thickness_at(place + vec2(0.8, 0)) - @thickness_at(place - vec2(0.8, 0)),
+    @thickness_at(place + vec2(0, 0.8)) - @thickness_at(place - vec2(0, 0.8)),
+  ) / 1.6
+}
+
+fn Scan.thickness_at(self, place: Vec2) -> F32 { sum(@solids.sample(lattice.uv_of(place))) }
 
 pub fn Scan.puddle_at(self, place: Vec2) -> F32 { @others.sample(lattice.uv_of(place)).g }
 
