@@ -6,7 +6,7 @@
 main { display: grid; grid-template-columns: minmax(0, 1fr) 320px; height: 100dvh; }
 
 .stage { position: relative; background: black; }
-.stage canvas { position: absolute; inset: 0; width: 100%; height: 100%; touch-action: none; }
+.stage canvas { position: absolute; inset: 0; width: 100%; height: 100%; touch-action: none; cursor: crosshair; }
 .notice { position: absolute; inset: 45% 1rem auto; text-align: center; }
 
 aside {
@@ -31,6 +31,34 @@ aside section { display: grid; grid-template-columns: minmax(0, 1fr); gap: 8px; 
 aside button[aria-pressed="true"] { color: var(--primary-text); border-color: var(--primary); }
 aside .segmented { display: flex; width: 100%; }
 aside .segmented button { flex: 1; padding-inline: 0; }
+
+.tiles { display: grid; grid-template-columns: repeat(5, minmax(0, 1fr)); gap: 2px; }
+.tiles button {
+  display: grid;
+  justify-items: center;
+  justify-content: center;
+  gap: 5px;
+  padding: 9px 0 6px;
+  font-size: 11px;
+  border: 1px solid transparent;
+  border-radius: 8px;
+}
+.tiles button:hover { background: var(--muted); }
+.tiles svg, .bead { width: 22px; height: 22px; }
+
+.bead {
+  border-radius: 50%;
+  background: radial-gradient(circle at 35% 30%, white, transparent 30%) var(--dye);
+  box-shadow: inset 0 2px 5px #0007;
+}
+.bead-rubine { --dye: #f03c50; }
+.bead-aurel { --dye: #ffb428; }
+.bead-cerule { --dye: #2c8cff; }
+.bead-viridine { --dye: #2cc488; }
+.bead-limpid { --dye: #b8d4dc; }
+
+.dose { display: flex; align-items: center; gap: 10px; }
+.dose input { flex: 1; min-width: 0; }
 
 .patterns { display: flex; flex-wrap: wrap; gap: 6px; }
 .patterns button { flex: auto; }

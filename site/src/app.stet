@@ -2,9 +2,10 @@
 import browser
 import gpu
 import graphics
+import shading { Vec2, vec2 }
 import ./panel { Panel }
 import ./studio
-import ./world { World }
+import ./world { World, camera_for }
 
 const tick_seconds = 1.0 / 60.0
 
@@ -34,6 +35,7 @@ task play {
     now = await Window.next_frame()
     seconds = (now - last_frame) / 1000.0
     last_frame = now
+    for mark in studio.take_marks() { world.apply(mark) }
 
     // If the GPU can't keep up, the dish grows more slowly and the frames keep coming.
     unspent = min(unspent + seconds, 2.25 * tick_seconds)
@@ -44,22 +46,54 @@ task play {
 
     studio.set_hours(world.hours())
     graphics.resize_to_display(canvas)
-    world.draw(canvas)
+    world.draw(canvas, studio.hand, studio.tool)
   }
+}
+
+fn place_of(event: PointerEvent) -> Vec2 {
+  size = vec2(F32(max(event.width, 1.0)), F32(max(event.height, 1.0)))
+  camera = camera_for(size)
+  camera.top_left + camera.size * vec2(F32(event.x), F32(event.y)) / size
+}
+
+view Stage() {
+  // Only one finger holds the tool, or a wire would zigzag between two.
+  var holder: Int? = none
+
+  fn let_go(event: PointerEvent) {
+    if @holder is some(id) and id != event.id { return }
+    @holder = none
+    studio.withdraw()
+  }
+
+  <div class="stage">
+    <canvas
+      role="img"
+      aria-label="A dish of gel, in which drops of salt grow colored rings."
+      on.mount={@screen = element}
+      on.pointerdown={
+        if event.button != 0 or @holder is not none { return }
+        @holder = event.id
+        studio.press(place_of(event))
+      }
+      on.pointermove={if @holder is none or @holder == event.id { studio.move(place_of(event)) }}
+      on.pointerup={
+        if @holder != event.id { return }
+        @holder = none
+        studio.release()
+      }
+      on.pointercancel={let_go(event)}
+      on.pointerleave={let_go(event)}
+    ></canvas>
+    if @has_gpu == false {
+      <p class="notice" role="alert">"This page needs a browser that has WebGPU."</p>
+    }
+  </div>
 }
 
 view Page() {
   <main class="dark">
-    <div class="stage">
-      <canvas
-        role="img"
-        aria-label="A dish of gel, in which drops of salt grow colored rings."
-        on.mount={@screen = element}
-      ></canvas>
-      if @has_gpu == false {
-        <p class="notice" role="alert">"This page needs a browser that has WebGPU."</p>
-      }
-    </div>
+    <Stage/>
     <Panel/>
   </main>
 }

@@ -27,6 +27,27 @@ fn color(tab: BrowserTab, x: F64, y: F64) -> TestColor {
   tab.color_at(css("canvas"), 268.0 + x, 208.0 + y)
 }
 
+fn point(tab: BrowserTab, x: F64, y: F64) { tab.point_at(css("canvas"), 268.0 + x, 208.0 + y) }
+
+fn hold_along(tab: BrowserTab, path: [(F64, F64)]) {
+  for k, (x, y) in path {
+    point(tab, x, y)
+    if k == 0 { tab.pointer_down() }
+  }
+}
+
+fn drag(tab: BrowserTab, button: Str, path: [(F64, F64)]) {
+  tab.click(button)
+  hold_along(tab, path)
+  tab.pointer_up()
+}
+
+fn is_red(seen: TestColor) -> Bool { seen.r > seen.g + 80 and seen.g < seen.b + 30 }
+
+fn is_gold(seen: TestColor) -> Bool { seen.r > seen.g > seen.b + 60 }
+
+fn is_white(seen: TestColor) -> Bool { min(seen.r, min(seen.g, seen.b)) > 135 }
+
 fn is_mat(seen: TestColor) -> Bool { 8 < seen.g < 50 and seen.g - seen.r < 8 }
 
 fn is_gel(seen: TestColor) -> Bool {
@@ -51,4 +72,51 @@ test "the moth has wings of gel on the mat, with wires between them and drops on
 test "a browser without WebGPU is told so" {
   tab = open_tab("/")
   expect tab.is_visible("This page needs a browser that has WebGPU.")
+}
+
+test "each salt's drop lands under the pointer, in its own color" {
+  set_time_limit(5m)
+  tab = open_studio("Blank gel")
+  for k, salt in ["Rubine", "Aurel", "Cerule", "Viridine", "Limpid"] {
+    drag(tab, salt, [(F64(k) * 70.0 - 150.0, 60.0)])
+  }
+
+  redraw(tab)
+  expect is_red(color(tab, -149.0, 62.0)) and is_gold(color(tab, -79.0, 62.0))
+  expect is_blue(color(tab, -9.0, 62.0)) and is_green(color(tab, 61.0, 62.0))
+  expect is_white(color(tab, 131.0, 62.0))
+  expect is_gel(color(tab, -130.0, 60.0)) and is_gel(color(tab, -150.0, -60.0))
+}
+
+test "a wire is laid, tweezers open it, and the knife cuts down to the mat" {
+  set_time_limit(5m)
+  tab = open_studio("Blank gel")
+  drag(tab, "Wire", [(-100.0, -50.0), (100.0, -50.0)])
+  drag(tab, "Tweezers", [(40.0, -50.0)])
+  drag(tab, "Knife", [(-100.0, 50.0), (100.0, 50.0)])
+  redraw(tab)
+  expect is_brass(color(tab, 0.0, -50.0)) and is_gel(color(tab, 40.0, -50.0))
+  expect is_mat(color(tab, 0.0, 50.0)) and is_gel(color(tab, 120.0, 50.0))
+}
+
+test "an outline shows while it's drawn, and the gel is cut to it when it's let go" {
+  set_time_limit(5m)
+  tab = open_studio("Blank gel")
+  tab.click("Outline")
+  hold_along(tab, [(-200.0, -120.0), (0.0, -120.0), (0.0, 80.0), (-200.0, 80.0)])
+  redraw(tab)
+  expect is_white(color(tab, -100.0, -120.0)) and is_gel(color(tab, 60.0, 0.0))
+
+  tab.pointer_up()
+  redraw(tab)
+  expect is_gel(color(tab, -100.0, -20.0)) and is_mat(color(tab, 60.0, 0.0))
+}
+
+test "the panel explains the tool and the salt, and choosing a salt picks up the dropper" {
+  tab = open_tab("/")
+  tab.click("Wire")
+  expect tab.texts(css(".hint")) == ["Drag to lay a wire that no salt can cross."]
+  tab.click("Aurel")
+  expect tab.texts(css(".hint")) == ["Touch the gel to place a drop."]
+  expect tab.texts(css(".recipe")) == ["2 aurel + 3 limpid → honeyglass"]
 }

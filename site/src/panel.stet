@@ -1,6 +1,7 @@
 // The controls beside the dish.
 import ./patterns { Pattern }
 import ./studio { Pace }
+import ./toolbox { Salts, Tools }
 
 pub view Panel() {
   <aside>
@@ -8,6 +9,8 @@ pub view Panel() {
       <h1>"Rings in the Gel"</h1>
       <p class="muted">"Salts seep through jelly, and turn solid where they meet."</p>
     </header>
+    <Tools/>
+    <Salts/>
     <PatternBook/>
     <Timing/>
   </aside>

@@ -19,11 +19,11 @@ pub table Salt | title: Str | drag: i32 {
 }
 
 // One grain of a solid is made of exactly this many grains of its dye, and this many of limpid.
-pub table Solid | title: Str   | dye: Salt | dye_parts: i32 | limpid_parts: i32 {
-  emberstone    | "Emberstone" | :rubine   | 1              | 1
-  honeyglass    | "Honeyglass" | :aurel    | 2              | 3
-  tidespar      | "Tidespar"   | :cerule   | 4              | 3
-  fernite       | "Fernite"    | :viridine | 3              | 4
+pub table Solid | dye: Salt | dye_parts: i32 | limpid_parts: i32 {
+  emberstone    | :rubine   | 1              | 1
+  honeyglass    | :aurel    | 2              | 3
+  tidespar      | :cerule   | 4              | 3
+  fernite       | :viridine | 3              | 4
 }
 
 // How a solid crystallizes. The first three are the concentrations that it takes to start a band in

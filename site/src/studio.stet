@@ -1,5 +1,9 @@
 // What the person has chosen, and what the page tells them about their dish.
+import shading { Vec2 }
+import ./dish { Mark }
+import ./hand { Grip, Hand, Tool }
 import ./patterns { Pattern }
+import ./salts { Salt }
 
 // `steps` is how many the dish takes in a sixtieth of a second.
 pub table Pace | title: Str | steps: Int {
@@ -19,8 +23,49 @@ pub var dish_number: Size = 0
 pub fn begin(chosen: Pattern) {
   @pattern = chosen
   @dish_number += 1
+  @marks = []
 }
 
 pub fn set_pace(chosen: Pace) { @pace = chosen }
 
 pub fn set_hours(passed: Int) { @hours = passed }
+
+// ## Working by hand
+
+pub var tool = Tool.dropper
+pub var salt = Salt.rubine
+pub var strength = 3
+pub var hand = Hand()
+
+// These wait here for the next frame.
+var marks: List<Mark> = []
+
+// Each notch of strength doubles the dose.
+live dose = F32(2).powi(@strength)
+live grip = Grip { tool: @tool, salt: @salt, measures: 200 * @dose }
+
+pub fn pick_up(chosen: Tool) {
+  @tool = chosen
+  @hand = Hand()
+}
+
+pub fn fill_dropper(chosen: Salt) {
+  @salt = chosen
+  pick_up(:dropper)
+}
+
+pub fn set_strength(notch: Int) { @strength = notch }
+
+pub fn dip_edge() { make(Mark.dip(@salt, 12 * @dose)) }
+
+pub fn press(place: Vec2) { make(@hand.press(place, @grip)) }
+
+pub fn move(place: Vec2) { make(@hand.move(place, @grip)) }
+
+pub fn release() { make(@hand.release(@grip)) }
+
+pub fn withdraw() { @hand = Hand() }
+
+fn make(take mark: Mark?) { @marks.push(mark else return) }
+
+pub fn take_marks() -> List<Mark> { replace(edit @marks, []) }

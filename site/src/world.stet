@@ -3,8 +3,10 @@ import browser
 import graphics { Frame }
 import shading { Camera2d, Vec2, black, vec2 }
 import ./bench
+import ./cursor
 import ./design { Design }
-import ./dish { Dish }
+import ./dish { Dish, Mark }
+import ./hand { Hand, Tool }
 import ./lattice
 import ./scan { Scan }
 
@@ -21,6 +23,8 @@ pub fn World.step(edit self) {
   @follow_design()
 }
 
+pub fn World.apply(edit self, mark: Mark) { @dish.apply(mark) }
+
 fn World.follow_design(edit self) {
   for move in @design.moves {
     if move.step == @dish.steps { @dish.apply(move.mark) }
@@ -36,7 +40,7 @@ pub fn camera_for(picture: Vec2) -> Camera2d {
   Camera2d { top_left: size * -0.5, size }
 }
 
-pub fn World.draw(self, canvas: HTMLCanvasElement) {
+pub fn World.draw(self, canvas: HTMLCanvasElement, hand: Hand, tool: Tool) {
   var frame = Frame.new(canvas)
   camera = camera_for(vec2(F32(frame.width), F32(frame.height)))
   pixel_size = camera.size.y / F32(frame.height)
@@ -44,5 +48,6 @@ pub fn World.draw(self, canvas: HTMLCanvasElement) {
   frame.render_to_screen(black, (edit pass) => {
     pass.camera = camera
     pass.fill(pixel => bench.color_at(pixel.position_2d(), pixel_size, scan, @dish.form))
+    cursor.draw(edit pass, hand, tool, pixel_size)
   })
 }

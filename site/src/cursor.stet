@@ -1,0 +1,42 @@
+// Shows where the tool will act, and an outline while it's being drawn.
+import gpu
+import graphics { RenderPass }
+import shading { Quad, abs, rgb, smoothstep }
+import ./hand { Hand, Tool }
+import ./shapes { Stroke }
+
+const chalk = rgb(1, 0.95, 0.85)
+
+// A thin line that runs round a stroke, at this distance from it.
+data Guide { stroke: Stroke, radius: F32, opacity: F32 }
+
+fn guides(hand: Hand, tool: Tool) -> List<Guide> {
+  place = hand.place else return []
+  var all: List<Guide> = [
+    Guide { stroke: Stroke { from: place, to: place }, radius: tool.reach, opacity: 0.6 },
+  ]
+  if tool != :outline { return all }
+  start = hand.trail.first() else return all
+  all.push(Guide { stroke: Stroke { from: place, to: start }, radius: 0, opacity: 0.15 })
+  for k, from in hand.trail {
+    all.push(Guide {
+      stroke: Stroke { from, to: hand.trail.get(k + 1) else place },
+      radius: 0,
+      opacity: 1,
+    })
+  }
+
+  all
+}
+
+pub fn draw(edit pass: RenderPass, hand: Hand, tool: Tool, pixel_size: F32) {
+  pass.draw_quads(
+    gpu.Buffer.of(guides(hand, tool)),
+    :alpha,
+    guide => Quad.stroke(guide.stroke.from, guide.stroke.to, guide.radius + pixel_size * 2),
+    (pixel, guide) => {
+      distance = abs(guide.stroke.distance_to(pixel.position_2d()) - guide.radius)
+      chalk.with_alpha(guide.opacity * smoothstep(pixel_size * 1.5, 0, distance))
+    },
+  )
+}
