@@ -29,6 +29,8 @@ aside h2 {
 aside p { margin: 0; font-size: 13px; }
 aside section { display: grid; grid-template-columns: minmax(0, 1fr); gap: 8px; }
 aside button[aria-pressed="true"] { color: var(--primary-text); border-color: var(--primary); }
+aside footer { display: flex; gap: 6px; margin-top: auto; }
+aside footer .primary { flex: 1; }
 aside .segmented { display: flex; width: 100%; }
 aside .segmented button { flex: 1; padding-inline: 0; }
 

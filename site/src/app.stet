@@ -33,19 +33,22 @@ task play {
   var last_frame = await Window.next_frame(), unspent = tick_seconds / 4.0
   loop {
     now = await Window.next_frame()
-    seconds = (now - last_frame) / 1000.0
+
+    // A hidden tab gets no frames, so the gap is limited.
+    seconds = min((now - last_frame) / 1000.0, 0.25)
     last_frame = now
     for mark in studio.take_marks() { world.apply(mark) }
 
     // If the GPU can't keep up, the dish grows more slowly and the frames keep coming.
     unspent = min(unspent + seconds, 2.25 * tick_seconds)
     while unspent >= tick_seconds {
-      for _ in 0..studio.pace.steps { world.step() }
+      for _ in 0..studio.steps_per_tick { world.step() }
       unspent -= tick_seconds
     }
 
+    world.animate(F32(seconds), studio.is_polished, studio.hand.place)
     studio.set_hours(world.hours())
-    graphics.resize_to_display(canvas)
+    graphics.resize_to_display(canvas, most_pixels: 2_500_000)
     world.draw(canvas, studio.hand, studio.tool)
   }
 }

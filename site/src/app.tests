@@ -120,3 +120,31 @@ test "the panel explains the tool and the salt, and choosing a salt picks up the
   expect tab.texts(css(".hint")) == ["Touch the gel to place a drop."]
   expect tab.texts(css(".recipe")) == ["2 aurel + 3 limpid → honeyglass"]
 }
+
+fn brightness(seen: TestColor) -> Int { seen.r + seen.g + seen.b }
+
+test "a polished dish shines in the dark, under a lamp that follows the pointer" {
+  set_time_limit(5m)
+  tab = open_studio("Moth")
+  tab.click("Polish and light it")
+  tab.click("Fast")
+  point(tab, -190.0, -110.0)
+  wait(2s)
+  redraw(tab)
+  expect is_white(color(tab, -190.0, -110.0)) and brightness(color(tab, 0.0, -200.0)) < 90
+  expect brightness(color(tab, -190.0, -110.0)) > brightness(color(tab, 190.0, -110.0)) + 100
+  expect brightness(color(tab, -125.0, 9.0)) < brightness(color(tab, -125.0, -10.0)) - 100
+  expect tab.texts(css(".hint")) == ["Point at the dish to move the lamp."]
+  expect tab.texts(css(".age")) == ["Day 1, hour 0"]
+
+  drag(tab, "Pause", [(190.0, -110.0)])
+  wait(1s)
+  redraw(tab)
+  expect brightness(color(tab, 190.0, -110.0)) > brightness(color(tab, -190.0, -110.0)) + 100
+
+  // That press left no drop.
+  tab.click("Back to the bench")
+  wait(1s)
+  redraw(tab)
+  expect is_gel(color(tab, 190.0, -110.0))
+}

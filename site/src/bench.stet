@@ -4,7 +4,7 @@ import shading {
 }
 import ./form { Form, wire_radius }
 import ./pigments
-import ./scan { Contents, Scan, sum }
+import ./scan { Contents, Scan }
 
 const toward_lamp = vec2(-0.6, -0.8)
 const mat = rgb(0.011, 0.014, 0.019)
@@ -37,7 +37,7 @@ fn cutting_mat(place: Vec2, pixel: F32) -> Rgb {
 fn gel(contents: Contents, place: Vec2, depth: F32) -> Rgb {
   milkiness = 0.2 + 4 * contents.limpid / (contents.limpid + 4)
   sheen = exp(-(place - toward_lamp * 150).length_squared() / 40_000)
-  dye = sum(contents.dyes)
+  dye = contents.dye()
   clear_gel * (milkiness * (0.7 + sheen * 0.8) + exp(-max(depth, 0) / 7))
     + pigments.dye_color(contents.dyes) * (
       0.09 * dye / (dye + 0.25) * saturate(0.25 + contents.limpid)
@@ -57,7 +57,7 @@ fn with_puddle(color: Rgb, contents: Contents, place: Vec2, scan: Scan) -> Rgb {
     bead_height(scan, place - vec2(5, 0)) - bead_height(scan, place + vec2(5, 0)),
     bead_height(scan, place - vec2(0, 5)) - bead_height(scan, place + vec2(0, 5)),
   )
-  dye = sum(contents.dyes)
+  dye = contents.dye()
   liquid =
     rgb(0.6, 0.75, 0.8).mix(pigments.dye_color(contents.dyes), saturate(dye * 50 / contents.puddle))
   bead = liquid * max(0.5 - downhill.dot(toward_lamp) * 0.4, 0.05) + white * glint(downhill)

@@ -13,6 +13,7 @@ pub view Panel() {
     <Salts/>
     <PatternBook/>
     <Timing/>
+    <Finishing/>
   </aside>
 }
 
@@ -44,4 +45,12 @@ view Timing() {
       }
     </div>
   </section>
+}
+
+view Finishing() {
+  <footer>
+    <button class="primary" on.click={studio.toggle_polish()}>
+      if studio.is_polished { "Back to the bench" } else { "Polish and light it" }
+    </button>
+  </footer>
 }

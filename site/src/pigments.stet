@@ -14,7 +14,7 @@ const fernite = Pigment { thin: srgb(0xe8f6c4), medium: srgb(0x58c088), thick: s
 
 fn Pigment.color(self, thickness: F32) -> Rgb {
   color =
-    @thin.mix(@medium, smoothstep(0.5, 1.1, thickness)).mix(@thick, smoothstep(1, 2, thickness))
+    @thin.mix(@medium, smoothstep(0.25, 1.05, thickness)).mix(@thick, smoothstep(1, 2, thickness))
   color / (1 + smoothstep(1.8, 4, thickness))
 }
 

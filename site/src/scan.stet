@@ -12,6 +12,8 @@ pub type Scan { solids: Texture, dyes: Texture, others: Texture }
 // how busily solid is forming.
 pub data Contents { solids: Rgba, slope: Vec2, dyes: Rgba, limpid: F32, puddle: F32, growth: F32 }
 
+pub fn Contents.dye(self) -> F32 { sum(@dyes) }
+
 pub fn Contents.thickness(self) -> F32 { sum(@solids) }
 
 // From 0.0 in clear gel to 1.0 in a band. The scan blurs a thick band's edge outward, so the

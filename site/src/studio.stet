@@ -16,6 +16,10 @@ pub table Pace | title: Str | steps: Int {
 pub var pattern = Pattern.agate
 pub var pace = Pace.steady
 pub var hours = 0
+pub var is_polished = false
+
+// Nothing grows in a dish while it's polished.
+pub live steps_per_tick = if @is_polished { 0 } else { @pace.steps }
 
 // Each dish has the next number, which is also its seed.
 pub var dish_number: Size = 0
@@ -24,6 +28,12 @@ pub fn begin(chosen: Pattern) {
   @pattern = chosen
   @dish_number += 1
   @marks = []
+  @is_polished = false
+}
+
+pub fn toggle_polish() {
+  @is_polished = not @is_polished
+  withdraw()
 }
 
 pub fn set_pace(chosen: Pace) { @pace = chosen }
@@ -46,6 +56,7 @@ live grip = Grip { tool: @tool, salt: @salt, measures: 200 * @dose }
 
 pub fn pick_up(chosen: Tool) {
   @tool = chosen
+  @is_polished = false
   @hand = Hand()
 }
 
@@ -58,7 +69,10 @@ pub fn set_strength(notch: Int) { @strength = notch }
 
 pub fn dip_edge() { make(Mark.dip(@salt, 12 * @dose)) }
 
-pub fn press(place: Vec2) { make(@hand.press(place, @grip)) }
+// On a polished dish, a press only moves the lamp.
+pub fn press(place: Vec2) {
+  make(if @is_polished { @hand.move(place, @grip) } else { @hand.press(place, @grip) })
+}
 
 pub fn move(place: Vec2) { make(@hand.move(place, @grip)) }
 
@@ -66,6 +80,9 @@ pub fn release() { make(@hand.release(@grip)) }
 
 pub fn withdraw() { @hand = Hand() }
 
-fn make(take mark: Mark?) { @marks.push(mark else return) }
+fn make(take mark: Mark?) {
+  @marks.push(mark else return)
+  @is_polished = false
+}
 
 pub fn take_marks() -> List<Mark> { replace(edit @marks, []) }

@@ -29,7 +29,9 @@ pub view Tools() {
         </button>
       }
     </div>
-    <p class="hint">{hint(studio.tool)}</p>
+    <p class="hint">
+      if studio.is_polished { "Point at the dish to move the lamp." } else { {hint(studio.tool)} }
+    </p>
   </section>
 }
 

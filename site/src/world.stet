@@ -1,16 +1,28 @@
 // A dish that's being made to a design.
 import browser
-import graphics { Frame }
-import shading { Camera2d, Vec2, black, vec2 }
+import graphics { Frame, RenderPass, Texture }
+import shading { Camera2d, Vec2, abs, black, exp, saturate, sin, smoothstep, vec2 }
 import ./bench
 import ./cursor
 import ./design { Design }
 import ./dish { Dish, Mark }
+import ./glow
 import ./hand { Hand, Tool }
 import ./lattice
+import ./lightbox
 import ./scan { Scan }
 
-pub type World { design: Design, dish: Dish }
+const polishing_seconds = 1.8
+
+// `polish` goes from 0.0 on the bench to 1.0 on the lightbox, whose lamp is behind the place
+// `lamp`.
+pub type World {
+  design: Design,
+  dish: Dish,
+  polish: F32 = 0,
+  lamp: Vec2 = Vec2.zero(),
+  seconds: F32 = 0,
+}
 
 pub fn World.new(take design: Design, seed: Int) -> World {
   var world = World { dish: Dish(design.outline, seed), design }
@@ -31,6 +43,15 @@ fn World.follow_design(edit self) {
   }
 }
 
+// The lamp follows the pointer, and wanders when there's none.
+pub fn World.animate(edit self, seconds: F32, is_polished: Bool, pointer: Vec2?) {
+  @seconds += seconds
+  @polish =
+    saturate(@polish + (if is_polished { seconds } else { -3 * seconds }) / polishing_seconds)
+  goal = pointer else vec2(sin(@seconds * 0.41) * 140, sin(@seconds * 0.29) * 85)
+  @lamp = goal.mix(@lamp, exp(-6 * seconds))
+}
+
 // A step stands for a minute, since a real dish takes days.
 pub fn World.hours(self) -> Int { @dish.steps / 60 }
 
@@ -45,9 +66,25 @@ pub fn World.draw(self, canvas: HTMLCanvasElement, hand: Hand, tool: Tool) {
   camera = camera_for(vec2(F32(frame.width), F32(frame.height)))
   pixel_size = camera.size.y / F32(frame.height)
   scan = Scan(edit frame, @dish.cells, pixel_size)
+  halo = if @polish > 0 { glow.render(edit frame, camera, scan, @dish.form, @lamp) } else { none }
   frame.render_to_screen(black, (edit pass) => {
     pass.camera = camera
-    pass.fill(pixel => bench.color_at(pixel.position_2d(), pixel_size, scan, @dish.form))
-    cursor.draw(edit pass, hand, tool, pixel_size)
+    if @polish < 1 {
+      pass.fill(pixel => bench.color_at(pixel.position_2d(), pixel_size, scan, @dish.form))
+      cursor.draw(edit pass, hand, tool, pixel_size)
+    }
+
+    if halo is some(texture) { @draw_polished(edit pass, pixel_size, scan, texture) }
+  })
+}
+
+// The polish sweeps across the picture behind a bright edge.
+fn World.draw_polished(self, edit pass: RenderPass, pixel_size: F32, scan: Scan, halo: Texture) {
+  swept = smoothstep(0, 1, @polish) * 1.4 - 0.2
+  pass.fill_with_alpha(:alpha, pixel => {
+    scattered = halo.sample(pixel.uv).rgb()
+    color = lightbox.color_at(pixel.position_2d(), pixel_size, scan, @dish.form, @lamp, scattered)
+    behind = swept - pixel.uv.dot(vec2(0.75, 0.25))
+    (color + scattered * exp(-60 * abs(behind))).with_alpha(smoothstep(-0.03, 0.01, behind))
   })
 }
