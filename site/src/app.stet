@@ -47,7 +47,7 @@ task play {
     }
 
     world.animate(F32(seconds), studio.is_polished, studio.hand.place)
-    studio.set_hours(world.hours())
+    studio.report(world.hours(), world.is_finished())
     graphics.resize_to_display(canvas, most_pixels: 2_500_000)
     world.draw(canvas, studio.hand, studio.tool)
   }

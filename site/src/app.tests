@@ -148,3 +148,35 @@ test "a polished dish shines in the dark, under a lamp that follows the pointer"
   redraw(tab)
   expect is_gel(color(tab, 190.0, -110.0))
 }
+
+fn chosen_pattern(tab: BrowserTab) -> List<Text> { tab.texts(css(".patterns [aria-pressed=true]")) }
+
+test "a polished dish is shown for a while, and then the book goes on, and round" {
+  tab = open_tab("/")
+  for next in ["Moth", "Rose window", "Sluices", "Ammonite", "Geode", "Agate"] {
+    tab.click("Polish and light it")
+    wait(14s)
+    expect tab.is_visible("Back to the bench")
+    wait(2s)
+    expect chosen_pattern(tab) == [next]
+  }
+}
+
+test "a dish that the person has worked on is never taken away" {
+  tab = open_tab("/")
+  tab.click("Dip the edge")
+  tab.click("Polish and light it")
+  wait(1m)
+  expect chosen_pattern(tab) == ["Agate"] and tab.is_visible("Back to the bench")
+}
+
+// Blank gel has no design to follow, so it counts as finished from the start.
+test "a finished dish is polished only if the book is to go on" {
+  set_time_limit(5m)
+  tab = open_studio("Blank gel")
+  wait(300ms)
+  expect tab.is_visible("Polish and light it")
+  tab.click("Finish each dish and go on")
+  wait(300ms)
+  expect tab.is_visible("Back to the bench")
+}

@@ -31,6 +31,15 @@ view PatternBook() {
         </button>
       }
     </div>
+    <label>
+      <input
+        type="checkbox"
+        role="switch"
+        checked={studio.is_touring}
+        on.change={studio.set_touring(checked)}
+      />
+      "Finish each dish and go on"
+    </label>
   </section>
 }
 

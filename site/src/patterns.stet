@@ -15,6 +15,11 @@ pub table Pattern | title: Str {
   blank           | "Blank gel"
 }
 
+// The book goes round and round, and skips the blank.
+pub fn Pattern.next(self) -> Pattern {
+  Pattern.all.first_where(other => Int(other) > Int(self) and other != :blank) else :agate
+}
+
 type Dyes = [Salt; 4]
 
 // Dyes that are side by side in these look well in the same rings.
@@ -25,7 +30,9 @@ const schemes: [Dyes; 3] = [
 ]
 
 pub fn Pattern.design(self, seed: Size) -> Design {
-  (dyes, twist) = (schemes[seed % schemes.size], random(seed) * tau)
+  // The colors shift on each lap of the book, or each pattern would always get the same ones.
+  lap = seed / (Pattern.all.size - 1)
+  (dyes, twist) = (schemes[(seed + lap) % schemes.size], random(seed) * tau)
   match self {
     :agate => agate(dyes, twist)
     :moth => moth(dyes)

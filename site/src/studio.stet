@@ -24,21 +24,44 @@ pub live steps_per_tick = if @is_polished { 0 } else { @pace.steps }
 // Each dish has the next number, which is also its seed.
 pub var dish_number: Size = 0
 
+// Until the person takes over, each dish is polished when it's finished, and the next one follows.
+pub var is_touring = true
+
+const time_on_show = 15s
+
+task tour {
+  run while @is_touring and @is_polished and @pace != :paused
+
+  await sleep(time_on_show)
+  begin(@pattern.next())
+}
+
+pub fn set_touring(is_on: Bool) { @is_touring = is_on }
+
 pub fn begin(chosen: Pattern) {
   @pattern = chosen
   @dish_number += 1
   @marks = []
   @is_polished = false
+  @is_touring = chosen != :blank
 }
 
 pub fn toggle_polish() {
-  @is_polished = not @is_polished
+  if @is_polished { take_over() } else { @is_polished = true }
   withdraw()
+}
+
+fn take_over() {
+  @is_polished = false
+  @is_touring = false
 }
 
 pub fn set_pace(chosen: Pace) { @pace = chosen }
 
-pub fn set_hours(passed: Int) { @hours = passed }
+pub fn report(hours_passed: Int, is_finished: Bool) {
+  @hours = hours_passed
+  if is_finished and @is_touring { @is_polished = true }
+}
 
 // ## Working by hand
 
@@ -56,8 +79,8 @@ live grip = Grip { tool: @tool, salt: @salt, measures: 200 * @dose }
 
 pub fn pick_up(chosen: Tool) {
   @tool = chosen
-  @is_polished = false
-  @hand = Hand()
+  take_over()
+  withdraw()
 }
 
 pub fn fill_dropper(chosen: Salt) {
@@ -82,7 +105,7 @@ pub fn withdraw() { @hand = Hand() }
 
 fn make(take mark: Mark?) {
   @marks.push(mark else return)
-  @is_polished = false
+  take_over()
 }
 
 pub fn take_marks() -> List<Mark> { replace(edit @marks, []) }

@@ -52,6 +52,8 @@ pub fn World.animate(edit self, seconds: F32, is_polished: Bool, pointer: Vec2?)
   @lamp = goal.mix(@lamp, exp(-6 * seconds))
 }
 
+pub fn World.is_finished(self) -> Bool { @dish.steps >= @design.steps }
+
 // A step stands for a minute, since a real dish takes days.
 pub fn World.hours(self) -> Int { @dish.steps / 60 }
 
