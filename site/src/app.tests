@@ -180,3 +180,67 @@ test "a finished dish is polished only if the book is to go on" {
   wait(300ms)
   expect tab.is_visible("Back to the bench")
 }
+
+// A drop's own puddle ends 12 units from its middle, so what's here has grown.
+fn has_a_ring_of_each_solid(tab: BrowserTab) -> Bool {
+  is_red(color(tab, -150.0, 53.0))
+    and is_gold(color(tab, -50.0, 53.0))
+    and is_blue(color(tab, 50.0, 53.0))
+    and is_green(color(tab, 150.0, 54.0))
+}
+
+test "rings grow round drops and in from a dipped edge, and keep their places when polished" {
+  set_time_limit(15m)
+  tab = open_studio("Blank gel")
+  for k, salt in ["Rubine", "Aurel", "Cerule", "Viridine"] {
+    drag(tab, salt, [(F64(k) * 100.0 - 150.0, 40.0)])
+  }
+
+  tab.click("Dip the edge")
+  redraw(tab)
+  expect is_gel(color(tab, -150.0, 54.0)) and is_gel(color(tab, 0.0, -173.0))
+
+  tab.click("Fast")
+  wait(2s)
+  tab.click("Pause")
+  redraw(tab)
+  expect tab.texts(css(".age")) == ["Day 1, hour 8"]
+  expect has_a_ring_of_each_solid(tab)
+  expect is_green(color(tab, 0.0, -173.0)) and is_gel(color(tab, 0.0, -130.0))
+
+  // The first ring ends dark, and the next begins pale.
+  beyond = List.filled_by(5, k => brightness(color(tab, -150.0, 55.0 + F64(k))))
+  expect beyond.any(seen => seen > brightness(color(tab, -150.0, 53.0)) + 150)
+
+  tab.click("Polish and light it")
+  point(tab, 0.0, -150.0)
+  wait(2s)
+  redraw(tab)
+  expect has_a_ring_of_each_solid(tab) and is_white(color(tab, 0.0, 53.0))
+}
+
+test "a dish begins again when a lost GPU comes back" {
+  set_time_limit(5m)
+  tab = open_studio("Moth")
+  wait(200ms)
+  tab.lose_gpu()
+  wait(3s)
+  expect tab.is_visible("This page needs a browser that has WebGPU.")
+  wait(5s)
+  redraw(tab)
+  expect is_green(color(tab, 153.0, -78.0))
+}
+
+test "a second finger doesn't take the wire from the first" {
+  set_time_limit(5m)
+  tab = open_studio("Blank gel")
+  tab.click("Wire")
+  tab.finger_down(css("canvas"), 168.0, 108.0)
+  tab.finger_down(css("canvas"), 368.0, 308.0, finger: 2)
+  tab.finger_move(css("canvas"), 368.0, 298.0, finger: 2)
+  tab.finger_up(finger: 2)
+  tab.finger_move(css("canvas"), 368.0, 108.0)
+  tab.finger_up()
+  redraw(tab)
+  expect is_brass(color(tab, 0.0, -100.0)) and is_gel(color(tab, 100.0, 0.0))
+}

@@ -35,7 +35,7 @@ pub table habit(solid: Solid) -> Habit {
   :emberstone => Habit { to_start: 5000, to_spread: 3550, to_thicken: 120, slowness: 20 }
   :honeyglass => Habit { to_start: 4200, to_spread: 2900, to_thicken: 100, slowness: 20 }
   :tidespar   => Habit { to_start: 6000, to_spread: 4100, to_thicken: 140, slowness: 20 }
-  :fernite    => Habit { to_start: 2400, to_spread: 2050, to_thicken: 50, slowness: 14 }
+  :fernite    => Habit { to_start: 3300, to_spread: 2830, to_thicken: 50, slowness: 14 }
 }
 
 // A new band needs a higher concentration to start than an existing one needs to grow.
