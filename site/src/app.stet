@@ -3,6 +3,7 @@ import browser
 import gpu
 import graphics
 import shading { Vec2, vec2 }
+import widgets/toasts
 import ./panel { Panel }
 import ./studio
 import ./world { World, camera_for }
@@ -53,6 +54,19 @@ task play {
   }
 }
 
+action save_picture() {
+  skip if running
+
+  canvas = @screen else return
+  picture = await canvas.blob("image/png") else {
+    toasts.show("The picture couldn't be saved.", kind: :error)
+    return
+  }
+
+  bytes = (await picture.array_buffer()).list()
+  Files.download(Files.from_bytes("rings-in-the-gel.png", "image/png", bytes))
+}
+
 fn place_of(event: PointerEvent) -> Vec2 {
   size = vec2(F32(max(event.width, 1.0)), F32(max(event.height, 1.0)))
   camera = camera_for(size)
@@ -97,6 +111,7 @@ view Stage() {
 view Page() {
   <main class="dark">
     <Stage/>
-    <Panel/>
+    <Panel on.save={save_picture()}/>
+    <toasts.ToastList/>
   </main>
 }

@@ -244,3 +244,17 @@ test "a second finger doesn't take the wire from the first" {
   redraw(tab)
   expect is_brass(color(tab, 0.0, -100.0)) and is_gel(color(tab, 100.0, 0.0))
 }
+
+test "a picture of the dish can be saved" {
+  set_time_limit(5m)
+  tab = open_studio("Moth")
+  tab.set_gpu_drawing(true)
+  wait(300ms)
+  tab.click("Save picture")
+  wait(400ms)
+  [picture] = tab.downloads() else panic("there should be one download")
+  expect picture.name == "rings-in-the-gel.png" and picture.body[1..4] == "PNG".bytes
+
+  // A blank picture would pack into a few thousand bytes.
+  expect picture.body.size > 50_000
+}

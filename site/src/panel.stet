@@ -3,7 +3,7 @@ import ./patterns { Pattern }
 import ./studio { Pace }
 import ./toolbox { Salts, Tools }
 
-pub view Panel() {
+pub view Panel(on.save) {
   <aside>
     <header>
       <h1>"Rings in the Gel"</h1>
@@ -13,7 +13,7 @@ pub view Panel() {
     <Salts/>
     <PatternBook/>
     <Timing/>
-    <Finishing/>
+    <Finishing on.save={on.save()}/>
   </aside>
 }
 
@@ -56,10 +56,11 @@ view Timing() {
   </section>
 }
 
-view Finishing() {
+view Finishing(on.save) {
   <footer>
     <button class="primary" on.click={studio.toggle_polish()}>
       if studio.is_polished { "Back to the bench" } else { "Polish and light it" }
     </button>
+    <button on.click={on.save()}>"Save picture"</button>
   </footer>
 }
