@@ -6,18 +6,32 @@
 main { display: grid; grid-template-columns: minmax(0, 1fr) 320px; height: 100dvh; }
 
 .stage { position: relative; background: black; }
-.stage canvas { position: absolute; inset: 0; width: 100%; height: 100%; touch-action: none; cursor: crosshair; }
+.stage canvas {
+  position: absolute;
+  inset: 0;
+  width: 100%;
+  height: 100%;
+  touch-action: none;
+  cursor: crosshair;
+}
 .notice { position: absolute; inset: 45% 1rem auto; text-align: center; }
 
 aside {
   display: flex;
   flex-direction: column;
-  gap: 18px;
-  padding: 20px;
+  gap: 14px;
+  padding: 18px 20px 0;
   overflow-y: auto;
   border-left: 1px solid var(--border);
 }
-aside h1 { font-size: 26px; font-weight: 400; }
+aside header {
+  display: flex;
+  flex-wrap: wrap;
+  justify-content: space-between;
+  align-items: baseline;
+  gap: 4px;
+}
+aside h1 { margin: 0; font-size: 26px; font-weight: 400; }
 aside h2 {
   display: flex;
   justify-content: space-between;
@@ -29,7 +43,15 @@ aside h2 {
 aside p { margin: 0; font-size: 13px; }
 aside section { display: grid; grid-template-columns: minmax(0, 1fr); gap: 8px; }
 aside button[aria-pressed="true"] { color: var(--primary-text); border-color: var(--primary); }
-aside footer { display: flex; gap: 6px; margin-top: auto; }
+aside footer {
+  display: flex;
+  gap: 6px;
+  margin-top: auto;
+  position: sticky;
+  bottom: 0;
+  padding: 10px 0 16px;
+  background: var(--background);
+}
 aside footer .primary { flex: 1; }
 aside .segmented { display: flex; width: 100%; }
 aside .segmented button { flex: 1; padding-inline: 0; }

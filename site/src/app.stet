@@ -4,6 +4,7 @@ import gpu
 import graphics
 import shading { Vec2, vec2 }
 import widgets/toasts
+import ./keys
 import ./panel { Panel }
 import ./studio
 import ./world { World, camera_for }
@@ -109,7 +110,7 @@ view Stage() {
 }
 
 view Page() {
-  <main class="dark">
+  <main class="dark" on.keydown={keys.press(event)}>
     <Stage/>
     <Panel on.save={save_picture()}/>
     <toasts.ToastList/>

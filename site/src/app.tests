@@ -258,3 +258,20 @@ test "a picture of the dish can be saved" {
   // A blank picture would pack into a few thousand bytes.
   expect picture.body.size > 50_000
 }
+
+test "keys choose tools and salts, pause and polish, and a sheet lists them" {
+  tab = open_tab("/")
+  for key in ["3", "k", "p", "l"] { tab.press(key) }
+  expect tab.texts(css("[aria-pressed=true]")) == ["Knife", "Cerule", "Agate", "Pause"]
+  expect tab.is_visible("Back to the bench")
+  tab.click("Keys")
+  expect tab.is_visible("Pause, or go on")
+}
+
+test "on a phone, the dish and the controls both fit" {
+  tab = open_tab("/")
+  tab.resize(360, 740)
+  expect not tab.overflows_horizontally(css("html"))
+    and not tab.overflows_horizontally(css("aside"))
+  expect tab.bounding_box(css("canvas")).width == 360.0
+}

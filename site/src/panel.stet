@@ -1,4 +1,5 @@
 // The controls beside the dish.
+import ./keys { KeysButton }
 import ./patterns { Pattern }
 import ./studio { Pace }
 import ./toolbox { Salts, Tools }
@@ -7,6 +8,7 @@ pub view Panel(on.save) {
   <aside>
     <header>
       <h1>"Rings in the Gel"</h1>
+      <KeysButton/>
       <p class="muted">"Salts seep through jelly, and turn solid where they meet."</p>
     </header>
     <Tools/>
