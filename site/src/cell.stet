@@ -77,6 +77,13 @@ pub fn Cell.react(edit self, is_beside_fresh: Bool) {
     @seeds == 0 and @solids == old @solids
   }
 
+  // From that concentration on a band does start, and a band that has room grows on much less.
+  spec can_thicken = any solid: Solid {
+    old @concentration(solid) >= habit(solid).to_thicken and old @solid(solid) < capacity
+  }
+  claim is_weak or @seeds > 0
+  claim (@solids != old @solids) == (@seeds > 0 and can_thicken)
+
   @take_seeds(is_beside_fresh)
 
   // A loop over these would be too long to unroll, and would keep the cell out of a GPU's

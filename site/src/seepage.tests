@@ -60,3 +60,13 @@ test "no dye gets past a closed row" {
   expect after[29].held(:aurel) > measure
   expect after[30..].all(cell => cell.held(:aurel) == 0)
 }
+
+test "a fresh band spreads to its six neighbors in gel too weak to start one, and an old one doesn't" {
+  is_fresh = each(true, false)
+  var cells = List.filled(30, Cell { is_open: true, dissolved: [4000, 0, 0, 0, measure] })
+  cells[14] = Cell { ..cells[14], seeds: 1, is_fresh }
+  after = run(cells, 5, 1)
+  grown = List.filled_by(30, k => Int(k)).filter(k => after[k].solid(:emberstone) > 0)
+  expected: List<Int> = if is_fresh { [8, 9, 13, 14, 15, 19, 20] } else { [14] }
+  expect grown == expected
+}
