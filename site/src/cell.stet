@@ -81,6 +81,7 @@ pub fn Cell.react(edit self, is_beside_fresh: Bool) {
   spec can_thicken = any solid: Solid {
     old @concentration(solid) >= habit(solid).to_thicken and old @solid(solid) < capacity
   }
+
   claim is_weak or @seeds > 0
   claim (@solids != old @solids) == (@seeds > 0 and can_thicken)
 

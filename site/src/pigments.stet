@@ -10,12 +10,15 @@ data Pigment { thin: Rgb, medium: Rgb, thick: Rgb }
 const emberstone = Pigment { thin: srgb(0xffd2bc), medium: srgb(0xe8503c), thick: srgb(0x86102e) }
 const honeyglass = Pigment { thin: srgb(0xfff2cc), medium: srgb(0xf6b232), thick: srgb(0xa8480c) }
 const tidespar = Pigment { thin: srgb(0xcdf1f6), medium: srgb(0x349ad8), thick: srgb(0x1a2c8c) }
-const fernite = Pigment { thin: srgb(0xe8f6c4), medium: srgb(0x58c088), thick: srgb(0x0a6456) }
+const fernite = Pigment { thin: srgb(0xe8f6c4), medium: srgb(0x58c088), thick: srgb(0x0e7a62) }
 
 fn Pigment.color(self, thickness: F32) -> Rgb {
   color =
     @thin.mix(@medium, smoothstep(0.25, 1.05, thickness)).mix(@thick, smoothstep(1, 2, thickness))
-  color / (1 + smoothstep(1.8, 4, thickness))
+
+  // A drop of limpid piles up far more solid than a band has, which would all be one flat color.
+  strata = 1 + sin(ln(max(thickness, 1)) * 5) * 1.4
+  color / (1 + smoothstep(1.8, 4, thickness) * strata * 0.6)
 }
 
 // In a mixture, the one that there's most of counts for more than its share, since an even blend of

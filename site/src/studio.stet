@@ -73,8 +73,8 @@ pub var hand = Hand()
 // These wait here for the next frame.
 var marks: List<Mark> = []
 
-// Each notch of strength doubles the dose.
-live dose = F32(2).powi(@strength)
+// Each notch of strength doubles the dose. Limpid goes further, as the gel is full of it already.
+live dose = F32(2).powi(if @salt == :limpid { @strength - 2 } else { @strength })
 live grip = Grip { tool: @tool, salt: @salt, measures: 200 * @dose }
 
 pub fn pick_up(chosen: Tool) {
