@@ -88,6 +88,19 @@ test "each salt's drop lands under the pointer, in its own color" {
   expect is_gel(color(tab, -130.0, 60.0)) and is_gel(color(tab, -150.0, -60.0))
 }
 
+test "a stronger drop makes a wider bead" {
+  set_time_limit(5m)
+  tab = open_studio("Blank gel")
+  tab.type("Strength", "1")
+  drag(tab, "Rubine", [(-50.0, 0.0)])
+  tab.type("Strength", "5")
+  drag(tab, "Rubine", [(50.0, 0.0)])
+  point(tab, 0.0, 100.0)
+  redraw(tab)
+  expect is_red(color(tab, -50.0, 2.0)) and not is_red(color(tab, -50.0, 10.0))
+  expect is_red(color(tab, 50.0, 10.0))
+}
+
 test "a wire is laid, tweezers open it, and the knife cuts down to the mat" {
   set_time_limit(5m)
   tab = open_studio("Blank gel")
@@ -134,6 +147,9 @@ test "a polished dish shines in the dark, under a lamp that follows the pointer"
   expect is_white(color(tab, -190.0, -110.0)) and brightness(color(tab, 0.0, -200.0)) < 90
   expect brightness(color(tab, -190.0, -110.0)) > brightness(color(tab, 190.0, -110.0)) + 100
   expect brightness(color(tab, -125.0, 9.0)) < brightness(color(tab, -125.0, -10.0)) - 100
+
+  // Light spills past the edge of the wing that the lamp is behind.
+  expect brightness(color(tab, -255.0, -110.0)) > brightness(color(tab, 0.0, -200.0)) + 60
   expect tab.texts(css(".hint")) == ["Point at the dish to move the lamp."]
   expect tab.texts(css(".age")) == ["Day 1, hour 0"]
 

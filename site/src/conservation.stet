@@ -69,6 +69,8 @@ pub proof fn nothing_is_lost(cells: [Cell], next: [Cell], row: Row, salt: Salt) 
   claim total(next, salt) == total(cells, salt)
 
   gain_crosses_the_cut(cells, next, cells.size, row, salt)
+
+  // Neighbors lie in three directions, and nothing crosses the last cut in any of them.
   nothing_comes_from_past_the_end(cells, cells.size - 1, 1, salt)
   nothing_comes_from_past_the_end(cells, cells.size - row, row, salt)
   nothing_comes_from_past_the_end(cells, cells.size - row - 1, row + 1, salt)

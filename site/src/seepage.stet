@@ -30,11 +30,7 @@ pub fn step(cells: [Cell], edit next: [Cell], row: Row) {
     if not cells[k].is_open { next[k] == cells[k] }
   }
 
-  gpu.each_index(cells.size, k => {
-    invariant every done in 0..k { next[done] == stepped(cells, done, row) }
-
-    next[k] = stepped(cells, k, row)
-  })
+  gpu.each_index(cells.size, k => { next[k] = stepped(cells, k, row) })
 
   prove every salt: Salt { total(next, salt) == total(cells, salt) } by {
     conservation.nothing_is_lost(cells, next, row, salt)

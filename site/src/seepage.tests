@@ -38,6 +38,7 @@ test "a salt seeps equally into six neighbors" {
 }
 
 test "each dye leaves separate bands down a tube, which get farther apart" {
+  set_time_limit(3m)
   solid = Solid.all[each(0..4)]
   found = bands(run(tube(solid.dye), 2, 5000), solid)
   expect found.size >= 5
