@@ -2,7 +2,7 @@
 // have gained just what seeped across it. Nothing seeps across a cut at the very end.
 import ./cell { Cell }
 import ./salts { Salt }
-import ./seepage { Row, is_open, stepped, trade }
+import ./seepage { Row, is_open, trade }
 
 pub spec fn total(cells: [Cell], salt: Salt) -> Int { cells.sum(cell => cell.held(salt)) }
 
@@ -49,13 +49,22 @@ proof fn nothing_comes_from_past_the_end(cells: [Cell], cut: Int, apart: Size, s
 
 proof fn gain_crosses_the_cut(cells: [Cell], next: [Cell], cut: Size, row: Row, salt: Salt) {
   require cut <= cells.size and next.size == cells.size
-  require every k in 0..cells.size { next[k] == stepped(cells, k, row) }
+  require every k in 0..cells.size {
+    next[k].held(salt) == cells[k].held(salt) + inflow(cells, k, row, salt)
+  }
+
   claim total(next[..cut], salt) - total(cells[..cut], salt)
     == across(cells, cut, 1, salt)
       + across(cells, cut, row, salt)
       + across(cells, cut, row + 1, salt)
 
   if cut > 0 {
+    // Taking the last cell out of each sum by hand saves the prover a long search.
+    prove total(next[..cut], salt) == total(next[..cut - 1], salt) + next[cut - 1].held(salt)
+
+    // The same goes for the cells as they were.
+    prove total(cells[..cut], salt) == total(cells[..cut - 1], salt) + cells[cut - 1].held(salt)
+
     gain_crosses_the_cut(cells, next, cut - 1, row, salt)
     moving_the_cut(cells, cut - 1, 1, salt)
     moving_the_cut(cells, cut - 1, row, salt)
@@ -65,7 +74,10 @@ proof fn gain_crosses_the_cut(cells: [Cell], next: [Cell], cut: Size, row: Row, 
 
 pub proof fn nothing_is_lost(cells: [Cell], next: [Cell], row: Row, salt: Salt) {
   require next.size == cells.size
-  require every k in 0..cells.size { next[k] == stepped(cells, k, row) }
+  require every k in 0..cells.size {
+    next[k].held(salt) == cells[k].held(salt) + inflow(cells, k, row, salt)
+  }
+
   claim total(next, salt) == total(cells, salt)
 
   gain_crosses_the_cut(cells, next, cells.size, row, salt)
