@@ -1,5 +1,6 @@
 // One cell of gel, and the chemistry inside it. It's all in whole numbers, so nothing is ever lost
 // to rounding.
+import ./banding { dye_of, product }
 import ./salts { Amount, Salt, Solid, capacity, habit, measure }
 
 pub const most_seeds = 256
@@ -18,7 +19,7 @@ pub data Cell {
   puddle: [Amount; 5] = [0; 5],
   dissolved: [Amount; 5] = [0; 5],
   solids: [Amount; 4] = [0; 4],
-}
+} where seeds > 0 or not is_fresh
 
 // Every grain of this salt that the cell has: on top, dissolved, or locked in a solid.
 pub fn Cell.held(self, salt: Salt) -> Int {
@@ -43,6 +44,8 @@ pub fn Cell.solid(self, solid: Solid) -> Amount { @solids[Int(solid)] }
 // The concentration of a solid's pair is the product of the two, so it takes both. More than four
 // measures of either makes no difference.
 pub fn Cell.concentration(self, solid: Solid) -> i32 {
+  claim result == product(@dissolved[Int(dye_of(solid))], @dissolved[Int(Salt.limpid)])
+
   dye = min(@dissolved[Int(solid.dye)], 4 * measure)
   limpid = min(@dissolved[Int(Salt.limpid)], 4 * measure)
   dye * limpid / measure
@@ -84,6 +87,16 @@ pub fn Cell.react(edit self, is_beside_fresh: Bool) {
 
   claim is_weak or @seeds > 0
   claim (@solids != old @solids) == (@seeds > 0 and can_thicken)
+
+  // In between, it joins a band only if one has just formed beside it, and it never leaves one.
+  spec can_spread = any solid: Solid { old @concentration(solid) >= habit(solid).to_spread }
+  claim @is_fresh == (old @seeds == 0 and (not is_weak or (is_beside_fresh and can_spread)))
+  claim @is_fresh or @seeds == old @seeds
+
+  // One pair's strength never makes another pair's solid.
+  claim every solid: Solid {
+    old @concentration(solid) >= habit(solid).to_thicken or @solid(solid) == old @solid(solid)
+  }
 
   @take_seeds(is_beside_fresh)
 
@@ -129,6 +142,7 @@ fn Cell.thicken(edit self, solid: Solid) {
   claim every salt: Salt { @held(salt) == old @held(salt) }
   claim (@solid(solid) > old @solid(solid))
     == (old @concentration(solid) >= habit(solid).to_thicken and old @solid(solid) < capacity)
+  claim every other: Solid { @concentration(other) <= old @concentration(other) }
 
   if @concentration(solid) < habit(solid).to_thicken { return }
   (dye, limpid) = (Int(solid.dye), Int(Salt.limpid))
@@ -138,6 +152,15 @@ fn Cell.thicken(edit self, solid: Solid) {
   @dissolved[dye] -= grains * solid.dye_parts
   @dissolved[limpid] -= grains * solid.limpid_parts
   @solids[Int(solid)] += grains
+
+  prove every other: Solid { @concentration(other) <= old @concentration(other) } by {
+    banding.less_is_weaker(
+      @dissolved[Int(other.dye)],
+      @dissolved[limpid],
+      old @dissolved[Int(other.dye)],
+      old @dissolved[Int(Salt.limpid)],
+    )
+  }
 }
 
 // A puddle soaks in slowly at first, and faster as the gel under it gets wet. A sudden flood would

@@ -44,3 +44,8 @@ test "a puddle soaks in to its last grain" {
   for _ in 0..50 { cell.react(false) }
   expect cell.dissolved == [0, 0, 50, 0, 0]
 }
+
+test "a pair's concentration is the product of its salts, up to four measures of each" {
+  cell = Cell { dissolved: [3000, 50_000, 0, 7, 25_000], puddle: [9000; 5] }
+  expect Solid.all.map(solid => cell.concentration(solid)) == [7500, 100_000, 0, 17]
+}

@@ -4,6 +4,7 @@
 // turns, so in the list of cells, each one's neighbors are 1, `row` and `row + 1` places to either
 // side.
 import gpu
+import ./banding { is_seeded_by_rule, is_thickened_by_rule }
 import ./cell { Cell }
 import ./conservation { inflow, total }
 import ./salts { Amount, Salt, Solid }
@@ -30,6 +31,15 @@ pub fn step(cells: [Cell], edit next: [Cell], row: Row) {
     if not cells[k].is_open { next[k] == cells[k] }
   }
 
+  // Bands start, spread and thicken just when they should, and no cell ever leaves one.
+  claim every k in 0..cells.size {
+    if cells[k].is_open {
+      next[k].is_open
+        and is_seeded_by_rule(cells, k, row, next[k])
+        and is_thickened_by_rule(cells, k, row, next[k])
+    }
+  }
+
   gpu.each_index(cells.size, k => { next[k] = stepped(cells, k, row) })
 
   prove every salt: Salt { total(next, salt) == total(cells, salt) } by {
@@ -45,11 +55,29 @@ pub fn stepped(cells: [Cell], k: Size, row: Row) -> Cell {
 
   claim every solid: Solid { result.solid(solid) >= cells[k].solid(solid) }
   claim if not cells[k].is_open { result == cells[k] }
+  claim result.is_open == cells[k].is_open
+  claim if cells[k].is_open { is_seeded_by_rule(cells, k, row, result) }
+  claim if cells[k].is_open { is_thickened_by_rule(cells, k, row, result) }
 
   if not cells[k].is_open { return cells[k] }
   var cell = after_seeping(cells, k, row)
-  cell.react(is_beside_fresh: neighbors(cells, k, row).any(other => other.is_fresh))
+  cell.react(is_beside_fresh: has_fresh_neighbor(cells, k, row))
+  prove is_seeded_by_rule(cells, k, row, cell) by { cases cells[k].seeds == 0 }
+  prove every solid: Solid {
+    banding.can_thicken(cells, k, row, solid) or cell.solid(solid) == cells[k].solid(solid)
+  } by {
+    cases solid
+  }
+
   cell
+}
+
+// A cell that stands in for a closed neighbor counts itself, but if it's fresh it has its seeds.
+fn has_fresh_neighbor(cells: [Cell], k: Size, row: Row) -> Bool {
+  require k < cells.size
+  claim if cells[k].seeds == 0 { result == banding.is_beside_fresh(cells, k, row) }
+
+  neighbors(cells, k, row).any(other => other.is_fresh)
 }
 
 fn after_seeping(cells: [Cell], k: Size, row: Row) -> Cell {
@@ -58,7 +86,10 @@ fn after_seeping(cells: [Cell], k: Size, row: Row) -> Cell {
     result.held(salt) == cells[k].held(salt) + inflow(cells, k, row, salt)
   }
 
-  claim result.solids == cells[k].solids
+  claim result == Cell { ..cells[k], dissolved: result.dissolved }
+  claim every solid: Solid {
+    result.concentration(solid) == banding.concentration(cells, k, row, solid)
+  }
 
   dissolved = [
     seeped(cells, k, row, :rubine),
@@ -90,6 +121,10 @@ fn seeped(cells: [Cell], k: Size, row: Row, salt: Salt) -> Amount {
 // How much seeps from one cell to another, which is negative if it goes the other way. Division
 // rounds toward zero, so the two cells agree on it to the grain.
 pub fn trade(from: Cell, to: Cell, salt: Salt) -> i32 {
+  // It only seeps toward the cell that has less, and does so unless the two are nearly level.
+  spec excess = from.dissolved[Int(salt)] - to.dissolved[Int(salt)]
+  claim (result > 0) == (excess >= salt.drag) and (result < 0) == (excess <= -salt.drag)
+
   (from.dissolved[Int(salt)] - to.dissolved[Int(salt)]) / salt.drag
 }
 
