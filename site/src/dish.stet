@@ -1,10 +1,13 @@
 // A dish of gel, which is kept on the GPU, and what a pattern maker can do to it.
 import gpu
 import shading { Vec2, noise, smoothstep, vec2 }
+import ./banding { is_seeded_by_rule, is_thickened_by_rule }
 import ./cell { Cell }
+import ./conservation { inflow, total }
 import ./form { Form, Line }
+import ./handling { Dose, is_only_poured_on, is_only_reshaped }
 import ./lattice { cell_count, place_of }
-import ./salts { Amount, Salt, capacity, measure }
+import ./salts { Amount, Salt, Solid, capacity, measure }
 import ./seepage
 
 pub const drop_radius: F32 = 12
@@ -21,6 +24,17 @@ pub type Dish {
   spare: gpu.Buffer<Cell>,
   pub readonly form: Form,
   pub readonly steps: Int = 0,
+}
+  claim @cells.size == cell_count and @spare.size == cell_count
+  // Nothing that's done to a dish moves a solid, including whatever is added here later.
+  claim every method { keeps_bands(old @cells.items(), @cells.items()) }
+
+// No cell has less of any solid than it had, and none has left its band.
+pub spec fn keeps_bands(before: [Cell], after: [Cell]) -> Bool {
+  after.size == before.size and every k in 0..before.size {
+    (before[k].seeds == 0 or after[k].seeds == before[k].seeds)
+      and every solid: Solid { after[k].solid(solid) >= before[k].solid(solid) }
+  }
 }
 
 // The gel is steeped a little unevenly, which makes its rings wander as an agate's do.
@@ -41,12 +55,45 @@ pub fn Dish.new(outline: [Vec2], seed: Int) -> Dish {
 fn grains(measures: F32) -> Amount { i32((measures * F32(measure)).to_int_clamped(0, capacity)) }
 
 pub fn Dish.step(edit self) {
+  // The cells that the page draws have taken one whole step, by the rules of `seepage.step`.
+  claim every salt: Salt {
+    total(@cells.items(), salt) == total(old @cells.items(), salt)
+  }
+
+  claim every k in 0..cell_count {
+    (before, after) = (old @cells.items(), @cells.items()[k])
+    if before[k].is_open {
+      after.is_open
+        and is_seeded_by_rule(before, k, lattice.row, after)
+        and is_thickened_by_rule(before, k, lattice.row, after)
+    } else {
+      after == before[k]
+    }
+  }
+
+  claim every k in 0..cell_count {
+    (before, after) = (old @cells.items(), @cells.items()[k])
+    every salt: Salt {
+      after.held(salt) == before[k].held(salt) + inflow(before, k, lattice.row, salt)
+    }
+  }
+
+  claim @steps == old @steps + 1
+
   @spare.edit_items((edit next) => seepage.step(@cells.items(), edit next, lattice.row))
   swap(edit @cells, edit @spare)
   @steps += 1
 }
 
 pub fn Dish.apply(edit self, mark: Mark) {
+  // A drop or a dip only adds its own salt, and a line only opens and closes cells.
+  claim match mark {
+    :drop(salt, _, _) | :dip(salt, _) => is_only_poured_on(old @cells.items(), @cells.items(), salt)
+    :line(_, _) => is_only_reshaped(old @cells.items(), @cells.items())
+  }
+
+  claim @steps == old @steps
+
   match mark {
     :drop(salt, center, measures) => @place_drop(salt, center, measures)
     :dip(salt, measures) => @dip_edge(salt, measures)
@@ -55,29 +102,35 @@ pub fn Dish.apply(edit self, mark: Mark) {
 }
 
 fn Dish.place_drop(edit self, salt: Salt, center: Vec2, measures: F32) {
-  @cells.each((k, edit cell) => {
-    distance = (place_of(k) - center).length()
-    pour(edit cell, salt, measures, cover: smoothstep(drop_radius, drop_radius / 2, distance))
+  doses = gpu.Buffer.filled_by(cell_count, k => {
+    dose(measures, cover: smoothstep(drop_radius, drop_radius / 2, (place_of(k) - center).length()))
   })
+
+  @pour(salt, doses)
 }
 
 // Bands then grow inward, and follow the outline.
 fn Dish.dip_edge(edit self, salt: Salt, measures: F32) {
-  @cells.each((k, edit cell) => {
-    pour(edit cell, salt, measures, cover: smoothstep(10, 0, @form.at(place_of(k)).depth))
+  doses = gpu.Buffer.filled_by(cell_count, k => {
+    dose(measures, cover: smoothstep(10, 0, @form.at(place_of(k)).depth))
   })
+
+  @pour(salt, doses)
 }
 
 // A little extra goes straight into the gel, so that the first solid shows at once.
-fn pour(edit cell: Cell, salt: Salt, measures: F32, cover: F32) {
-  if not cell.is_open { return }
-  cell.wet(salt, grains(measures * cover))
-  cell.steep(salt, grains(3 * cover))
+fn dose(measures: F32, cover: F32) -> Dose {
+  Dose { on_top: grains(measures * cover), within: grains(3 * cover) }
 }
 
-// A cell that's cut away or under a wire is only closed. It keeps all that's in it, and carries on
-// if it's opened again.
+fn Dish.pour(edit self, salt: Salt, doses: gpu.Buffer<Dose>) {
+  require doses.size == cell_count
+
+  @cells.edit_items((edit cells) => handling.pour(edit cells, salt, doses.items()))
+}
+
 fn Dish.reshape(edit self, kind: Line, path: [Vec2]) {
   @form.draw(kind, path)
-  @cells.each((k, edit cell) => { cell.is_open = @form.at(place_of(k)).is_open() })
+  are_open = gpu.Buffer.filled_by(cell_count, k => @form.at(place_of(k)).is_open())
+  @cells.edit_items((edit cells) => handling.set_open(edit cells, are_open.items()))
 }

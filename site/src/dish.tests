@@ -75,3 +75,27 @@ test "no line that's drawn through a band takes any salt or solid away" {
     expect dish.totals() == totals and dish.at(0, 0).solid(:tidespar) == solid
   }
 }
+
+test "a new dish has about a measure of limpid in each cell, and nothing else" {
+  dish = Dish(triangle, each(0, 7))
+  for cell in dish.cells.items() {
+    limpid = cell.dissolved[Int(Salt.limpid)]
+    expect 8500 <= limpid <= 11_500
+    expect cell == Cell { is_open: cell.is_open, dissolved: [0, 0, 0, 0, limpid] }
+  }
+}
+
+test "a wider outline or the tweezers bring closed gel back just as it was" {
+  var dish = Dish(triangle, 1)
+  dish.apply(:drop(:cerule, vec2(0, 0), 100))
+  dish.step()
+  before: List<Cell> = dish.cells.items()
+
+  kind = each(Line.outline, :cut, :wire)
+  path: List<Vec2> = [vec2(-50, 0), vec2(50, 0), vec2(0, 50)]
+  dish.apply(:line(kind, path))
+  expect dish.cells.items().any(cell => not cell.is_open and cell.solid(:tidespar) > 0)
+
+  dish.apply(if kind == :wire { :line(:lift_wire, path) } else { :line(:outline, triangle) })
+  expect dish.cells.items() == before
+}

@@ -21,6 +21,13 @@ pub fn step(cells: [Cell], edit next: [Cell], row: Row) {
   // No grain of any salt is made or lost.
   claim every salt: Salt { total(next, salt) == total(cells, salt) }
 
+  // Salt only moves by seeping between open neighbors.
+  claim every k in 0..cells.size {
+    every salt: Salt {
+      next[k].held(salt) == cells[k].held(salt) + inflow(cells, k, row, salt)
+    }
+  }
+
   // Solids never drift or dissolve.
   claim every k in 0..cells.size {
     every solid: Solid { next[k].solid(solid) >= cells[k].solid(solid) }

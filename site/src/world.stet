@@ -3,13 +3,15 @@ import browser
 import graphics { Frame, RenderPass, Texture }
 import shading { Camera2d, Vec2, abs, black, exp, saturate, sin, smoothstep, vec2 }
 import ./bench
+import ./conservation
 import ./cursor
 import ./design { Design }
-import ./dish { Dish, Mark }
+import ./dish { Dish, Mark, keeps_bands }
 import ./glow
 import ./hand { Hand, Tool }
 import ./lattice
 import ./lightbox
+import ./salts { Salt }
 import ./scan { Scan }
 
 const polishing_seconds = 1.8
@@ -23,6 +25,8 @@ pub type World {
   lamp: Vec2 = Vec2.zero(),
   seconds: F32 = 0,
 }
+  // Whatever the page does with a world, its solids stay where they are.
+  claim every method { keeps_bands(old @dish.cells.items(), @dish.cells.items()) }
 
 pub fn World.new(take design: Design, seed: Int) -> World {
   var world = World { dish: Dish(design.outline, seed), design }
@@ -31,6 +35,14 @@ pub fn World.new(take design: Design, seed: Int) -> World {
 }
 
 pub fn World.step(edit self) {
+  // Unless the design has a move to make, no salt comes or goes.
+  claim if every move in @design.moves { move.step != @dish.steps } {
+    every salt: Salt {
+      conservation.total(@dish.cells.items(), salt)
+        == conservation.total(old @dish.cells.items(), salt)
+    }
+  }
+
   @dish.step()
   @follow_design()
 }
