@@ -4,6 +4,7 @@ import gpu
 import graphics
 import shading { Vec2, vec2 }
 import widgets/toasts
+import ./assay { Assay }
 import ./keys
 import ./panel { Panel }
 import ./studio
@@ -110,6 +111,12 @@ view Stage() {
 }
 
 view Page() {
+  var is_assay = Window.address().ends_with("?assay")
+
+  if @is_assay { <Assay has_gpu={@has_gpu == true}/> } else { <Workshop/> }
+}
+
+view Workshop() {
   <main class="dark" on.keydown={keys.press(event)}>
     <Stage/>
     <Panel on.save={save_picture()}/>
