@@ -36,17 +36,18 @@ pub spec fn concentration(cells: [Cell], k: Size, row: Row, solid: Solid) -> Int
 
 spec fn is_fresh(cells: [Cell], k: Int) -> Bool { is_open(cells, k) and cells[k].is_fresh }
 
-pub spec fn is_beside_fresh(cells: [Cell], k: Size, row: Row) -> Bool {
-  is_fresh(cells, k - 1)
-    or is_fresh(cells, k + 1)
-    or is_fresh(cells, k - row)
-    or is_fresh(cells, k + row)
-    or is_fresh(cells, k - row - 1)
-    or is_fresh(cells, k + row + 1)
+spec fn is_old(cells: [Cell], k: Int) -> Bool {
+  is_open(cells, k) and cells[k].seeds > 0 and not cells[k].is_fresh
 }
 
-// Clear gel joins a band if some pair can start one, or can spread one that has just formed beside
-// it.
+// A band that has just formed is beside this cell, and no older one is.
+pub spec fn is_reached(cells: [Cell], k: Size, row: Row) -> Bool {
+  is_beside_fresh = is_fresh(cells, k - 1) or is_fresh(cells, k + 1) or is_fresh(cells, k - row) or is_fresh(cells, k + row) or is_fresh(cells, k - row - 1) or is_fresh(cells, k + row + 1)
+  is_beside_old = is_old(cells, k - 1) or is_old(cells, k + 1) or is_old(cells, k - row) or is_old(cells, k + row) or is_old(cells, k - row - 1) or is_old(cells, k + row + 1)
+  is_beside_fresh and not is_beside_old
+}
+
+// Clear gel joins a band if some pair can start one, or can spread one that has reached it.
 spec fn joins(cells: [Cell], k: Size, row: Row) -> Bool {
   require k < cells.size
 
@@ -55,7 +56,7 @@ spec fn joins(cells: [Cell], k: Size, row: Row) -> Bool {
     concentration(cells, k, row, solid) >= habit(solid).to_spread
   }
 
-  cells[k].seeds == 0 and (can_start or (can_spread and is_beside_fresh(cells, k, row)))
+  cells[k].seeds == 0 and (can_start or (can_spread and is_reached(cells, k, row)))
 }
 
 pub spec fn can_thicken(cells: [Cell], k: Size, row: Row, solid: Solid) -> Bool {

@@ -70,15 +70,13 @@ pub fn Cell.steep(edit self, salt: Salt, grains: Amount) {
 }
 
 // One step of all that happens within a cell.
-pub fn Cell.react(edit self, is_beside_fresh: Bool) {
+pub fn Cell.react(edit self, is_reached: Bool) {
   claim every salt: Salt { @held(salt) == old @held(salt) }
   claim every solid: Solid { @solid(solid) >= old @solid(solid) }
 
   // Clear gel stays clear below the concentration that starts a band, unless one spreads into it.
   spec is_weak = every solid: Solid { old @concentration(solid) < habit(solid).to_start }
-  claim if old @seeds == 0 and is_weak and not is_beside_fresh {
-    @seeds == 0 and @solids == old @solids
-  }
+  claim if old @seeds == 0 and is_weak and not is_reached { @seeds == 0 and @solids == old @solids }
 
   // From that concentration on a band does start, and a band that has room grows on much less.
   spec can_thicken = any solid: Solid {
@@ -88,9 +86,9 @@ pub fn Cell.react(edit self, is_beside_fresh: Bool) {
   claim is_weak or @seeds > 0
   claim (@solids != old @solids) == (@seeds > 0 and can_thicken)
 
-  // In between, it joins a band only if one has just formed beside it, and it never leaves one.
+  // In between, it joins a band only if a spreading one has reached it, and it never leaves one.
   spec can_spread = any solid: Solid { old @concentration(solid) >= habit(solid).to_spread }
-  claim @is_fresh == (old @seeds == 0 and (not is_weak or (is_beside_fresh and can_spread)))
+  claim @is_fresh == (old @seeds == 0 and (not is_weak or (is_reached and can_spread)))
   claim @is_fresh or @seeds == old @seeds
 
   // One pair's strength never makes another pair's solid.
@@ -98,7 +96,7 @@ pub fn Cell.react(edit self, is_beside_fresh: Bool) {
     old @concentration(solid) >= habit(solid).to_thicken or @solid(solid) == old @solid(solid)
   }
 
-  @take_seeds(is_beside_fresh)
+  @take_seeds(is_reached)
 
   // A loop over these would be too long to unroll, and would keep the cell out of a GPU's
   // registers.
@@ -115,26 +113,26 @@ pub fn Cell.react(edit self, is_beside_fresh: Bool) {
 // Only a fresh cell passes seeds on. So a new band races round the front, and has stopped spreading
 // by the time that it drains the gel. If old cells passed them on too, it would creep outward like
 // coral, and if none did, it would be a ring of dots.
-fn Cell.take_seeds(edit self, is_beside_fresh: Bool) {
+fn Cell.take_seeds(edit self, is_reached: Bool) {
   spec can_start = any solid: Solid { old @concentration(solid) >= habit(solid).to_start }
   spec can_spread = any solid: Solid { old @concentration(solid) >= habit(solid).to_spread }
-  claim @is_fresh == (old @seeds == 0 and (can_start or (is_beside_fresh and can_spread)))
+  claim @is_fresh == (old @seeds == 0 and (can_start or (is_reached and can_spread)))
   claim if @is_fresh { @seeds > 0 } else { @seeds == old @seeds }
 
   seeds = max(
-    max(@seeds_from(:emberstone, is_beside_fresh), @seeds_from(:honeyglass, is_beside_fresh)),
-    max(@seeds_from(:tidespar, is_beside_fresh), @seeds_from(:fernite, is_beside_fresh)),
+    max(@seeds_from(:emberstone, is_reached), @seeds_from(:honeyglass, is_reached)),
+    max(@seeds_from(:tidespar, is_reached), @seeds_from(:fernite, is_reached)),
   )
   @is_fresh = @seeds == 0 and seeds > 0
   if @is_fresh { @seeds = seeds }
 }
 
 // The seeds thin out toward a band's edges, which keeps those smooth.
-fn Cell.seeds_from(self, solid: Solid, is_beside_fresh: Bool) -> Seeds {
+fn Cell.seeds_from(self, solid: Solid, is_reached: Bool) -> Seeds {
   (to_start, to_spread) = (habit(solid).to_start, habit(solid).to_spread)
   concentration = @concentration(solid)
   if concentration >= to_start { return most_seeds }
-  if concentration < to_spread or not is_beside_fresh { return 0 }
+  if concentration < to_spread or not is_reached { return 0 }
   1 + (concentration - to_spread) * (most_seeds - 1) / (to_start - to_spread)
 }
 

@@ -6,8 +6,8 @@ fn steeped(dye: Salt, amount: Amount) -> Cell {
   cell
 }
 
-fn grown(take cell: Cell, solid: Solid, is_beside_fresh: Bool = false) -> Int {
-  cell.react(is_beside_fresh)
+fn grown(take cell: Cell, solid: Solid, is_reached: Bool = false) -> Int {
+  cell.react(is_reached)
   cell.solid(solid)
 }
 
@@ -19,10 +19,10 @@ test "a band starts at its threshold, and not a grain below it" (solid: Solid) {
 test "a mixture too weak to start a band still spreads one, and thickens one" (solid: Solid) {
   weak = steeped(solid.dye, habit(solid).to_spread)
   expect grown(weak, solid) == 0
-  expect grown(weak, solid, is_beside_fresh: true) > 0
+  expect grown(weak, solid, is_reached: true) > 0
 
   weaker = steeped(solid.dye, habit(solid).to_thicken)
-  expect grown(weaker, solid, is_beside_fresh: true) == 0
+  expect grown(weaker, solid, is_reached: true) == 0
   expect grown(Cell { ..weaker, seeds: 1 }, solid) > 0
 }
 

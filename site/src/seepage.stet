@@ -68,7 +68,7 @@ pub fn stepped(cells: [Cell], k: Size, row: Row) -> Cell {
 
   if not cells[k].is_open { return cells[k] }
   var cell = after_seeping(cells, k, row)
-  cell.react(is_beside_fresh: has_fresh_neighbor(cells, k, row))
+  cell.react(is_reached(cells, k, row))
   prove is_seeded_by_rule(cells, k, row, cell) by { cases cells[k].seeds == 0 }
   prove every solid: Solid {
     banding.can_thicken(cells, k, row, solid) or cell.solid(solid) == cells[k].solid(solid)
@@ -79,12 +79,14 @@ pub fn stepped(cells: [Cell], k: Size, row: Row) -> Cell {
   cell
 }
 
-// A cell that stands in for a closed neighbor counts itself, but if it's fresh it has its seeds.
-fn has_fresh_neighbor(cells: [Cell], k: Size, row: Row) -> Bool {
+// Whether a spreading band has reached this clear cell. It stops short of any older band, or the
+// rings near a drop would run together into one rippled mass.
+fn is_reached(cells: [Cell], k: Size, row: Row) -> Bool {
   require k < cells.size
-  claim if cells[k].seeds == 0 { result == banding.is_beside_fresh(cells, k, row) }
+  claim if cells[k].seeds == 0 { result == banding.is_reached(cells, k, row) }
 
-  neighbors(cells, k, row).any(other => other.is_fresh)
+  around = neighbors(cells, k, row)
+  around.any(other => other.is_fresh) and around.all(other => other.is_fresh or other.seeds == 0)
 }
 
 fn after_seeping(cells: [Cell], k: Size, row: Row) -> Cell {

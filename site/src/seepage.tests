@@ -30,6 +30,27 @@ fn bands(cells: [Cell], solid: Solid) -> List<Int> {
   peaks
 }
 
+// The cells that pass a test, in groups that touch one another and no other group.
+pub fn pieces(cells: [Cell], row: Row, belongs: fn(Cell) -> Bool) -> List<List<Size>> {
+  var is_left = cells.map(cell => belongs(cell)), found = List<List<Size>>()
+  for first in 0..cells.size {
+    if not is_left[first] { continue }
+    var piece = List<Size>(), waiting: List<Int> = [first]
+    while waiting.pop() is some(k) {
+      if is_left.get(k) != true { continue }
+      is_left[k] = false
+      piece.push(k)
+      waiting.extend([k - 1, k + 1, k - row, k + row, k - row - 1, k + row + 1])
+    }
+
+    found.push(piece)
+  }
+
+  found
+}
+
+pub fn has_solid(cell: Cell) -> Bool { cell.solids != [0, 0, 0, 0] }
+
 test "a salt seeps equally into six neighbors" {
   var cells = List.filled(30, Cell { is_open: true })
   cells[14].dissolved[Int(Salt.cerule)] = 705
@@ -40,9 +61,16 @@ test "a salt seeps equally into six neighbors" {
 test "each dye leaves separate bands down a tube, which get farther apart" {
   set_time_limit(3m)
   solid = Solid.all[each(0..4)]
-  found = bands(run(tube(solid.dye), 2, 5000), solid)
+  cells = run(tube(solid.dye), 2, 5000)
+  found = bands(cells, solid)
   expect found.size >= 5
   expect found[found.size - 1] - found[found.size - 2] > found[1] - found[0]
+
+  // The flood at the top is strong enough to start a band in any cell, so it leaves one mass. Below
+  // that, clear gel lies between each peak and the next.
+  separate = pieces(cells, 2, has_solid)
+  expect separate.size >= 6 and separate[0].all(k => k < 22 * 5)
+  for piece in separate[1..] { expect found.count(pair => piece.has(pair * 5)) == 1 }
 }
 
 test "a band drains the gel ahead of it" {
@@ -70,4 +98,13 @@ test "a fresh band spreads to its six neighbors in gel too weak to start one, an
   grown = List.filled_by(30, k => Int(k)).filter(k => after[k].solid(:emberstone) > 0)
   expected: List<Int> = if is_fresh { [8, 9, 13, 14, 15, 19, 20] } else { [14] }
   expect grown == expected
+}
+
+test "a spreading band stops a cell short of an older one" {
+  var cells = List.filled(30, Cell { is_open: true, dissolved: [4000, 0, 0, 0, measure] })
+  cells[14] = Cell { ..cells[14], seeds: 1, is_fresh: true }
+  cells[16].seeds = 1
+  after = run(cells, 5, 1)
+  expect has_solid(after[13]) and not has_solid(after[15])
+  expect pieces(run(cells, 5, 10), 5, has_solid).map(piece => Int(piece.size)) == [23, 1]
 }
