@@ -1,3 +1,6 @@
+import math
+import ./shapes
+
 const triangle = [vec2(-200, -100), vec2(200, -100), vec2(0, 150)]
 
 fn Dish.at(self, x: F32, y: F32) -> Cell { @cells.items()[lattice.cell_at(vec2(x, y))] }
@@ -98,4 +101,40 @@ test "a wider outline or the tweezers bring closed gel back just as it was" {
 
   dish.apply(if kind == :wire { :line(:lift_wire, path) } else { :line(:outline, triangle) })
   expect dish.cells.items() == before
+}
+
+pub fn round_dish(radius: F32, seed: Int = 1) -> Dish {
+  Dish(shapes.trace_curve(24, t => shading.direction(t * math.tau) * radius), seed)
+}
+
+// Rings take thousands of steps, which is too many for a test to give the whole sheet. So this
+// copies out a patch from the middle, which has to hold all of the open gel, and steps just that.
+pub fn hurry(edit dish: Dish, steps: Int, reach: Int = 72) {
+  (side, middle) = (2 * reach + 1, lattice.cell_at(Vec2.zero()))
+  sources =
+    List.filled_by(side * side, k => middle + (k % side - reach) + (k / side - reach) * lattice.row)
+  var patch = sources.map(source => dish.cells.items()[source])
+  expect patch.count(cell => cell.is_open) == dish.cells.items().count(cell => cell.is_open)
+
+  var next = copy patch
+  for _ in 0..steps {
+    seepage.step(patch, edit next, side)
+    swap(edit patch, edit next)
+  }
+
+  dish.cells.edit_items((edit cells) => {
+    for k, source in sources { cells[source] = patch[k] }
+  })
+}
+
+test "hurrying a dish gives the same cells as stepping it" {
+  var hurried = round_dish(60), stepped = round_dish(60)
+  for mark in [Mark.dip(:aurel, 50), :drop(:rubine, vec2(30, -20), 400)] {
+    hurried.apply(mark)
+    stepped.apply(mark)
+  }
+
+  hurry(edit hurried, 5)
+  for _ in 0..5 { stepped.step() }
+  expect hurried.cells.items() == stepped.cells.items()
 }
