@@ -1,0 +1,96 @@
+// A step is proved to move salt only between open neighbors. So a barrier is tight if it parts the
+// open cells into pieces that don't touch.
+import math { tau }
+import shading { Vec2, direction, random, sin, vec2 }
+import ./dish { Dish }
+import ./hand { Grip, Hand, Tool }
+import ./lattice { place_of }
+import ./seepage { pieces }
+import ./shapes { trace_curve }
+
+const whole_sheet = [vec2(-900, -900), vec2(900, -900), vec2(900, 900), vec2(-900, 900)]
+
+fn drag(edit dish: Dish, tool: Tool, path: [Vec2]) {
+  grip = Grip { tool, salt: :rubine, measures: 1600 }
+  var hand = Hand()
+  if hand.press(path[0], grip) is some(mark) { dish.apply(mark) }
+  for place in path[1..] {
+    if hand.move(place, grip) is some(mark) { dish.apply(mark) }
+  }
+
+  if hand.release(grip) is some(mark) { dish.apply(mark) }
+}
+
+fn can_seep(dish: Dish, from: Vec2, to: Vec2) -> Bool {
+  (start, end) = (lattice.cell_at(from), lattice.cell_at(to))
+  expect dish.cells.items()[start].is_open and dish.cells.items()[end].is_open
+  pieces(dish.cells.items(), lattice.row, cell => cell.is_open)
+    .any(piece => piece.has(start) and piece.has(end))
+}
+
+fn somewhere(seed: Int) -> Vec2 {
+  (vec2(random(seed), random(seed + 1000)) - 0.5) * vec2(440, 320)
+}
+
+// A lumpy loop, drawn by a shaky hand whose moves are shorter than a tool's stride.
+fn shaky_loop(center: Vec2, seed: Int) -> List<Vec2> {
+  var path =
+    trace_curve(60, t => center + direction(t * tau) * (18 + 5 * sin((t * 3 + random(seed)) * tau)))
+  for k in 1..60 { path[k] += direction(random(seed * 60 + k) * tau) }
+  path
+}
+
+test "a curved wire or cut that's made by hand has no gaps, anywhere on the sheet" {
+  set_time_limit(10m)
+  (tool, seed) = (each(Tool.wire, :knife), each(0..6))
+  var dish = Dish(whole_sheet, 1)
+  (center, outside) = (somewhere(seed), somewhere(seed) + vec2(32, 0))
+  path = shaky_loop(center, seed)
+  drag(edit dish, tool, path[..50])
+  expect can_seep(dish, center, outside)
+  drag(edit dish, tool, path[49..])
+  expect not can_seep(dish, center, outside)
+}
+
+test "a gate lets salt through until it's wired shut again, at any slant" {
+  set_time_limit(10m)
+  seed = each(0..12)
+  (gate, along) = (somewhere(seed), direction(F32(seed) * tau / 24))
+  across = vec2(-along.y, along.x)
+  (left, right) = (gate + across * 20, gate - across * 20)
+  var dish = Dish(whole_sheet, 1)
+  drag(edit dish, :wire, [gate - along * 700, gate + along * 700])
+  expect not can_seep(dish, left, right)
+  drag(edit dish, :tweezers, [gate])
+  expect can_seep(dish, left, right)
+
+  // The new wire only just reaches the old one's ends, and is a little askew.
+  drag(edit dish, :wire, [gate - along * 9 + across, gate + along * 9 - across])
+  expect not can_seep(dish, left, right)
+}
+
+test "a cut right across the gel parts it, and the tweezers don't mend it" {
+  set_time_limit(10m)
+  seed = each(0..12)
+  (middle, along) = (somewhere(seed), direction(F32(seed) * tau / 24))
+  across = vec2(-along.y, along.x) * 6
+  var dish = Dish(whole_sheet, 1)
+  drag(edit dish, :knife, [middle - along * 700, middle + along * 700])
+  drag(edit dish, :tweezers, [middle])
+  expect not can_seep(dish, middle + across, middle - across)
+}
+
+// In the list of cells, the end of one row is beside the start of the next.
+test "every open cell's neighbors are really beside it, all round the sheet's edge" {
+  var dish = Dish(whole_sheet, 1)
+  corners = [vec2(-260, -200), vec2(260, -200), vec2(260, 200), vec2(-260, 200), vec2(-260, -200)]
+  if each(false, true) { drag(edit dish, :tweezers, corners) }
+  expect dish.cells.items().count(cell => cell.is_open) > 230_000
+  for k, cell in dish.cells.items() {
+    if not cell.is_open { continue }
+    for apart in [1, lattice.row, lattice.row + 1] {
+      expect (place_of(k + apart) - place_of(k)).length() < 1.01
+      expect (place_of(k - apart) - place_of(k)).length() < 1.01
+    }
+  }
+}
