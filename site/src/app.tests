@@ -186,6 +186,23 @@ test "a dish that the person has worked on is never taken away" {
   expect chosen_pattern(tab) == ["Agate"] and tab.is_visible("Back to the bench")
 }
 
+// The Ammonite's second drop is due at hour 2.
+test "a design goes on making its moves after the person has taken over" {
+  set_time_limit(10m)
+  tab = open_studio("Ammonite")
+  drag(tab, "Aurel", [(-140.0, 60.0)])
+  redraw(tab)
+  expect not tab.is_checked("Finish each dish and go on")
+  expect is_gold(color(tab, -139.0, 62.0)) and is_gel(color(tab, 110.0, -60.0))
+
+  tab.click("Fast")
+  wait(600ms)
+  tab.click("Pause")
+  redraw(tab)
+  expect tab.texts(css(".age")) == ["Day 1, hour 2"]
+  expect is_gold(color(tab, -139.0, 62.0)) and is_blue(color(tab, 110.0, -60.0))
+}
+
 // Blank gel has no design to follow, so it counts as finished from the start.
 test "a finished dish is polished only if the book is to go on" {
   set_time_limit(5m)

@@ -94,3 +94,24 @@ test "every open cell's neighbors are really beside it, all round the sheet's ed
     }
   }
 }
+
+fn rubine_to_each_side(dish: Dish) -> (Int, Int) {
+  var left = 0, right = 0
+  for k, cell in dish.cells.items() {
+    if place_of(k).x < 0 { left += cell.held(:rubine) } else { right += cell.held(:rubine) }
+  }
+
+  (left, right)
+}
+
+test "a drop that overlaps a wire wets both sides, and each side keeps what fell on it" {
+  distance: F32 = each(5, 12)
+  var dish = Dish(whole_sheet, 1)
+  drag(edit dish, :wire, [vec2(0, -300), vec2(0, 300)])
+  drag(edit dish, :dropper, [vec2(-distance, 0)])
+  (near, far) = rubine_to_each_side(dish)
+  expect near > far and (far > 0) == (distance == 5)
+
+  for _ in 0..5 { dish.step() }
+  expect rubine_to_each_side(dish) == (near, far)
+}

@@ -14,3 +14,13 @@ test "every design fits the sheet, and its drops land on gel before it's finishe
     }
   }
 }
+
+test "no design's drop overlaps one of its wires" (pattern: Pattern, seed: u16) {
+  moves = pattern.design(seed).moves
+  for move in moves {
+    :drop(_, center, _) = move.mark else continue
+    for other in moves {
+      if other.mark is :line(_, path) { expect shapes.distance_to_path(path, center) > drop_radius }
+    }
+  }
+}
