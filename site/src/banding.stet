@@ -59,7 +59,7 @@ spec fn joins(cells: [Cell], k: Size, row: Row) -> Bool {
   cells[k].seeds == 0 and (can_start or (can_spread and is_reached(cells, k, row)))
 }
 
-pub spec fn can_thicken(cells: [Cell], k: Size, row: Row, solid: Solid) -> Bool {
+spec fn can_thicken(cells: [Cell], k: Size, row: Row, solid: Solid) -> Bool {
   require k < cells.size
 
   concentration(cells, k, row, solid) >= habit(solid).to_thicken

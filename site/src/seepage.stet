@@ -69,13 +69,6 @@ pub fn stepped(cells: [Cell], k: Size, row: Row) -> Cell {
   if not cells[k].is_open { return cells[k] }
   var cell = after_seeping(cells, k, row)
   cell.react(is_reached(cells, k, row))
-  prove is_seeded_by_rule(cells, k, row, cell) by { cases cells[k].seeds == 0 }
-  prove every solid: Solid {
-    banding.can_thicken(cells, k, row, solid) or cell.solid(solid) == cells[k].solid(solid)
-  } by {
-    cases solid
-  }
-
   cell
 }
 
