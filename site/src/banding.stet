@@ -42,8 +42,18 @@ spec fn is_old(cells: [Cell], k: Int) -> Bool {
 
 // A band that has just formed is beside this cell, and no older one is.
 pub spec fn is_reached(cells: [Cell], k: Size, row: Row) -> Bool {
-  is_beside_fresh = is_fresh(cells, k - 1) or is_fresh(cells, k + 1) or is_fresh(cells, k - row) or is_fresh(cells, k + row) or is_fresh(cells, k - row - 1) or is_fresh(cells, k + row + 1)
-  is_beside_old = is_old(cells, k - 1) or is_old(cells, k + 1) or is_old(cells, k - row) or is_old(cells, k + row) or is_old(cells, k - row - 1) or is_old(cells, k + row + 1)
+  is_beside_fresh = is_fresh(cells, k - 1)
+    or is_fresh(cells, k + 1)
+    or is_fresh(cells, k - row)
+    or is_fresh(cells, k + row)
+    or is_fresh(cells, k - row - 1)
+    or is_fresh(cells, k + row + 1)
+  is_beside_old = is_old(cells, k - 1)
+    or is_old(cells, k + 1)
+    or is_old(cells, k - row)
+    or is_old(cells, k + row)
+    or is_old(cells, k - row - 1)
+    or is_old(cells, k + row + 1)
   is_beside_fresh and not is_beside_old
 }
 

@@ -50,6 +50,11 @@ pub fn World.step(edit self) {
 pub fn World.apply(edit self, mark: Mark) { @dish.apply(mark) }
 
 fn World.follow_design(edit self) {
+  claim @dish.steps == old @dish.steps
+  claim if every move in @design.moves { move.step != @dish.steps } {
+    identical(@dish.cells.items(), old @dish.cells.items())
+  }
+
   for move in @design.moves {
     if move.step == @dish.steps { @dish.apply(move.mark) }
   }
