@@ -115,3 +115,18 @@ test "a drop that overlaps a wire wets both sides, and each side keeps what fell
   for _ in 0..5 { dish.step() }
   expect rubine_to_each_side(dish) == (near, far)
 }
+
+// It goes round more than once, and ends inside where it began, as a hand's loop often does.
+fn overshot_loop(turns: F32) -> List<Vec2> {
+  trace_curve(90, t => direction(t * turns * tau) * (170 - 45 * t))
+}
+
+test "a loop that overlaps itself leaves no edge inside the gel for a dip to wet" {
+  var dish = Dish(whole_sheet, 1)
+  path = overshot_loop(1.2)
+  drag(edit dish, :outline, path)
+  dish.apply(:dip(:rubine, 10))
+  (at_rim, at_end) = (lattice.cell_at(path[10] * 0.98), lattice.cell_at(path[85]))
+  expect dish.cells.items()[at_rim].held(:rubine) > 0
+  expect dish.cells.items()[at_end].is_open and dish.cells.items()[at_end].held(:rubine) == 0
+}
