@@ -4,7 +4,7 @@ import gpu
 import graphics { Grid }
 import shading { Vec2, vec2 }
 import ./lattice
-import ./shapes { depth_inside, distance_to_path, far }
+import ./shapes { depth_inside, distance_to_path, far, rim_of }
 
 // A wire is well over a cell wide, so that no two neighbors lie on opposite sides of it.
 pub const wire_radius: F32 = 1.2
@@ -28,11 +28,14 @@ pub fn Form.new() -> Form {
 
 pub fn Form.draw(edit self, kind: Line, path: [Vec2]) {
   points = gpu.Buffer.of(path)
+  rim = gpu.Buffer.of(if kind == :outline { rim_of(path) } else { [] })
   @ground.update((x, y, edit ground) => {
     place = vec2(F32(x), F32(y)) + 0.5 - lattice.size / 2
     distance = distance_to_path(points.items(), place)
     match kind {
-      :outline => ground.depth = min(depth_inside(points.items(), place), depth_in_sheet(place))
+      :outline => {
+        ground.depth = min(depth_inside(points.items(), rim.items(), place), depth_in_sheet(place))
+      }
       :cut => ground.depth = min(ground.depth, distance - knife_radius)
       :wire => ground.to_wire = min(ground.to_wire, distance)
       :lift_wire => ground.to_wire = max(ground.to_wire, (tweezers_radius - distance) * 3)

@@ -1,5 +1,5 @@
-import math { pi, tau }
-import shading { direction, random }
+import math { pi }
+import shading { random }
 
 // Adds up the angle that the outline turns through, as it's seen from the place.
 fn is_wound_round(outline: [Vec2], place: Vec2) -> Bool {
@@ -12,12 +12,19 @@ fn is_wound_round(outline: [Vec2], place: Vec2) -> Bool {
   angle.abs() > pi
 }
 
-// Whether a circle round the place has some part on the other side of the gel's edge.
-fn meets_edge(outline: [Vec2], place: Vec2, radius: F32) -> Bool {
-  is_inside = is_wound_round(outline, place)
-  List
-    .filled_by(2000, k => place + direction((F32(k) + 0.3) * tau / 2000) * radius)
-    .any(other => is_wound_round(outline, other) != is_inside)
+// Places that lie close together, a hair to either side of each stroke.
+fn places_beside(outline: [Vec2]) -> List<Vec2> {
+  var found = List<Vec2>()
+  for k, from in outline {
+    span = outline[(k + 1) % outline.size] - from
+    if span == Vec2.zero() { continue }
+    aside = vec2(-span.y, span.x).normalize_or_zero() * 0.002
+    for n in 0..1000 {
+      found.extend([aside, -aside].map(offset => from + span * ((F32(n) + 0.37) / 1000) + offset))
+    }
+  }
+
+  found
 }
 
 fn somewhere(seed: Int) -> Vec2 { (vec2(random(seed), random(seed + 100_000)) - 0.5) * 200 }
@@ -30,15 +37,15 @@ test "however a loop crosses or retraces itself, a place's depth is how far it i
   outline = List.filled_by(9, k => (somewhere(seed * 100 + k) / grid).map(shading.round) * grid)
   var form = Form()
   form.draw(:outline, outline)
+  beside = places_beside(outline).map(place => (place, is_wound_round(outline, place)))
   for k in 10..40 {
     place = somewhere(seed * 100 + k)
-    depth = form.at(place).depth
-    if depth.abs() > 1 {
-      expect (depth > 0) == is_wound_round(outline, place)
-      expect not meets_edge(outline, place, depth.abs() - 0.75)
+    is_inside = is_wound_round(outline, place)
+    var to_edge = far
+    for (other, is_other_inside) in beside {
+      if is_other_inside != is_inside { to_edge = min(to_edge, (other - place).length()) }
     }
 
-    expect meets_edge(outline, place, depth.abs() + 0.75)
-      or meets_edge(outline, place, depth.abs() + 2)
+    expect (form.at(place).depth - (if is_inside { to_edge } else { -to_edge })).abs() < 0.75
   }
 }

@@ -1,5 +1,5 @@
 import shading { vec2 }
-import ./shapes { depth_inside }
+import ./shapes { depth }
 
 fn drag(tool: Tool, path: [Vec2]) -> List<Mark> {
   grip = Grip { tool, salt: :aurel, measures: 7 }
@@ -27,7 +27,7 @@ test "a wire runs without a break from the press to the release" {
 test "an outline is cut when it's let go" {
   marks = drag(:outline, [vec2(0, 0), vec2(80, 0), vec2(80, 80), vec2(0, 80)])
   [:line(:outline, outline)] = marks else panic("there should be one outline")
-  expect depth_inside(outline, vec2(40, 40)) > 30 and depth_inside(outline, vec2(90, 40)) < 0
+  expect depth(outline, vec2(40, 40)) > 30 and depth(outline, vec2(90, 40)) < 0
 }
 
 test "a click or a straight line isn't an outline, so a slip doesn't clear the dish" {

@@ -10,7 +10,7 @@ test "every design fits the sheet, and its drops land on gel before it's finishe
   for move in design.moves {
     expect 0 <= move.step < design.steps
     if move.mark is :drop(_, center, _) {
-      expect shapes.depth_inside(design.outline, center) > drop_radius
+      expect shapes.depth(design.outline, center) > drop_radius
     }
   }
 }

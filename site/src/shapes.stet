@@ -1,5 +1,5 @@
 // Strokes and outlines, and how far a place is from them.
-import shading { Vec2, saturate }
+import shading { Vec2, saturate, vec2 }
 
 // This is farther than anything on the sheet.
 pub const far: F32 = 1000
@@ -24,20 +24,57 @@ pub fn distance_to_path(path: [Vec2], place: Vec2) -> F32 {
   nearest
 }
 
-// How far inside a closed outline a place is, which is negative outside it. A hand-drawn loop often
-// overlaps itself, so whatever it winds round at all counts as inside.
-pub fn depth_inside(outline: [Vec2], place: Vec2) -> F32 {
-  var nearest = far, turns: F32 = 0
-  var from = outline.last() else return -far
+// A hand-drawn loop often overlaps itself, so whatever it winds round at all counts as inside.
+fn is_inside(outline: [Vec2], place: Vec2) -> Bool {
+  var turns: F32 = 0
+  var from = outline.last() else return false
   for to in outline {
-    nearest = min(nearest, Stroke { from, to }.distance_to(place))
     side = (to - from).cross(place - from)
     if from.y <= place.y < to.y and side > 0 { turns += 1 }
     if to.y <= place.y < from.y and side < 0 { turns -= 1 }
     from = to
   }
 
-  if turns == 0 { -nearest } else { nearest }
+  turns != 0
+}
+
+// The parts of a closed outline that have its inside on just one side. Where it overlaps itself,
+// the rest runs through the middle of the gel.
+pub fn rim_of(outline: [Vec2]) -> List<Stroke> {
+  strokes = List.filled_by(outline.size, k => Stroke {
+    from: outline[k],
+    to: outline[(k + 1) % outline.size],
+  })
+
+  strokes.flat_map(stroke => stroke.split_by(strokes)).filter(part => {
+    (middle, span) = (part.at(0.5), part.to - part.from)
+    aside = vec2(-span.y, span.x).normalize_or_zero() * 0.01
+    is_inside(outline, middle + aside) != is_inside(outline, middle - aside)
+  })
+}
+
+fn Stroke.at(self, along: F32) -> Vec2 { @from.mix(@to, along) }
+
+// The stroke in parts, which end wherever another crosses or touches it.
+fn Stroke.split_by(self, others: [Stroke]) -> List<Stroke> {
+  span = @to - @from
+  var ends: List<F32> = [0, 1]
+  for other in others {
+    (before, after) = (span.cross(other.from - @from), span.cross(other.to - @from))
+    if before * after > 0 or before == after { continue }
+    along = (other.at(before / (before - after)) - @from).dot(span) / span.length_squared()
+    if 0.0001 < along < 0.9999 { ends.push(along) }
+  }
+
+  ends.sort_with((a, b) => a < b)
+  List.filled_by(ends.size - 1, k => Stroke { from: @at(ends[k]), to: @at(ends[k + 1]) })
+}
+
+// How far inside a closed outline a place is, which is negative outside it. `rim` is its `rim_of`.
+pub fn depth_inside(outline: [Vec2], rim: [Stroke], place: Vec2) -> F32 {
+  var nearest = far
+  for stroke in rim { nearest = min(nearest, stroke.distance_to(place)) }
+  if is_inside(outline, place) { nearest } else { -nearest }
 }
 
 // Points along a curve, as t goes from 0.0 to 1.0.
