@@ -1,3 +1,4 @@
+import math
 import shading { vec2 }
 import ./shapes { depth }
 
@@ -33,4 +34,14 @@ test "an outline is cut when it's let go" {
 test "a click or a straight line isn't an outline, so a slip doesn't clear the dish" {
   expect drag(:outline, [vec2(5, 5)]).is_empty()
   expect drag(:outline, [vec2(0, 0), vec2(100, 108), vec2(200, 200)]).is_empty()
+}
+
+test "a long strip is an outline, even if it's begun at its tip" {
+  strip = shapes.trace_curve(100, t => shading.direction(t * math.tau) * vec2(200, 22))
+  expect drag(:outline, strip).size == 1
+}
+
+test "a bent line that's retraced, or a loop beside the sheet, doesn't clear the dish" {
+  expect drag(:outline, [vec2(0, 0), vec2(100, 0), vec2(100, 100), vec2(100, 0)]).is_empty()
+  expect drag(:outline, [vec2(262, 0), vec2(305, 0), vec2(305, 80), vec2(262, 80)]).is_empty()
 }
