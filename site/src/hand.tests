@@ -45,3 +45,36 @@ test "a bent line that's retraced, or a loop beside the sheet, doesn't clear the
   expect drag(:outline, [vec2(0, 0), vec2(100, 0), vec2(100, 100), vec2(100, 0)]).is_empty()
   expect drag(:outline, [vec2(262, 0), vec2(305, 0), vec2(305, 80), vec2(262, 80)]).is_empty()
 }
+
+test "a loop 30 wide is an outline and one 20 wide is a slip, however it lies and wherever it's begun" (
+  length: u8,
+  slant: u8,
+  start: u8,
+  is_wide: Bool,
+) {
+  radii = vec2(30 + F32(length) / 2, if is_wide { 15 } else { 10 })
+  path = shapes.trace_curve(200, t => {
+    (shading.direction((t + F32(start) / 256) * math.tau) * radii).rotate(
+      shading.direction(F32(slant))
+    )
+  })
+
+  expect drag(:outline, path).size == if is_wide { 1 } else { 0 }
+}
+
+test "whatever is drawn, on the sheet or off it, an outline leaves some gel" {
+  set_time_limit(5m)
+  seed = each(0..40)
+  corners = List.filled_by(3, k => {
+    (vec2(shading.random(seed * 9 + k), shading.random(seed * 9 + k + 4)) - 0.5) * 100
+      + shading.direction(F32(seed)) * vec2(300, 240)
+  })
+
+  for mark in drag(
+    :outline,
+    if each(true, false) { corners } else { corners + corners.reversed() },
+  ) {
+    :line(:outline, outline) = mark else panic("it should be an outline")
+    expect dish.Dish(outline, 1).cells.items().any(cell => cell.is_open)
+  }
+}
