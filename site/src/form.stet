@@ -49,6 +49,19 @@ pub fn depth_in_sheet(place: Vec2) -> F32 {
   min(inside.x, inside.y)
 }
 
+// Whether an outline has more than a sliver of the sheet inside it.
+pub fn leaves_gel(outline: [Vec2]) -> Bool {
+  rim = rim_of(outline)
+  for y in 0..lattice.height by 4 {
+    for x in 0..lattice.width by 4 {
+      place = vec2(F32(x), F32(y)) - lattice.size / 2
+      if depth_in_sheet(place) > 3 and depth_inside(outline, rim, place) > 3 { return true }
+    }
+  }
+
+  false
+}
+
 pub fn Form.at(self, place: Vec2) -> Ground {
   ground = @ground.sample(lattice.uv_of(place), (a, b, t) => a + (b - a) * t)
   beyond_sheet = (place.abs() - lattice.size / 2).max(Vec2.zero()).length()

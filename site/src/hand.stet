@@ -43,8 +43,7 @@ pub fn Hand.release(edit self, grip: Grip) -> Mark? {
   (last, place) = (try trail.last(), try @place)
   match grip.tool {
     :dropper => none
-    :outline if breadth(trail) < least_outline => none
-    :outline => Mark.line(:outline, rounded(rounded(trail)))
+    :outline => Mark.line(:outline, try outline_from(trail))
     else => grip.mark(from: last, to: place)
   }
 }
@@ -59,19 +58,32 @@ fn Grip.mark(self, from: Vec2, to: Vec2) -> Mark? {
   }
 }
 
-// How far a trail strays from the straight line between its start and its farthest point.
+fn outline_from(trail: [Vec2]) -> List<Vec2>? {
+  if breadth(trail) < least_outline { return none }
+  outline = rounded(rounded(trail))
+  if form.leaves_gel(outline) { outline } else { none }
+}
+
+// How wide a trail is, across the line between its two tips.
 fn breadth(trail: [Vec2]) -> F32 {
-  start = trail.first() else return 0
-  var longest = Vec2.zero(), widest: F32 = 0
+  tip = farthest(trail, from: trail.first() else return 0)
+  along = (farthest(trail, from: tip) - tip).normalize_or_zero()
+  var left: F32 = 0, right: F32 = 0
   for place in trail {
-    if (place - start).length() > longest.length() { longest = place - start }
+    left = min(left, along.cross(place - tip))
+    right = max(right, along.cross(place - tip))
   }
 
+  right - left
+}
+
+fn farthest(trail: [Vec2], from: Vec2) -> Vec2 {
+  var found = from
   for place in trail {
-    widest = max(widest, longest.normalize_or_zero().cross(place - start).abs())
+    if (place - from).length() > (found - from).length() { found = place }
   }
 
-  widest
+  found
 }
 
 // Cuts each corner off a loop, to take the shake out of it.
