@@ -264,6 +264,17 @@ test "a dish begins again when a lost GPU comes back" {
   expect is_green(color(tab, 153.0, -78.0))
 }
 
+test "the person's drop is still there when a lost GPU comes back" {
+  set_time_limit(5m)
+  tab = open_studio("Blank gel")
+  drag(tab, "Rubine", [(-50.0, 0.0)])
+  wait(200ms)
+  tab.lose_gpu()
+  wait(8s)
+  redraw(tab)
+  expect is_red(color(tab, -50.0, 2.0))
+}
+
 test "a second finger doesn't take the wire from the first" {
   set_time_limit(5m)
   tab = open_studio("Blank gel")
