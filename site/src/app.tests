@@ -275,6 +275,43 @@ test "the person's drop is still there when a lost GPU comes back" {
   expect is_red(color(tab, -50.0, 2.0))
 }
 
+fn saved_picture(tab: BrowserTab) -> List<u8> {
+  tab.set_gpu_drawing(true)
+  wait(200ms)
+  tab.click("Save picture")
+  wait(200ms)
+  tab.set_gpu_drawing(false)
+  (tab.downloads().last() else panic("there should be a download")).body
+}
+
+fn grow_a_little(tab: BrowserTab) {
+  tab.click("Steady")
+  wait(200ms)
+  tab.click("Pause")
+}
+
+test "whatever was done to a dish and when, it's the same to the pixel after each loss of the GPU" {
+  set_time_limit(15m)
+  tab = open_studio("Moth")
+  drag(tab, "Aurel", [(-100.0, -50.0)])
+  for k, tool in ["Wire", "Knife", "Tweezers", "Dropper"] {
+    grow_a_little(tab)
+    drag(tab, tool, [(-130.0, -60.0 + F64(k % 2) * 20.0), (-70.0, -60.0)])
+  }
+
+  drag(tab, "Outline", [(-200.0, -120.0), (200.0, -120.0), (200.0, 80.0), (-200.0, 80.0)])
+  for _ in 0..2 {
+    tab.click("Dip the edge")
+    grow_a_little(tab)
+    (age, picture) = (tab.texts(css(".age")), saved_picture(tab))
+    expect age != ["Day 1, hour 0"] and picture.size > 50_000
+    tab.lose_gpu()
+    wait(8s)
+    expect tab.texts(css(".age")) == age
+    expect saved_picture(tab) == picture
+  }
+}
+
 test "a second finger doesn't take the wire from the first" {
   set_time_limit(5m)
   tab = open_studio("Blank gel")
