@@ -14,7 +14,7 @@ main { display: grid; grid-template-columns: minmax(0, 1fr) 320px; height: 100dv
   touch-action: none;
   cursor: crosshair;
 }
-.notice { position: absolute; inset: 45% 1rem auto; text-align: center; }
+.notice { position: absolute; inset: 45% 1rem auto; text-align: center; pointer-events: none; }
 .assay { max-width: 44rem; margin: auto; padding: 2rem 1rem; }
 
 aside {

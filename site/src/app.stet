@@ -32,7 +32,8 @@ task play {
   run while @has_gpu == true and @screen is some(canvas)
   restart on studio.dish_number
 
-  var world = World(studio.pattern.design(studio.dish_number), studio.dish_number)
+  var world = World(studio.whole_design(), studio.dish_number), moves_seen = studio.moves.size
+  studio.report(world.steps(), world.is_finished())
   var last_frame = await Window.next_frame(), unspent = tick_seconds / 4.0
   loop {
     now = await Window.next_frame()
@@ -40,17 +41,18 @@ task play {
     // A hidden tab gets no frames, so the gap is limited.
     seconds = min((now - last_frame) / 1000.0, 0.25)
     last_frame = now
-    for mark in studio.take_marks() { world.apply(mark) }
+    for move in studio.moves[moves_seen..] { world.apply(move.mark) }
+    moves_seen = studio.moves.size
 
     // If the GPU can't keep up, the dish grows more slowly and the frames keep coming.
     unspent = min(unspent + seconds, 2.25 * tick_seconds)
     while unspent >= tick_seconds {
       for _ in 0..studio.steps_per_tick { world.step() }
+      studio.report(world.steps(), world.is_finished())
       unspent -= tick_seconds
     }
 
     world.animate(F32(seconds), studio.is_polished, studio.hand.place)
-    studio.report(world.hours(), world.is_finished())
     graphics.resize_to_display(canvas, most_pixels: 2_500_000)
     world.draw(canvas, studio.hand, studio.tool)
   }
@@ -106,6 +108,10 @@ view Stage() {
     ></canvas>
     if @has_gpu == false {
       <p class="notice" role="alert">"This page needs a browser that has WebGPU."</p>
+    } else if studio.is_regrowing {
+      <p class="notice" role="status">
+        "The browser took its GPU away, so the dish is growing again."
+      </p>
     }
   </div>
 }

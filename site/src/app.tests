@@ -1,4 +1,4 @@
-import test_tabs { BrowserTab, TestColor, css, open_blank_tab, open_tab, wait }
+import test_tabs { BrowserTab, TestColor, becomes_true, css, open_blank_tab, open_tab, wait }
 
 with test_tabs
 
@@ -310,6 +310,22 @@ test "whatever was done to a dish and when, it's the same to the pixel after eac
     expect tab.texts(css(".age")) == age
     expect saved_picture(tab) == picture
   }
+}
+
+test "the page says that a dish is growing again, and choosing a pace ends the hurry" {
+  set_time_limit(10m)
+  tab = open_studio("Blank gel")
+  tab.click("Fast")
+  wait(600ms)
+  tab.click("Polish and light it")
+  expect tab.texts(css(".age")) == ["Day 1, hour 2"]
+
+  tab.lose_gpu()
+  notice = "The browser took its GPU away, so the dish is growing again."
+  expect becomes_true(10s, () => tab.is_visible(notice))
+  tab.click("Pause")
+  wait(1s)
+  expect not tab.is_visible(notice) and tab.texts(css(".age")) == ["Day 1, hour 0"]
 }
 
 test "a second finger doesn't take the wire from the first" {

@@ -1,5 +1,6 @@
 // What the person has chosen, and what the page tells them about their dish.
 import shading { Vec2 }
+import ./design { Design, Move }
 import ./dish { Mark }
 import ./hand { Grip, Hand, Tool }
 import ./patterns { Pattern }
@@ -15,11 +16,24 @@ pub table Pace | title: Str | steps: Int {
 
 pub var pattern = Pattern.agate
 pub var pace = Pace.steady
-pub var hours = 0
 pub var is_polished = false
 
-// Nothing grows in a dish while it's polished.
-pub live steps_per_tick = if @is_polished { 0 } else { @pace.steps }
+// How many steps the dish has taken, and the most that it had before any loss of the GPU.
+var steps = 0
+var most_steps = 0
+pub live is_regrowing = @steps < @most_steps
+
+// A step stands for a minute, since a real dish takes days.
+pub live hours = @steps / 60
+
+// A dish that was lost hurries back to where it was. Otherwise nothing grows while it's polished.
+pub live steps_per_tick = if @is_regrowing {
+  min(Pace.fast.steps, @most_steps - @steps)
+} else if @is_polished {
+  0
+} else {
+  @pace.steps
+}
 
 // Each dish has the next number, which is also its seed.
 pub var dish_number: Size = 0
@@ -41,7 +55,8 @@ pub fn set_touring(is_on: Bool) { @is_touring = is_on }
 pub fn begin(chosen: Pattern) {
   @pattern = chosen
   @dish_number += 1
-  @marks = []
+  @moves = []
+  (@steps, @most_steps) = (0, 0)
   @is_polished = false
   @is_touring = chosen != :blank
 }
@@ -56,10 +71,22 @@ fn take_over() {
   @is_touring = false
 }
 
-pub fn set_pace(chosen: Pace) { @pace = chosen }
+// Choosing a pace ends any hurry to regrow.
+pub fn set_pace(chosen: Pace) {
+  @pace = chosen
+  @most_steps = @steps
+}
 
-pub fn report(hours_passed: Int, is_finished: Bool) {
-  @hours = hours_passed
+// The pattern's design with the person's moves added, from which their dish can be grown again.
+pub fn whole_design() -> Design {
+  var whole = @pattern.design(@dish_number)
+  whole.moves.extend(@moves)
+  whole
+}
+
+pub fn report(steps_taken: Int, is_finished: Bool) {
+  @steps = steps_taken
+  @most_steps = max(@most_steps, steps_taken)
   if is_finished and @is_touring { @is_polished = true }
 }
 
@@ -70,8 +97,8 @@ pub var salt = Salt.rubine
 pub var strength = 3
 pub var hand = Hand()
 
-// These wait here for the next frame.
-var marks: List<Mark> = []
+// All that the person has done to this dish, in order.
+pub var moves: List<Move> = []
 
 // Each notch of strength doubles the dose. Limpid goes further, as the gel is full of it already.
 live dose = F32(2).powi(if @salt == :limpid { @strength - 2 } else { @strength })
@@ -104,8 +131,6 @@ pub fn release() { make(@hand.release(@grip)) }
 pub fn withdraw() { @hand = Hand() }
 
 fn make(take mark: Mark?) {
-  @marks.push(mark else return)
+  @moves.push(Move { step: @steps, mark: mark else return })
   take_over()
 }
-
-pub fn take_marks() -> List<Mark> { replace(edit @marks, []) }

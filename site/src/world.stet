@@ -71,8 +71,7 @@ pub fn World.animate(edit self, seconds: F32, is_polished: Bool, pointer: Vec2?)
 
 pub fn World.is_finished(self) -> Bool { @dish.steps >= @design.steps }
 
-// A step stands for a minute, since a real dish takes days.
-pub fn World.hours(self) -> Int { @dish.steps / 60 }
+pub fn World.steps(self) -> Int { @dish.steps }
 
 // Shows the whole sheet and a margin, in a picture of this size.
 pub fn camera_for(picture: Vec2) -> Camera2d {
