@@ -186,6 +186,57 @@ test "a dish that the person has worked on is never taken away" {
   expect chosen_pattern(tab) == ["Agate"] and tab.is_visible("Back to the bench")
 }
 
+const question = "Throw this dish away?"
+
+test "a pattern's button asks before it throws away the person's work" {
+  tab = open_tab("/")
+  tab.click("Moth")
+  expect chosen_pattern(tab) == ["Moth"] and not tab.is_visible(question)
+
+  tab.click("Dip the edge")
+  tab.click("Geode")
+  expect chosen_pattern(tab) == ["Moth"]
+  tab.click("Keep it")
+  expect chosen_pattern(tab) == ["Moth"] and not tab.is_checked("Finish each dish and go on")
+
+  tab.click("Geode")
+  expect tab.is_visible(question)
+  tab.click("Throw it away")
+  expect chosen_pattern(tab) == ["Geode"]
+  tab.click("Agate")
+  expect chosen_pattern(tab) == ["Agate"]
+}
+
+test "the book asks before it goes on from the person's work, and stops if they keep it" {
+  tab = open_tab("/")
+  for button in ["Dip the edge", "Polish and light it", "Finish each dish and go on"] {
+    tab.click(button)
+  }
+
+  wait(1m)
+  expect chosen_pattern(tab) == ["Agate"]
+  tab.click("Keep it")
+  wait(1m)
+  expect chosen_pattern(tab) == ["Agate"] and not tab.is_visible(question)
+
+  tab.click("Finish each dish and go on")
+  wait(16s)
+  tab.click("Throw it away")
+  expect chosen_pattern(tab) == ["Moth"] and tab.is_checked("Finish each dish and go on")
+}
+
+test "the browser asks before a reload loses the person's work" {
+  tab = open_tab("/")
+  tab.click("Moth")
+  tab.reload()
+  expect chosen_pattern(tab) == ["Agate"]
+
+  tab.click("Moth")
+  tab.click("Dip the edge")
+  tab.reload()
+  expect chosen_pattern(tab) == ["Moth"]
+}
+
 // The Ammonite's second drop is due at hour 2.
 test "a design goes on making its moves after the person has taken over" {
   set_time_limit(10m)
