@@ -3,12 +3,18 @@ import browser
 import gpu
 import graphics
 import shading { Vec2, vec2 }
+import widgets/dialog
 import widgets/toasts
 import ./assay { Assay }
 import ./keys
 import ./panel { Panel }
 import ./studio
 import ./world { World, camera_for }
+
+// No control or timer replaces a dish that the person has worked on, unless they agree to it.
+claim before studio.begin(_) {
+  studio.is_worked_on() returned false or dialog.confirm returned true
+}
 
 const tick_seconds = 1.0 / 60.0
 

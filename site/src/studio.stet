@@ -104,6 +104,8 @@ pub var moves: List<Move> = []
 live dose = F32(2).powi(if @salt == :limpid { @strength - 2 } else { @strength })
 live grip = Grip { tool: @tool, salt: @salt, measures: 200 * @dose }
 
+pub fn is_worked_on() -> Bool { not @moves.is_empty() }
+
 pub fn pick_up(chosen: Tool) {
   @tool = chosen
   take_over()
