@@ -132,6 +132,7 @@ view Workshop() {
   <main class="dark" on.keydown={keys.press(event)}>
     <Stage/>
     <Panel on.save={save_picture()}/>
+    <dialog.ConfirmDialog/>
     <toasts.ToastList/>
   </main>
 }

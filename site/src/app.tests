@@ -229,12 +229,11 @@ test "the browser asks before a reload loses the person's work" {
   tab = open_tab("/")
   tab.click("Moth")
   tab.reload()
-  expect chosen_pattern(tab) == ["Agate"]
+  expect tab.browser_messages().is_empty()
 
-  tab.click("Moth")
   tab.click("Dip the edge")
   tab.reload()
-  expect chosen_pattern(tab) == ["Moth"]
+  expect tab.browser_messages() == ["Leave site?"]
 }
 
 // The Ammonite's second drop is due at hour 2.

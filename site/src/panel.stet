@@ -27,7 +27,7 @@ view PatternBook() {
         <button
           class="small"
           aria-pressed={pattern == studio.pattern}
-          on.click={studio.begin(pattern)}
+          on.click={await studio.start_over(pattern)}
         >
           {pattern.title}
         </button>

@@ -1,5 +1,7 @@
 // What the person has chosen, and what the page tells them about their dish.
+import router
 import shading { Vec2 }
+import widgets/dialog
 import ./design { Design, Move }
 import ./dish { Mark }
 import ./hand { Grip, Hand, Tool }
@@ -47,10 +49,35 @@ task tour {
   run while @is_touring and @is_polished and @pace != :paused
 
   await sleep(time_on_show)
-  begin(@pattern.next())
+  await start_over(@pattern.next())
+}
+
+task warn_before_leaving {
+  run while is_worked_on()
+
+  await router.ask_before_leaving("Leave this dish? It isn't saved.")
 }
 
 pub fn set_touring(is_on: Bool) { @is_touring = is_on }
+
+// Keeping a dish also stops the book, or it would soon ask again.
+pub fn start_over(chosen: Pattern) {
+  if is_worked_on() {
+    is_unwanted = await dialog.confirm(
+      "Throw this dish away?",
+      detail: "You've worked on it, and it can't be brought back.",
+      accept: "Throw it away",
+      decline: "Keep it",
+      is_destructive: true,
+    )
+    if not is_unwanted {
+      @is_touring = false
+      return
+    }
+  }
+
+  begin(chosen)
+}
 
 pub fn begin(chosen: Pattern) {
   @pattern = chosen
