@@ -186,6 +186,20 @@ test "a dish that the person has worked on is never taken away" {
   expect chosen_pattern(tab) == ["Agate"] and tab.is_visible("Back to the bench")
 }
 
+fn touch_the_gel(tab: BrowserTab) {
+  point(tab, 0.0, 0.0)
+  tab.pointer_down()
+  tab.pointer_up()
+}
+
+test "touching a polished dish keeps it, and leaves it polished" {
+  tab = open_tab("/")
+  tab.click("Polish and light it")
+  touch_the_gel(tab)
+  wait(1m)
+  expect chosen_pattern(tab) == ["Agate"] and tab.is_visible("Back to the bench")
+}
+
 const question = "Throw this dish away?"
 
 test "a pattern's button asks before it throws away the person's work" {
