@@ -200,6 +200,17 @@ test "touching a polished dish keeps it, and leaves it polished" {
   expect chosen_pattern(tab) == ["Agate"] and tab.is_visible("Back to the bench")
 }
 
+test "a touch stops the book, with any tool in hand, on the bench or on the lightbox" {
+  tab = open_tab("/")
+  tab.click(each("Dropper", "Wire", "Tweezers", "Knife", "Outline"))
+  tab.click("Moth")
+  if each(false, true) { tab.click("Polish and light it") }
+  point(tab, 10.0, 10.0)
+  expect tab.is_checked("Finish each dish and go on")
+  touch_the_gel(tab)
+  expect not tab.is_checked("Finish each dish and go on")
+}
+
 const question = "Throw this dish away?"
 
 test "a pattern's button asks before it throws away the person's work" {
