@@ -148,8 +148,9 @@ pub fn set_strength(notch: Int) { @strength = notch }
 
 pub fn dip_edge() { make(Mark.dip(@salt, 12 * @dose)) }
 
-// On a polished dish, a press only moves the lamp.
+// Any press keeps the dish. On a polished one, it only moves the lamp.
 pub fn press(place: Vec2) {
+  @is_touring = false
   make(if @is_polished { @hand.move(place, @grip) } else { @hand.press(place, @grip) })
 }
 
