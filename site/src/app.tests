@@ -431,6 +431,13 @@ test "a picture of the dish can be saved" {
   expect picture.body.size > 50_000
 }
 
+test "without WebGPU, the page says that it can't save a picture, and saves no blank one" {
+  tab = open_tab("/")
+  tab.click("Save picture")
+  wait(1s)
+  expect tab.downloads().is_empty() and tab.is_visible("The picture couldn't be saved.")
+}
+
 test "keys choose tools and salts, pause and polish, and a sheet lists them" {
   tab = open_tab("/")
   for key in ["3", "k", "p", "l"] { tab.press(key) }
