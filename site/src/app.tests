@@ -438,6 +438,21 @@ test "without WebGPU, the page says that it can't save a picture, and saves no b
   expect tab.downloads().is_empty() and tab.is_visible("The picture couldn't be saved.")
 }
 
+test "at any time after the GPU is lost, a saved picture shows the dish or is refused" {
+  set_time_limit(10m)
+  tab = open_studio("Moth")
+  picture = saved_picture(tab)
+  tab.set_gpu_drawing(true)
+  tab.lose_gpu(missing_for: 1s)
+  for _ in 0..26 {
+    tab.click("Save picture")
+    wait(100ms)
+  }
+
+  expect tab.downloads().all(file => file.body == picture)
+  expect tab.is_visible("The picture couldn't be saved.") and tab.downloads().size > 1
+}
+
 test "keys choose tools and salts, pause and polish, and a sheet lists them" {
   tab = open_tab("/")
   for key in ["3", "k", "p", "l"] { tab.press(key) }
