@@ -15,6 +15,7 @@ main { display: grid; grid-template-columns: minmax(0, 1fr) 320px; height: 100dv
   cursor: crosshair;
 }
 .notice { position: absolute; inset: 45% 1rem auto; text-align: center; pointer-events: none; }
+.toasts { --toasts-inset: 1rem auto auto 1rem; }
 .assay { max-width: 44rem; margin: auto; padding: 2rem 1rem; }
 
 aside {

@@ -21,6 +21,9 @@ const tick_seconds = 1.0 / 60.0
 var screen: HTMLCanvasElement? = none
 var has_gpu: Bool? = none
 
+// The canvas is blank until the GPU that the page has now has drawn on it.
+var is_drawn = false
+
 // A browser may take its GPU away, as after a long sleep, and then have none for a while.
 task find_gpu {
   loop {
@@ -28,6 +31,7 @@ task find_gpu {
     if @has_gpu == true {
       await gpu.lost()
       @has_gpu = none
+      @is_drawn = false
     }
 
     await sleep(2s)
@@ -61,6 +65,7 @@ task play {
     world.animate(F32(seconds), studio.is_polished, studio.hand.place)
     graphics.resize_to_display(canvas, most_pixels: 2_500_000)
     world.draw(canvas, studio.hand, studio.tool)
+    @is_drawn = true
   }
 }
 
@@ -68,7 +73,7 @@ action save_picture() {
   skip if running
 
   canvas = @screen else return
-  picture = await canvas.blob("image/png") else {
+  picture = (if @is_drawn { await canvas.blob("image/png") } else { none }) else {
     toasts.show("The picture couldn't be saved.", kind: :error)
     return
   }
