@@ -462,6 +462,25 @@ test "keys choose tools and salts, pause and polish, and a sheet lists them" {
   expect tab.is_visible("Pause, or go on")
 }
 
+fn hold_key(tab: BrowserTab, key: Str, repeats: Int) {
+  tab.key_down(key)
+  for _ in 0..repeats { tab.key_repeat(key) }
+  tab.key_up(key)
+}
+
+test "holding E down dips the edge just once" {
+  set_time_limit(5m)
+  pictures = [0, 9].map(repeats => {
+    tab = open_studio("Blank gel")
+    hold_key(tab, "e", repeats)
+    picture = saved_picture(tab)
+    tab.close()
+    picture
+  })
+
+  expect pictures[0] == pictures[1]
+}
+
 test "on a phone, the dish and the controls both fit" {
   tab = open_tab("/")
   tab.resize(360, 740)
