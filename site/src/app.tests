@@ -481,6 +481,19 @@ test "holding E down dips the edge just once" {
   expect pictures[0] == pictures[1]
 }
 
+test "a shortcut's repeats do nothing" {
+  key = each("d", "w", "t", "k", "o", "1", "2", "3", "4", "5", "e", "p", "l")
+  tab = open_tab("/")
+  tab.key_down(key)
+
+  // A tool, a salt or a dip would stop the book again.
+  if not tab.is_checked("Finish each dish and go on") { tab.click("Finish each dish and go on") }
+  before = (tab.texts(css("[aria-pressed=true]")), tab.screen())
+  tab.key_repeat(key)
+  expect (tab.texts(css("[aria-pressed=true]")), tab.screen()) == before
+  expect tab.is_checked("Finish each dish and go on")
+}
+
 test "on a phone, the dish and the controls both fit" {
   tab = open_tab("/")
   tab.resize(360, 740)
