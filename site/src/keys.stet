@@ -37,6 +37,7 @@ var listener = shortcuts.Listener()
 
 pub fn press(event: KeyEvent) {
   request = @listener.press(event, @commands) else return
+  if event.repeat { return }
   match request {
     :pick_up(tool) => studio.pick_up(tool)
     :fill_dropper(salt) => studio.fill_dropper(salt)
