@@ -494,6 +494,16 @@ test "a shortcut's repeats do nothing" {
   expect tab.is_checked("Finish each dish and go on")
 }
 
+test "a drop can be placed with the keyboard alone" {
+  set_time_limit(5m)
+  tab = open_studio("Blank gel")
+  tab.focus(css("canvas"))
+  hold_key(tab, "right", 9)
+  tab.press("space")
+  redraw(tab)
+  expect is_red(color(tab, 60.0, 2.0)) and is_gel(color(tab, 0.0, 0.0))
+}
+
 test "on a phone, the dish and the controls both fit" {
   tab = open_tab("/")
   tab.resize(360, 740)
