@@ -504,6 +504,49 @@ test "a drop can be placed with the keyboard alone" {
   expect is_red(color(tab, 60.0, 2.0)) and is_gel(color(tab, 0.0, 0.0))
 }
 
+// Each press of an arrow moves the tool 6 units, from the middle of the dish.
+test "each tool leaves the same dish by the keyboard as by the mouse" {
+  set_time_limit(10m)
+  tool = each("Dropper", "Wire", "Tweezers", "Knife", "Outline")
+  is_dragged = tool is "Wire" | "Knife" | "Outline"
+  pictures = [false, true].map(is_by_keys => {
+    tab = open_studio("Blank gel")
+    drag(tab, "Wire", [(-30.0, 0.0), (30.0, 0.0)])
+    tab.click(tool)
+    if is_by_keys {
+      tab.focus(css("canvas"))
+      tab.press("space")
+      for key in ["right", "down", "left"] { hold_key(tab, key, 9) }
+      if is_dragged { tab.press("enter") }
+    } else {
+      var path: List<(F64, F64)> = [(0.0, 0.0)]
+      for k in 1..=30 {
+        path.push((F64(min(min(k, 10), 30 - k)) * 6.0, F64((k - 10).clamp(0, 10)) * 6.0))
+      }
+
+      drag(tab, tool, if is_dragged { path } else { path[..1] })
+    }
+
+    picture = saved_picture(tab)
+    tab.close()
+    picture
+  })
+
+  expect pictures[0] == pictures[1]
+}
+
+test "the arrow keys move the lamp" {
+  set_time_limit(5m)
+  tab = open_studio("Moth")
+  tab.click("Polish and light it")
+  tab.focus(css("canvas"))
+  hold_key(tab, "left", 31)
+  hold_key(tab, "up", 17)
+  wait(2s)
+  redraw(tab)
+  expect brightness(color(tab, -190.0, -110.0)) > brightness(color(tab, 190.0, -110.0)) + 100
+}
+
 test "on a phone, the dish and the controls both fit" {
   tab = open_tab("/")
   tab.resize(360, 740)
