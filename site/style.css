@@ -13,7 +13,10 @@ main { display: grid; grid-template-columns: minmax(0, 1fr) 320px; height: 100dv
   height: 100%;
   touch-action: none;
   cursor: crosshair;
+  outline-offset: -3px;
 }
+#steering { position: absolute; inset: auto 1rem 0.5rem; text-align: center; pointer-events: none; }
+canvas:not(:focus-visible) + #steering { display: none; }
 .notice { position: absolute; inset: 45% 1rem auto; text-align: center; pointer-events: none; }
 .toasts { --toasts-inset: 1rem auto auto 1rem; }
 .assay { max-width: 44rem; margin: auto; padding: 2rem 1rem; }

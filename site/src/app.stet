@@ -92,15 +92,22 @@ view Stage() {
   // Only one finger holds the tool, or a wire would zigzag between two.
   var holder: Int? = none
 
+  // While the keys have the tool down, a stray move of the mouse mustn't drag it.
+  fn has_tool(event: PointerEvent) -> Bool {
+    if @holder is some(id) { id == event.id } else { not studio.hand.is_down() }
+  }
+
   fn let_go(event: PointerEvent) {
-    if @holder is some(id) and id != event.id { return }
+    if not has_tool(event) { return }
     @holder = none
     studio.withdraw()
   }
 
   <div class="stage">
     <canvas
-      role="img"
+      role="application"
+      tabindex="0"
+      aria-describedby="steering"
       aria-label="A dish of gel, in which drops of salt grow colored rings."
       on.mount={@screen = element}
       on.pointerdown={
@@ -108,7 +115,7 @@ view Stage() {
         @holder = event.id
         studio.press(place_of(event))
       }
-      on.pointermove={if @holder is none or @holder == event.id { studio.move(place_of(event)) }}
+      on.pointermove={if has_tool(event) { studio.move(place_of(event)) }}
       on.pointerup={
         if @holder != event.id { return }
         @holder = none
@@ -116,7 +123,10 @@ view Stage() {
       }
       on.pointercancel={let_go(event)}
       on.pointerleave={let_go(event)}
+      on.keydown={if @holder is none { keys.steer(event) }}
+      on.blur={if @holder is none { studio.withdraw() }}
     ></canvas>
+    <p id="steering">{keys.steering}</p>
     if @has_gpu == false {
       <p class="notice" role="alert">"This page needs a browser that has WebGPU."</p>
     } else if studio.is_regrowing {

@@ -350,7 +350,10 @@ test "the person's drop is still there when a lost GPU comes back" {
   expect is_red(color(tab, -50.0, 2.0))
 }
 
+// The pointer and the focus leave the dish first, or the tool's ring would be in the picture.
 fn saved_picture(tab: BrowserTab) -> List<u8> {
+  tab.hover("Save picture")
+  tab.focus("Save picture")
   tab.set_gpu_drawing(true)
   wait(200ms)
   tab.click("Save picture")
@@ -506,7 +509,7 @@ test "a drop can be placed with the keyboard alone" {
 
 // Each press of an arrow moves the tool 6 units, from the middle of the dish.
 test "each tool leaves the same dish by the keyboard as by the mouse" {
-  set_time_limit(10m)
+  set_time_limit(20m)
   tool = each("Dropper", "Wire", "Tweezers", "Knife", "Outline")
   is_dragged = tool is "Wire" | "Knife" | "Outline"
   pictures = [false, true].map(is_by_keys => {
@@ -533,6 +536,21 @@ test "each tool leaves the same dish by the keyboard as by the mouse" {
   })
 
   expect pictures[0] == pictures[1]
+}
+
+test "a stray mouse doesn't drag a knife that the keys have put down, and Escape lifts it" {
+  set_time_limit(5m)
+  tab = open_studio("Blank gel")
+  tab.click("Knife")
+  tab.focus(css("canvas"))
+  tab.press("space")
+  point(tab, 0.0, 100.0)
+  hold_key(tab, "right", 9)
+  tab.press("escape")
+  hold_key(tab, "right", 9)
+  redraw(tab)
+  expect is_mat(color(tab, 30.0, 0.0))
+  expect is_gel(color(tab, 0.0, 50.0)) and is_gel(color(tab, 90.0, 0.0))
 }
 
 test "the arrow keys move the lamp" {

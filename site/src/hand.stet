@@ -25,6 +25,8 @@ pub type Hand { pub readonly place: Vec2? = none, pub readonly trail: List<Vec2>
 
 pub fn Hand.new() -> Hand { Hand {} }
 
+pub fn Hand.is_down(self) -> Bool { not @trail.is_empty() }
+
 pub fn Hand.press(edit self, place: Vec2, grip: Grip) -> Mark? {
   self = Hand { place, trail: [place] }
   grip.mark(from: place, to: place)

@@ -1,7 +1,9 @@
 // The keyboard's shortcuts, and the sheet that lists them.
+import shading { Vec2, vec2 }
 import widgets/dialog { Dialog }
 import widgets/shortcuts { Command, Keys }
 import ./hand { Tool }
+import ./lattice
 import ./salts { Salt }
 import ./studio
 
@@ -47,6 +49,34 @@ pub fn press(event: KeyEvent) {
   }
 }
 
+// Where the keys last had the hand, which is put away whenever the tool changes.
+var aim = Vec2.zero()
+
+pub const steering = "Arrows move the tool, finely with Shift. Space puts it down, and lifts it."
+
+// Handles a key that's pressed while the dish has the focus.
+pub fn steer(event: KeyEvent) {
+  if event.ctrl or event.alt or event.meta { return }
+  @aim = studio.hand.place else @aim
+  stride: F32 = if event.shift { 1 } else { 6 }
+  match event.key {
+    "ArrowLeft" => nudge(vec2(-stride, 0))
+    "ArrowRight" => nudge(vec2(stride, 0))
+    "ArrowUp" => nudge(vec2(0, -stride))
+    "ArrowDown" => nudge(vec2(0, stride))
+    " " | "Enter" => if not event.repeat { studio.press_or_release(@aim) }
+    "Escape" => studio.withdraw()
+    else => return
+  }
+
+  event.prevent_default()
+}
+
+fn nudge(offset: Vec2) {
+  @aim = (@aim + offset).max(lattice.size * -0.5).min(lattice.size * 0.5)
+  studio.move(@aim)
+}
+
 pub view KeysButton() {
   var is_open = false
 
@@ -54,6 +84,7 @@ pub view KeysButton() {
   if @is_open {
     <Dialog aria-label="Keyboard shortcuts" on.close={@is_open = false}>
       <shortcuts.Sheet commands={@commands}/>
+      <p>"Tab to the dish to work on it. {steering}"</p>
       <button on.click={@is_open = false}>"Close"</button>
     </Dialog>
   }

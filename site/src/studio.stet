@@ -158,6 +158,16 @@ pub fn move(place: Vec2) { make(@hand.move(place, @grip)) }
 
 pub fn release() { make(@hand.release(@grip)) }
 
+// For a key, which is let go at once. A tool that's dragged stays down until the next time.
+pub fn press_or_release(place: Vec2) {
+  if @hand.is_down() {
+    release()
+  } else {
+    press(place)
+    if @tool is :dropper | :tweezers { release() }
+  }
+}
+
 pub fn withdraw() { @hand = Hand() }
 
 fn make(take mark: Mark?) {
