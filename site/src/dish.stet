@@ -28,6 +28,12 @@ pub type Dish {
   claim @cells.size == cell_count and @spare.size == cell_count
   // Nothing that's done to a dish moves a solid, including whatever is added here later.
   claim every method { keeps_bands(old @cells.items(), @cells.items()) }
+  // Nor does any of it lose a grain of salt.
+  claim every method { keeps_salt(old @cells.items(), @cells.items()) }
+
+pub spec fn keeps_salt(before: [Cell], after: [Cell]) -> Bool {
+  every salt: Salt { total(after, salt) >= total(before, salt) }
+}
 
 // No cell has less of any solid than it had, and none has left its band.
 pub spec fn keeps_bands(before: [Cell], after: [Cell]) -> Bool {

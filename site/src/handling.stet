@@ -25,7 +25,11 @@ spec fn is_only_wetted(before: Cell, after: Cell, salt: Salt) -> Bool {
   if not before.is_open { return after == before }
   after == Cell { ..before, puddle: after.puddle, dissolved: after.dissolved }
     and after.held(salt) >= before.held(salt)
-    and every other: Salt { other == salt or after.held(other) == before.held(other) }
+    and every other: Salt {
+      after.puddle[Int(other)] >= before.puddle[Int(other)]
+        and after.dissolved[Int(other)] >= before.dissolved[Int(other)]
+        and (other == salt or after.held(other) == before.held(other))
+    }
 }
 
 // How much of a dose a cell has room for.

@@ -6,7 +6,7 @@ import ./bench
 import ./conservation
 import ./cursor
 import ./design { Design }
-import ./dish { Dish, Mark, keeps_bands }
+import ./dish { Dish, Mark, keeps_bands, keeps_salt }
 import ./glow
 import ./hand { Hand, Tool }
 import ./lattice
@@ -25,8 +25,9 @@ pub type World {
   lamp: Vec2 = Vec2.zero(),
   seconds: F32 = 0,
 }
-  // Whatever the page does with a world, its solids stay where they are.
+  // Whatever the page does with a world, its solids stay where they are, and it loses no salt.
   claim every method { keeps_bands(old @dish.cells.items(), @dish.cells.items()) }
+  claim every method { keeps_salt(old @dish.cells.items(), @dish.cells.items()) }
 
 pub fn World.new(take design: Design, seed: Int) -> World {
   var world = World { dish: Dish(design.outline, seed), design }
@@ -35,6 +36,8 @@ pub fn World.new(take design: Design, seed: Int) -> World {
 }
 
 pub fn World.step(edit self) {
+  claim @dish.steps == old @dish.steps + 1
+
   // Unless the design has a move to make, no salt comes or goes.
   claim if every move in @design.moves { move.step != @dish.steps } {
     every salt: Salt {
