@@ -250,6 +250,19 @@ test "the book asks before it goes on from the person's work, and stops if they 
   expect chosen_pattern(tab) == ["Moth"] and tab.is_checked("Finish each dish and go on")
 }
 
+test "if the book wants to go on while a pattern's button is asking, one answer settles both" {
+  tab = open_tab("/")
+  for button in ["Dip the edge", "Polish and light it", "Finish each dish and go on", "Geode"] {
+    tab.click(button)
+  }
+
+  wait(1m)
+  (answer, expected) = each(("Keep it", "Agate"), ("Throw it away", "Geode"))
+  tab.click(answer)
+  wait(1m)
+  expect chosen_pattern(tab) == [expected] and not tab.is_visible(question)
+}
+
 test "the browser asks before a reload loses the person's work" {
   tab = open_tab("/")
   tab.click("Moth")
