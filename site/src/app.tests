@@ -478,6 +478,23 @@ test "keys choose tools and salts, pause and polish, and a sheet lists them" {
   expect tab.is_visible("Pause, or go on")
 }
 
+fn chosen_pace(tab: BrowserTab) -> List<Text> { tab.texts(css(".segmented [aria-pressed=true]")) }
+
+test "P goes on at the last pace, whether P or the button paused it" {
+  tab = open_tab("/")
+  for _ in 0..2 { tab.press("p") }
+  expect chosen_pace(tab) == ["Steady"]
+
+  tab.click("Slow")
+  for _ in 0..2 { tab.press("p") }
+  expect chosen_pace(tab) == ["Slow"]
+
+  tab.click("Fast")
+  tab.click("Pause")
+  tab.press("p")
+  expect chosen_pace(tab) == ["Fast"]
+}
+
 fn hold_key(tab: BrowserTab, key: Str, repeats: Int) {
   tab.key_down(key)
   for _ in 0..repeats { tab.key_repeat(key) }
