@@ -495,6 +495,33 @@ test "P goes on at the last pace, whether P or the button paused it" {
   expect chosen_pace(tab) == ["Fast"]
 }
 
+type PaceInput = press_p | choose(studio.Pace) | polish | start_a_dish
+
+test "after any use of the controls, the dish is paused or at the pace that was last chosen" (
+  inputs: [PaceInput; 12],
+) {
+  set_time_limit(5m)
+  tab = open_tab("/")
+  var chosen: Text = "Steady", is_paused = false
+  for input in inputs {
+    match input {
+      :press_p => {
+        tab.press("p")
+        is_paused = not is_paused
+      }
+      :choose(pace) => {
+        tab.click(pace.title)
+        is_paused = pace == :paused
+        if not is_paused { chosen = pace.title }
+      }
+      :polish => tab.press("l")
+      :start_a_dish => tab.click("Moth")
+    }
+
+    expect chosen_pace(tab) == [if is_paused { "Pause" } else { chosen }]
+  }
+}
+
 fn hold_key(tab: BrowserTab, key: Str, repeats: Int) {
   tab.key_down(key)
   for _ in 0..repeats { tab.key_repeat(key) }
