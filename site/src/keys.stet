@@ -44,7 +44,7 @@ pub fn press(event: KeyEvent) {
     :pick_up(tool) => studio.pick_up(tool)
     :fill_dropper(salt) => studio.fill_dropper(salt)
     :dip => studio.dip_edge()
-    :pause => studio.set_pace(if studio.pace == :paused { :steady } else { :paused })
+    :pause => studio.toggle_pause()
     :polish => studio.toggle_polish()
   }
 }

@@ -20,6 +20,9 @@ pub var pattern = Pattern.agate
 pub var pace = Pace.steady
 pub var is_polished = false
 
+// The pace to go on at after a pause.
+var last_pace = Pace.steady
+
 // How many steps the dish has taken, and the most that it had before any loss of the GPU.
 var steps = 0
 var most_steps = 0
@@ -101,8 +104,11 @@ fn take_over() {
 // Choosing a pace ends any hurry to regrow.
 pub fn set_pace(chosen: Pace) {
   @pace = chosen
+  if chosen != :paused { @last_pace = chosen }
   @most_steps = @steps
 }
+
+pub fn toggle_pause() { set_pace(if @pace == :paused { @last_pace } else { :paused }) }
 
 // The pattern's design with the person's moves added, from which their dish can be grown again.
 pub fn whole_design() -> Design {
