@@ -1,3 +1,4 @@
+import random
 import test_tabs { BrowserTab, TestColor, becomes_true, css, open_blank_tab, open_tab, wait }
 
 with test_tabs
@@ -495,21 +496,20 @@ test "P goes on at the last pace, whether P or the button paused it" {
   expect chosen_pace(tab) == ["Fast"]
 }
 
-type PaceInput = press_p | choose(studio.Pace) | polish | start_a_dish
+type PaceInput = press_p | choose_a_pace | polish | start_a_dish
 
-test "after any use of the controls, the dish is paused or at the pace that was last chosen" (
-  inputs: [PaceInput; 12],
-) {
+test "after any use of the controls, the dish is paused or at the pace that was last chosen" {
   set_time_limit(5m)
   tab = open_tab("/")
-  var chosen: Text = "Steady", is_paused = false
-  for input in inputs {
-    match input {
+  var rng = random.new(each(0..3)), chosen: Text = "Steady", is_paused = false
+  for _ in 0..100 {
+    match PaceInput.all[rng.below(PaceInput.all.size)] {
       :press_p => {
         tab.press("p")
         is_paused = not is_paused
       }
-      :choose(pace) => {
+      :choose_a_pace => {
+        pace = studio.Pace.all[rng.below(studio.Pace.all.size)]
         tab.click(pace.title)
         is_paused = pace == :paused
         if not is_paused { chosen = pace.title }
