@@ -212,6 +212,23 @@ test "a touch stops the book, with any tool in hand, on the bench or on the ligh
   expect not tab.is_checked("Finish each dish and go on")
 }
 
+const switch = "Finish each dish and go on"
+
+test "a pattern leaves the switch off if the person turned it off, but not if a touch did" {
+  tab = open_tab("/")
+  for button in [switch, "Moth", "Geode"] {
+    tab.click(button)
+    expect not tab.is_checked(switch)
+  }
+
+  tab.click(switch)
+  touch_the_gel(tab)
+  expect not tab.is_checked(switch)
+  tab.click("Moth")
+  tab.click("Throw it away")
+  expect tab.is_checked(switch)
+}
+
 const question = "Throw this dish away?"
 
 test "a pattern's button asks before it throws away the person's work" {
