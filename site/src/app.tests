@@ -229,6 +229,39 @@ test "a pattern leaves the switch off if the person turned it off, but not if a 
   expect tab.is_checked(switch)
 }
 
+type BookInput = flip | touch | pick_up | polish | choose_and_agree | choose_and_keep
+
+test "after any use of the controls, only the person turns on a switch that they turned off" {
+  set_time_limit(5m)
+  tab = open_tab("/")
+  var rng = random.new(each(0..3)), is_refused = false
+  for _ in 0..100 {
+    input = BookInput.all[rng.below(BookInput.all.size)]
+    match input {
+      :flip => {
+        is_refused = tab.is_checked(switch)
+        tab.click(switch)
+        expect tab.is_checked(switch) == not is_refused
+      }
+      :touch => touch_the_gel(tab)
+      :pick_up => tab.click("Wire")
+      :polish => tab.press("l")
+      :choose_and_agree | :choose_and_keep => {
+        pattern = ["Moth", "Geode", "Blank gel"][rng.below(3)]
+        tab.click(pattern)
+        is_kept = tab.is_visible(question) and input == :choose_and_keep
+        if tab.is_visible(question) {
+          tab.click(if is_kept { "Keep it" } else { "Throw it away" })
+        }
+
+        expect tab.is_checked(switch) == not (is_refused or is_kept or pattern == "Blank gel")
+      }
+    }
+
+    expect not (is_refused and tab.is_checked(switch))
+  }
+}
+
 const question = "Throw this dish away?"
 
 test "a pattern's button asks before it throws away the person's work" {
