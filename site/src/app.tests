@@ -166,6 +166,8 @@ test "a polished dish shines in the dark, under a lamp that follows the pointer"
   expect is_gel(color(tab, 190.0, -110.0))
 }
 
+const switch = "Finish each dish and go on"
+
 fn chosen_pattern(tab: BrowserTab) -> List<Text> { tab.texts(css(".patterns [aria-pressed=true]")) }
 
 test "a polished dish is shown for a while, and then the book goes on, and round" {
@@ -207,12 +209,10 @@ test "a touch stops the book, with any tool in hand, on the bench or on the ligh
   tab.click("Moth")
   if each(false, true) { tab.click("Polish and light it") }
   point(tab, 10.0, 10.0)
-  expect tab.is_checked("Finish each dish and go on")
+  expect tab.is_checked(switch)
   touch_the_gel(tab)
-  expect not tab.is_checked("Finish each dish and go on")
+  expect not tab.is_checked(switch)
 }
-
-const switch = "Finish each dish and go on"
 
 test "a pattern leaves the switch off if the person turned it off, but not if a touch did" {
   tab = open_tab("/")
@@ -273,7 +273,7 @@ test "a pattern's button asks before it throws away the person's work" {
   tab.click("Geode")
   expect chosen_pattern(tab) == ["Moth"]
   tab.click("Keep it")
-  expect chosen_pattern(tab) == ["Moth"] and not tab.is_checked("Finish each dish and go on")
+  expect chosen_pattern(tab) == ["Moth"] and not tab.is_checked(switch)
 
   tab.click("Geode")
   expect tab.is_visible(question)
@@ -285,9 +285,7 @@ test "a pattern's button asks before it throws away the person's work" {
 
 test "the book asks before it goes on from the person's work, and stops if they keep it" {
   tab = open_tab("/")
-  for button in ["Dip the edge", "Polish and light it", "Finish each dish and go on"] {
-    tab.click(button)
-  }
+  for button in ["Dip the edge", "Polish and light it", switch] { tab.click(button) }
 
   wait(1m)
   expect chosen_pattern(tab) == ["Agate"]
@@ -295,17 +293,15 @@ test "the book asks before it goes on from the person's work, and stops if they 
   wait(1m)
   expect chosen_pattern(tab) == ["Agate"] and not tab.is_visible(question)
 
-  tab.click("Finish each dish and go on")
+  tab.click(switch)
   wait(16s)
   tab.click("Throw it away")
-  expect chosen_pattern(tab) == ["Moth"] and tab.is_checked("Finish each dish and go on")
+  expect chosen_pattern(tab) == ["Moth"] and tab.is_checked(switch)
 }
 
 test "if the book wants to go on while a pattern's button is asking, one answer settles both" {
   tab = open_tab("/")
-  for button in ["Dip the edge", "Polish and light it", "Finish each dish and go on", "Geode"] {
-    tab.click(button)
-  }
+  for button in ["Dip the edge", "Polish and light it", switch, "Geode"] { tab.click(button) }
 
   wait(1m)
   (answer, expected) = each(("Keep it", "Agate"), ("Throw it away", "Geode"))
@@ -331,7 +327,7 @@ test "a design goes on making its moves after the person has taken over" {
   tab = open_studio("Ammonite")
   drag(tab, "Aurel", [(-140.0, 60.0)])
   redraw(tab)
-  expect not tab.is_checked("Finish each dish and go on")
+  expect not tab.is_checked(switch)
   expect is_gold(color(tab, -139.0, 62.0)) and is_gel(color(tab, 110.0, -60.0))
 
   tab.click("Fast")
@@ -348,7 +344,7 @@ test "a finished dish is polished only if the book is to go on" {
   tab = open_studio("Blank gel")
   wait(300ms)
   expect tab.is_visible("Polish and light it")
-  tab.click("Finish each dish and go on")
+  tab.click(switch)
   wait(300ms)
   expect tab.is_visible("Back to the bench")
 }
@@ -597,11 +593,11 @@ test "a shortcut's repeats do nothing" {
   tab.key_down(key)
 
   // A tool, a salt or a dip would stop the book again.
-  if not tab.is_checked("Finish each dish and go on") { tab.click("Finish each dish and go on") }
+  if not tab.is_checked(switch) { tab.click("Finish each dish and go on") }
   before = (tab.texts(css("[aria-pressed=true]")), tab.screen())
   tab.key_repeat(key)
   expect (tab.texts(css("[aria-pressed=true]")), tab.screen()) == before
-  expect tab.is_checked("Finish each dish and go on")
+  expect tab.is_checked(switch)
 }
 
 test "a drop can be placed with the keyboard alone" {

@@ -46,6 +46,9 @@ pub var dish_number: Size = 0
 // Until the person takes over, each dish is polished when it's finished, and the next one follows.
 pub var is_touring = true
 
+// Whether the person turned the book's switch off themselves, and haven't turned it on since.
+var is_tour_refused = false
+
 const time_on_show = 15s
 
 task tour {
@@ -61,7 +64,10 @@ task warn_before_leaving {
   await router.ask_before_leaving("Leave this dish? It isn't saved.")
 }
 
-pub fn set_touring(is_on: Bool) { @is_touring = is_on }
+pub fn set_touring(is_on: Bool) {
+  @is_touring = is_on
+  @is_tour_refused = not is_on
+}
 
 // Keeping a dish also stops the book, or it would soon ask again.
 pub fn start_over(chosen: Pattern) {
@@ -88,7 +94,7 @@ pub fn begin(chosen: Pattern) {
   @moves = []
   (@steps, @most_steps) = (0, 0)
   @is_polished = false
-  @is_touring = chosen != :blank
+  @is_touring = chosen != :blank and not @is_tour_refused
 }
 
 pub fn toggle_polish() {
