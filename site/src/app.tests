@@ -1,3 +1,4 @@
+import math
 import random
 import test_tabs { BrowserTab, TestColor, becomes_true, css, open_blank_tab, open_tab, wait }
 
@@ -124,6 +125,27 @@ test "an outline shows while it's drawn, and the gel is cut to it when it's let 
   tab.pointer_up()
   redraw(tab)
   expect is_gel(color(tab, -100.0, -20.0)) and is_mat(color(tab, 60.0, 0.0))
+}
+
+fn circle(radius: F64) -> List<(F64, F64)> {
+  List.filled_by(24, k => {
+    angle = F64(k) * math.tau / 24.0
+    (angle.cos() * radius, angle.sin() * radius)
+  })
+}
+
+test "the mat still shows through a cut after a smaller outline, and then a wider one" {
+  set_time_limit(5m)
+  tab = open_studio("Blank gel")
+  drag(tab, "Knife", [(0.0, -200.0), (0.0, 200.0)])
+  drag(tab, "Outline", circle(120.0))
+  redraw(tab)
+  expect is_mat(color(tab, 0.0, 0.0)) and is_mat(color(tab, -150.0, 0.0))
+
+  drag(tab, "Outline", circle(170.0))
+  redraw(tab)
+  expect is_gel(color(tab, -150.0, 0.0))
+  expect is_mat(color(tab, 0.0, 0.0)) and is_mat(color(tab, 0.0, 150.0))
 }
 
 test "the panel explains the tool and the salt, and choosing a salt picks up the dropper" {

@@ -2,13 +2,21 @@
 // open cells into pieces that don't touch.
 import math { tau }
 import shading { Vec2, direction, random, sin, vec2 }
+import ./cell { Cell }
 import ./dish { Dish }
 import ./hand { Grip, Hand, Tool }
 import ./lattice { place_of }
+import ./patterns { Pattern }
 import ./seepage { pieces }
 import ./shapes { trace_curve }
 
 const whole_sheet = [vec2(-900, -900), vec2(900, -900), vec2(900, 900), vec2(-900, 900)]
+
+const down_the_middle = [vec2(0, -200), vec2(0, 200)]
+
+fn blank_gel() -> Dish { Dish(Pattern.blank.design(1).outline, 1) }
+
+fn cell_of(dish: Dish, place: Vec2) -> Cell { dish.cells.items()[lattice.cell_at(place)] }
 
 fn drag(edit dish: Dish, tool: Tool, path: [Vec2]) {
   grip = Grip { tool, salt: :rubine, measures: 1600 }
@@ -129,4 +137,22 @@ test "a loop that overlaps itself leaves no edge inside the gel for a dip to wet
   (at_rim, at_end) = (lattice.cell_at(path[10] * 0.98), lattice.cell_at(path[85]))
   expect dish.cells.items()[at_rim].held(:rubine) > 0
   expect dish.cells.items()[at_end].is_open and dish.cells.items()[at_end].held(:rubine) == 0
+}
+
+fn circle(radius: F32) -> List<Vec2> { trace_curve(40, t => direction(t * tau) * radius) }
+
+test "a cut outlasts a smaller outline, and then a wider one" {
+  set_time_limit(5m)
+  var dish = blank_gel()
+  drag(edit dish, :knife, down_the_middle)
+  drag(edit dish, :outline, circle(120))
+  expect not can_seep(dish, vec2(-20, 0), vec2(20, 0))
+  expect not cell_of(dish, vec2(-150, 0)).is_open
+
+  drag(edit dish, :outline, circle(170))
+  expect can_seep(dish, vec2(-20, 0), vec2(-150, 0))
+  expect not can_seep(dish, vec2(-20, 0), vec2(20, 0))
+
+  dish.apply(:dip(:rubine, 96))
+  for bank in [vec2(-5, 0), vec2(5, 0)] { expect cell_of(dish, bank).held(:rubine) > 0 }
 }

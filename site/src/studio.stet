@@ -114,7 +114,9 @@ pub fn set_pace(chosen: Pace) {
   @most_steps = @steps
 }
 
-pub fn toggle_pause() { set_pace(if @pace == :paused { @last_pace } else { :paused }) }
+pub fn toggle_pause() {
+  set_pace(if @pace == :paused { @last_pace } else { :paused })
+}
 
 // The pattern's design with the person's moves added, from which their dish can be grown again.
 pub fn whole_design() -> Design {
