@@ -1,5 +1,6 @@
 import math { pi }
 import shading { random }
+import ./shapes
 
 // Adds up the angle that the outline turns through, as it's seen from the place.
 fn is_wound_round(outline: [Vec2], place: Vec2) -> Bool {
@@ -47,5 +48,24 @@ test "however a loop crosses or retraces itself, a place's depth is how far it i
     }
 
     expect (form.at(place).depth - (if is_inside { to_edge } else { -to_edge })).abs() < 0.75
+  }
+}
+
+test "after lines of any kinds, the gel is all that's in the last outline and clear of every cut" {
+  set_time_limit(5m)
+  seed = each(0..10) * 1000
+  var form = Form(), outline = List<Vec2>(), cuts = List<List<Vec2>>()
+  for turn in 0..12 {
+    kind = Line.all[(random(seed + turn) * 4).to_int_clamped(0, 3)]
+    path = List.filled_by(3, k => somewhere(seed + 100 + turn * 3 + k) * 1.5)
+    form.draw(kind, path)
+    if kind == :outline { outline = path }
+    if kind == :cut { cuts.push(path) }
+    for k in 500..800 {
+      place = somewhere(seed + k)
+      var depth = shapes.depth(outline, place)
+      for cut in cuts { depth = min(depth, distance_to_path(cut, place) - 3.5) }
+      expect (form.at(place).depth - depth).abs() < 0.75
+    }
   }
 }
