@@ -140,7 +140,7 @@ test "the mat still shows through a cut after a smaller outline, and then a wide
   drag(tab, "Knife", [(0.0, -200.0), (0.0, 200.0)])
   drag(tab, "Outline", circle(120.0))
   redraw(tab)
-  expect is_mat(color(tab, 0.0, 0.0)) and is_mat(color(tab, -150.0, 0.0))
+  expect is_mat(color(tab, 0.0, 0.0)) and is_mat(color(tab, -140.0, 0.0))
 
   drag(tab, "Outline", circle(170.0))
   redraw(tab)

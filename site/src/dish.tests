@@ -88,7 +88,7 @@ test "a new dish has about a measure of limpid in each cell, and nothing else" {
   }
 }
 
-test "a wider outline or the tweezers bring closed gel back just as it was" {
+test "a wider outline or the tweezers bring closed gel back just as it was, unless it was cut" {
   var dish = Dish(triangle, 1)
   dish.apply(:drop(:cerule, vec2(0, 0), 100))
   dish.step()
@@ -97,10 +97,11 @@ test "a wider outline or the tweezers bring closed gel back just as it was" {
   kind = each(Line.outline, :cut, :wire)
   path: List<Vec2> = [vec2(-50, 0), vec2(50, 0), vec2(0, 50)]
   dish.apply(:line(kind, path))
-  expect dish.cells.items().any(cell => not cell.is_open and cell.solid(:tidespar) > 0)
+  closed: List<Cell> = dish.cells.items()
+  expect closed.any(cell => not cell.is_open and cell.solid(:tidespar) > 0)
 
   dish.apply(if kind == :wire { :line(:lift_wire, path) } else { :line(:outline, triangle) })
-  expect dish.cells.items() == before
+  expect dish.cells.items() == if kind == :cut { closed } else { before }
 }
 
 pub fn round_dish(radius: F32, seed: Int = 1) -> Dish {

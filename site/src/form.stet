@@ -4,7 +4,9 @@ import gpu
 import graphics { Grid }
 import shading { Vec2, vec2 }
 import ./lattice
-import ./shapes { depth_inside, distance_to_path, far, rim_of }
+import ./shapes {
+  Stroke, depth_inside, distance_to_path, distance_to_strokes, far, rim_of, strokes_of,
+}
 
 // A wire is well over a cell wide, so that no two neighbors lie on opposite sides of it.
 pub const wire_radius: F32 = 1.2
@@ -17,10 +19,10 @@ pub Ground is vector
 
 pub fn Ground.is_open(self) -> Bool { @depth > 0 and @to_wire > wire_radius }
 
-// What a line across the sheet can do. An outline replaces the last one, and any cuts in that.
+// What a line across the sheet can do. An outline replaces the last one, and leaves the cuts.
 pub type Line = outline | cut | wire | lift_wire
 
-pub type Form { ground: Grid<Ground> }
+pub type Form { ground: Grid<Ground>, cuts: List<Stroke> = [] }
 
 pub fn Form.new() -> Form {
   Form { ground: Grid.filled(lattice.width, lattice.height, Ground { depth: -far, to_wire: far }) }
@@ -29,18 +31,23 @@ pub fn Form.new() -> Form {
 pub fn Form.draw(edit self, kind: Line, path: [Vec2]) {
   points = gpu.Buffer.of(path)
   rim = gpu.Buffer.of(if kind == :outline { rim_of(path) } else { [] })
+  if kind == :cut { @cuts.extend(strokes_of(path)) }
+  cuts = gpu.Buffer.of(if kind == :outline { @cuts } else { [] })
   @ground.update((x, y, edit ground) => {
     place = vec2(F32(x), F32(y)) + 0.5 - lattice.size / 2
     distance = distance_to_path(points.items(), place)
     match kind {
-      :outline => {
-        ground.depth = min(depth_inside(points.items(), rim.items(), place), depth_in_sheet(place))
-      }
+      :outline => ground.depth = depth_in_gel(points.items(), rim.items(), cuts.items(), place)
       :cut => ground.depth = min(ground.depth, distance - knife_radius)
       :wire => ground.to_wire = min(ground.to_wire, distance)
       :lift_wire => ground.to_wire = max(ground.to_wire, (tweezers_radius - distance) * 3)
     }
   })
+}
+
+fn depth_in_gel(outline: [Vec2], rim: [Stroke], cuts: [Stroke], place: Vec2) -> F32 {
+  uncut = min(depth_inside(outline, rim, place), depth_in_sheet(place))
+  min(uncut, distance_to_strokes(cuts, place) - knife_radius)
 }
 
 // The gel stops short of the sheet's edge, where each row of cells runs on into the next.

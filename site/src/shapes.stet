@@ -24,6 +24,17 @@ pub fn distance_to_path(path: [Vec2], place: Vec2) -> F32 {
   nearest
 }
 
+// The same line as strokes, of which the first is a dot.
+pub fn strokes_of(path: [Vec2]) -> List<Stroke> {
+  List.filled_by(path.size, k => Stroke { from: path[max(k - 1, 0)], to: path[k] })
+}
+
+pub fn distance_to_strokes(strokes: [Stroke], place: Vec2) -> F32 {
+  var nearest = far
+  for stroke in strokes { nearest = min(nearest, stroke.distance_to(place)) }
+  nearest
+}
+
 // A hand-drawn loop often overlaps itself, so whatever it winds round at all counts as inside.
 fn is_inside(outline: [Vec2], place: Vec2) -> Bool {
   var turns: F32 = 0
@@ -72,8 +83,7 @@ fn Stroke.split_by(self, others: [Stroke]) -> List<Stroke> {
 
 // How far inside a closed outline a place is, which is negative outside it. `rim` is its `rim_of`.
 pub fn depth_inside(outline: [Vec2], rim: [Stroke], place: Vec2) -> F32 {
-  var nearest = far
-  for stroke in rim { nearest = min(nearest, stroke.distance_to(place)) }
+  nearest = distance_to_strokes(rim, place)
   if is_inside(outline, place) { nearest } else { -nearest }
 }
 
