@@ -114,6 +114,20 @@ test "a wire is laid, tweezers open it, and the knife cuts down to the mat" {
   expect is_mat(color(tab, 0.0, 50.0)) and is_gel(color(tab, 120.0, 50.0))
 }
 
+test "a drop beside a wire or a cut shows no bead beyond it" {
+  set_time_limit(5m)
+  tab = open_studio("Blank gel")
+  drag(tab, each("Wire", "Knife"), [(0.0, -200.0), (0.0, 200.0)])
+  point(tab, 0.0, 100.0)
+  redraw(tab)
+  beyond = List.filled_by(8, k => color(tab, 2.0 + F64(k), 0.0))
+  drag(tab, "Rubine", [(-5.0, 0.0)])
+  point(tab, 0.0, 100.0)
+  redraw(tab)
+  expect is_red(color(tab, -8.0, 2.0))
+  expect List.filled_by(8, k => color(tab, 2.0 + F64(k), 0.0)) == beyond
+}
+
 test "an outline shows while it's drawn, and the gel is cut to it when it's let go" {
   set_time_limit(5m)
   tab = open_studio("Blank gel")
@@ -430,6 +444,21 @@ test "the person's drop is still there when a lost GPU comes back" {
   wait(8s)
   redraw(tab)
   expect is_red(color(tab, -50.0, 2.0))
+}
+
+test "a drop right on a wire wets one side, and the same one when a lost GPU comes back" {
+  set_time_limit(5m)
+  tab = open_studio("Blank gel")
+  drag(tab, "Wire", [(0.0, -200.0), (0.0, 200.0)])
+  drag(tab, "Rubine", [(0.0, 0.0)])
+  redraw(tab)
+  are_wet = [-6.0, 5.0].map(x => is_red(color(tab, x, 2.0)))
+  expect are_wet[0] != are_wet[1]
+
+  tab.lose_gpu()
+  wait(8s)
+  redraw(tab)
+  expect [-6.0, 5.0].map(x => is_red(color(tab, x, 2.0))) == are_wet
 }
 
 // The pointer and the focus leave the dish first, or the tool's ring would be in the picture.

@@ -112,16 +112,48 @@ fn rubine_to_each_side(dish: Dish) -> (Int, Int) {
   (left, right)
 }
 
-test "a drop that overlaps a wire wets both sides, and each side keeps what fell on it" {
-  distance: F32 = each(5, 12)
-  var dish = Dish(whole_sheet, 1)
-  drag(edit dish, :wire, [vec2(0, -300), vec2(0, 300)])
+test "a drop beside a wire or a cut wets its own side as if that weren't there, and never the other" {
+  set_time_limit(10m)
+  (tool, distance): (Tool, F32) = (each(Tool.wire, :knife), each(5, 12))
+  var dish = blank_gel()
+  var unbarred = copy dish
+  drag(edit dish, tool, down_the_middle)
   drag(edit dish, :dropper, [vec2(-distance, 0)])
-  (near, far) = rubine_to_each_side(dish)
-  expect near > far and (far > 0) == (distance == 5)
+  drag(edit unbarred, :dropper, [vec2(-distance, 0)])
+  (left, right) = rubine_to_each_side(dish)
+  expect left > 0 and right == 0
+  for k, cell in dish.cells.items() {
+    if cell.is_open and place_of(k).x < 0 { expect cell == unbarred.cells.items()[k] }
+  }
 
-  for _ in 0..5 { dish.step() }
-  expect rubine_to_each_side(dish) == (near, far)
+  for _ in 0..60 { dish.step() }
+  expect rubine_to_each_side(dish) == (left, 0)
+}
+
+test "a drop goes round a wire's end, but only inside its own circle" {
+  (center, beyond, is_wet) = each(
+    (vec2(-4, -2), vec2(4, -6), true),
+    (vec2(-4, -11), vec2(4, -11), false),
+    (vec2(-4, -40), vec2(4, -40), false),
+  )
+  var dish = blank_gel()
+  drag(edit dish, :wire, [vec2(0, -200), vec2(0, 0)])
+  drag(edit dish, :dropper, [center])
+  expect cell_of(dish, center).held(:rubine) > 0
+  expect (cell_of(dish, beyond).held(:rubine) > 0) == is_wet
+}
+
+test "a drop right on a wire wets one side, and one in a cut wets the nearer bank" {
+  var wired = blank_gel()
+  var cut = copy wired
+  drag(edit wired, :wire, down_the_middle)
+  drag(edit wired, :dropper, [vec2(0, 0)])
+  (left, right) = rubine_to_each_side(wired)
+  expect (left > 0) != (right > 0)
+
+  drag(edit cut, :knife, down_the_middle)
+  drag(edit cut, :dropper, [vec2(2, 0)])
+  expect rubine_to_each_side(cut).0 == 0 and rubine_to_each_side(cut).1 > 0
 }
 
 // It goes round more than once, and ends inside where it began, as a hand's loop often does.
