@@ -1,9 +1,10 @@
 // A step is proved to move salt only between open neighbors. So a barrier is tight if it parts the
 // open cells into pieces that don't touch.
 import math { tau }
-import shading { Vec2, direction, random, sin, vec2 }
+import shading { Vec2, direction, random, sin, smoothstep, vec2 }
 import ./cell { Cell }
 import ./dish { Dish }
+import ./form { Line }
 import ./hand { Grip, Hand, Tool }
 import ./lattice { place_of }
 import ./patterns { Pattern }
@@ -154,6 +155,55 @@ test "a drop right on a wire wets one side, and one in a cut wets the nearer ban
   drag(edit cut, :knife, down_the_middle)
   drag(edit cut, :dropper, [vec2(2, 0)])
   expect rubine_to_each_side(cut).0 == 0 and rubine_to_each_side(cut).1 > 0
+}
+
+// The pieces of open gel inside a drop's circle that it may start from. There are two only in a
+// tie.
+fn nearest_pieces(dish: Dish, center: Vec2) -> List<List<Size>> {
+  var cells: List<Cell> = copy dish.cells.items(), nearest: F32 = 12
+  for k in 0..cells.size {
+    distance = (place_of(k) - center).length()
+    if distance >= 12 { cells[k].is_open = false }
+    if cells[k].is_open { nearest = min(nearest, distance) }
+  }
+
+  pieces(cells, lattice.row, cell => cell.is_open)
+    .filter(piece => piece.any(k => (place_of(k) - center).length() < nearest + 0.001))
+}
+
+fn is_wetted_just_on(piece: [Size], before: Dish, after: Dish, center: Vec2) -> Bool {
+  var expected: List<Cell> = copy before.cells.items()
+  for k in piece {
+    cover = smoothstep(12, 6, (place_of(k) - center).length())
+    expected[k].wet(:rubine, i32((1600 * cover * 10_000).to_int_clamped(0, 16_000_000)))
+    expected[k].steep(:rubine, i32((3 * cover * 10_000).to_int_clamped(0, 30_000)))
+  }
+
+  after.cells.items() == expected
+}
+
+// Some are at the sheet's edges and corners, where the list of cells wraps round or ends.
+test "among any barriers, a drop wets all that it can reach in its circle, and nothing else" {
+  set_time_limit(10m)
+  seed = each(0..18) * 1000
+  spot = vec2(F32(seed / 1000 % 3 - 1) * 252, F32(seed / 3000 % 3 - 1) * 192)
+  var barred = Dish(whole_sheet, 1)
+  for turn, kind in [Line.wire, :cut, :wire, :lift_wire, :wire] {
+    path = List.filled_by(3, k => spot + somewhere(seed + turn * 3 + k) / 6)
+    barred.apply(:line(kind, if kind == :lift_wire { path[..1] } else { path }))
+  }
+
+  for k in 100..108 {
+    center = spot + somewhere(seed + k) / 10
+    var dish = copy barred
+    drag(edit dish, :dropper, [center])
+    starts = nearest_pieces(barred, center)
+    if starts.is_empty() {
+      expect dish.cells.items() == barred.cells.items()
+    } else {
+      expect starts.any(piece => is_wetted_just_on(piece, barred, dish, center))
+    }
+  }
 }
 
 // It goes round more than once, and ends inside where it began, as a hand's loop often does.

@@ -9,6 +9,7 @@ import ./handling { Dose, is_only_poured_on, is_only_reshaped }
 import ./lattice { cell_count, place_of }
 import ./salts { Amount, Salt, Solid, capacity, measure }
 import ./seepage
+import ./wetting
 
 pub const drop_radius: F32 = 12
 
@@ -98,6 +99,8 @@ pub fn Dish.apply(edit self, mark: Mark) {
     :line(_, _) => is_only_reshaped(old @cells.items(), @cells.items())
   }
 
+  // A drop puts no salt beyond an unbroken wire or cut.
+  claim if mark is :drop(_, _, _) { wetting.crosses_no_wall(old @cells.items(), @cells.items()) }
   claim @steps == old @steps
 
   match mark {
