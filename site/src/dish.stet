@@ -9,9 +9,7 @@ import ./handling { Dose, is_only_poured_on, is_only_reshaped }
 import ./lattice { cell_count, place_of }
 import ./salts { Amount, Salt, Solid, capacity, measure }
 import ./seepage
-import ./wetting
-
-pub const drop_radius: F32 = 12
+import ./wetting { Circle, drop_radius }
 
 // Something that's done to a dish. `measures` is how much salt each cell gets where there's most.
 pub type Mark =
@@ -111,10 +109,15 @@ pub fn Dish.apply(edit self, mark: Mark) {
 }
 
 fn Dish.place_drop(edit self, salt: Salt, center: Vec2, measures: F32) {
-  doses = gpu.Buffer.filled_by(cell_count, k => {
+  claim is_only_poured_on(old @cells.items(), @cells.items(), salt)
+  claim wetting.crosses_no_wall(old @cells.items(), @cells.items())
+  claim @steps == old @steps
+
+  var doses = gpu.Buffer.filled_by(cell_count, k => {
     dose(measures, cover: smoothstep(drop_radius, drop_radius / 2, (place_of(k) - center).length()))
   })
 
+  Circle(center).confine(edit doses, @cells)
   @pour(salt, doses)
 }
 

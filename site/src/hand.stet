@@ -1,8 +1,9 @@
 // The tools, and how a hand's presses and drags with them become marks on the dish.
 import shading { Vec2 }
-import ./dish { Mark, drop_radius }
+import ./dish { Mark }
 import ./form { knife_radius, tweezers_radius }
 import ./salts { Salt }
+import ./wetting { drop_radius }
 
 // A dragged tool acts again each time that it has moved `stride`. `reach` is the size of its
 // cursor.

@@ -9,6 +9,8 @@ must only panic explicitly
 // How many grains are poured on one cell, and how many go straight into its gel.
 pub data Dose { on_top: Amount, within: Amount }
 
+pub const dry = Dose { on_top: 0, within: 0 }
+
 // A cell may have been opened or closed, but it has just what it had.
 pub spec fn is_only_reshaped(before: [Cell], after: [Cell]) -> Bool {
   after.size == before.size
@@ -41,6 +43,7 @@ spec fn taken(cell: Cell, salt: Salt, dose: Dose) -> Int {
 pub fn pour(edit cells: [Cell], salt: Salt, doses: [Dose]) {
   require doses.size == cells.size
   claim is_only_poured_on(old cells, cells, salt)
+  claim every k in 0..cells.size { doses[k] != dry or cells[k] == (old cells)[k] }
   claim every k in 0..cells.size {
     before = (old cells)[k]
     if before.is_open {
@@ -53,6 +56,7 @@ pub fn pour(edit cells: [Cell], salt: Salt, doses: [Dose]) {
 
 fn poured_on(cell: Cell, salt: Salt, dose: Dose) -> Cell {
   claim is_only_wetted(cell, result, salt)
+  claim dose != dry or result == cell
   claim if cell.is_open {
     result.held(salt) == cell.held(salt) + taken(cell, salt, dose)
   }
