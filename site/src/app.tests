@@ -114,6 +114,40 @@ test "a wire is laid, tweezers open it, and the knife cuts down to the mat" {
   expect is_mat(color(tab, 0.0, 50.0)) and is_gel(color(tab, 120.0, 50.0))
 }
 
+// Places right across a wire and a little beyond, in rows a unit apart.
+fn colors_across(tab: BrowserTab, x: F64, y: F64) -> List<List<TestColor>> {
+  List.filled_by(3, down => {
+    List.filled_by(6, right => color(tab, x + F64(right) - 3.0, y + F64(down) - 1.0))
+  })
+}
+
+test "each touch near a wire shows as a gap or not at all, on the bench and lit" {
+  set_time_limit(10m)
+  tab = open_studio("Blank gel")
+  touches = [0.0, 4.0, 6.5, 7.0, 7.5, 8.0, 8.5, 9.0, 12.0]
+  drag(tab, "Wire", [(0.0, -200.0), (0.0, 200.0)])
+  redraw(tab)
+  before = List.filled_by(touches.size, k => colors_across(tab, 0.0, F64(k) * 35.0 - 140.0))
+  for k, distance in touches { drag(tab, "Tweezers", [(-distance, F64(k) * 35.0 - 140.0)]) }
+
+  point(tab, 150.0, 0.0)
+  redraw(tab)
+  are_gaps = List.filled_by(touches.size, k => {
+    seen = colors_across(tab, 0.0, F64(k) * 35.0 - 140.0)
+    is_gap = seen.all(row => row.all(is_gel))
+    expect is_gap or (seen == before[k] and touches[k] > 7.0)
+    is_gap
+  })
+
+  expect are_gaps.last() == false
+  tab.click("Polish and light it")
+  wait(2s)
+  redraw(tab)
+  for k, is_gap in are_gaps {
+    for row in colors_across(tab, 0.0, F64(k) * 35.0 - 140.0) { expect row.all(is_white) == is_gap }
+  }
+}
+
 test "a drop beside a wire or a cut shows no bead beyond it" {
   set_time_limit(5m)
   tab = open_studio("Blank gel")

@@ -15,11 +15,11 @@ const whole_sheet = [vec2(-900, -900), vec2(900, -900), vec2(900, 900), vec2(-90
 
 const down_the_middle = [vec2(0, -200), vec2(0, 200)]
 
-fn blank_gel() -> Dish { Dish(Pattern.blank.design(1).outline, 1) }
+pub fn blank_gel() -> Dish { Dish(Pattern.blank.design(1).outline, 1) }
 
 fn cell_of(dish: Dish, place: Vec2) -> Cell { dish.cells.items()[lattice.cell_at(place)] }
 
-fn drag(edit dish: Dish, tool: Tool, path: [Vec2]) {
+pub fn drag(edit dish: Dish, tool: Tool, path: [Vec2]) {
   grip = Grip { tool, salt: :rubine, measures: 1600 }
   var hand = Hand()
   if hand.press(path[0], grip) is some(mark) { dish.apply(mark) }
@@ -30,7 +30,7 @@ fn drag(edit dish: Dish, tool: Tool, path: [Vec2]) {
   if hand.release(grip) is some(mark) { dish.apply(mark) }
 }
 
-fn can_seep(dish: Dish, from: Vec2, to: Vec2) -> Bool {
+pub fn can_seep(dish: Dish, from: Vec2, to: Vec2) -> Bool {
   (start, end) = (lattice.cell_at(from), lattice.cell_at(to))
   expect dish.cells.items()[start].is_open and dish.cells.items()[end].is_open
   pieces(dish.cells.items(), lattice.row, cell => cell.is_open)
