@@ -1,7 +1,12 @@
 // What the tweezers do to wires. A gate has to look as open as it is.
-import shading { Vec2, direction, vec2 }
+import math { tau }
+import shading { Vec2, direction, random, vec2 }
 import ./barriers { blank_gel, can_seep, drag }
+import ./cell { Cell }
 import ./dish { Dish }
+import ./lattice { place_of }
+import ./seepage { pieces }
+import ./shapes { trace_curve }
 
 // The picture has brass this far to each side of a wire's middle.
 const brass: F32 = 1.6
@@ -40,5 +45,129 @@ test "tweezers beside a wire either open a gate that shows, or leave it as wide 
     } else {
       expect after == before
     }
+  }
+}
+
+// The places where a gate is hardest to get right. Each has a wire at the middle of the dish.
+type Spot = corner | bend | retraced | side_by_side | junction | rim | bank | tangle
+
+fn between(low: F32, high: F32, seed: Int) -> F32 { low + (high - low) * random(seed) }
+
+// A line through these points, drawn in short moves by a shaky hand.
+fn by_hand(points: [Vec2], seed: Int) -> List<Vec2> {
+  var path: List<Vec2> = [points[0]]
+  for k in 1..points.size {
+    path.extend(
+      trace_curve(12, t => {
+        points[k - 1].mix(points[k], t) + direction(random(seed + k) * 99 * t) * (t * (1 - t) * 2)
+      })[1..]
+    )
+  }
+
+  path
+}
+
+// The dish's rim is only near the middle for a spot that's at the rim.
+fn dish_with(spot: Spot, seed: Int) -> Dish {
+  heading = direction(random(seed) * tau)
+  edge: F32 = if spot == :rim { 0 } else { 40 }
+  outline = [vec2(-40, -40), vec2(edge, -40), vec2(edge, 40), vec2(-40, 40)]
+  var dish = Dish(outline.map(corner => corner.rotate(heading)), 1)
+  slant = direction(between(-1, 1, seed + 1)) * 70
+  (up, down) = (vec2(0, -70), vec2(0, 70))
+  gap = vec2(between(0, 7, seed + 2), 0)
+  if spot == :bank {
+    dish.apply(:line(:cut, [up, down].map(end => end.rotate(heading))))
+  }
+
+  wires: List<List<Vec2>> = match spot {
+    :corner => [[vec2(70, 0), Vec2.zero(), direction(between(0.1, 2, seed + 1)) * 70]]
+    :bend => [trace_curve(24, t => (direction(t * tau) - vec2(1, 0)) * between(6, 18, seed + 1))]
+    :retraced => [by_hand([up, down, up + gap], seed)]
+    :side_by_side => [[up, down], [up + gap, down + gap]]
+    :junction => [[up, down], [-slant, slant * between(0, 0.05, seed + 2)]]
+    :rim | :bank => [[-slant, slant]]
+    :tangle => List.filled_by(3, k => {
+      by_hand([direction(random(seed + 3 + k) * tau) * 70, gap * F32(k - 1), up], seed + k)
+    })
+  }
+
+  for path in wires {
+    dish.apply(:line(:wire, path.map(place => place.rotate(heading))))
+  }
+
+  dish
+}
+
+// Whether a place is at least this far from any brass. Lit, the gel's edge is bound in brass too.
+fn shows_gel(dish: Dish, place: Vec2, margin: F32) -> Bool {
+  ground = dish.form.at(place)
+  ground.to_wire > brass + margin and ground.depth > 2.4 + margin
+}
+
+// Gel that was parted may only be joined by way of gel that shows.
+fn has_hidden_leak(before: Dish, after: Dish) -> Bool {
+  (was, now) = (before.cells.items(), after.cells.items())
+  as_it_looks = List.filled_by(now.size, k => Cell {
+    is_open: now[k].is_open and (was[k].is_open or shows_gel(after, place_of(k), 0)),
+  })
+
+  counts = [now, as_it_looks].map(cells => {
+    pieces(cells, lattice.row, cell => cell.is_open)
+      .count(piece => piece.any(k => was[k].is_open and shows_gel(before, place_of(k), 0.5)))
+  })
+
+  counts[0] != counts[1]
+}
+
+// Brass that's left has to be part of a wire that's as wide as ever. A place on a wire's middle may
+// seem up to 0.6 from it, since the distances are blended.
+fn has_thin_brass(dish: Dish) -> Bool {
+  for y in -30..30 {
+    for x in -30..30 {
+      place = vec2(F32(x), F32(y)) + 0.5
+      if not has_brass(dish, place) { continue }
+      around = trace_curve(32, t => place + direction(t * tau) * dish.form.at(place).to_wire)
+      if around.all(middle => dish.form.at(middle).to_wire > 0.75) { return true }
+    }
+  }
+
+  false
+}
+
+test "however wires lie and tweezers are used, no wire is thinned, and no leak is hidden" {
+  set_time_limit(20m)
+  (spot, seed) = (Spot.all[each(0..8)], each(0..6) * 1000)
+  wired = dish_with(spot, seed)
+  for attempt in 1..=4 {
+    var dish = copy wired
+    for touch in 0..3 {
+      draw = seed + attempt * 100 + touch * 10
+      place = direction(random(draw) * tau) * between(4, 13, draw + 1)
+      before = copy dish
+      stride = direction(random(draw + 2) * tau) * F32(touch % 2 * 4)
+      dish.apply(:line(:lift_wire, [place, place + stride]))
+      expect not has_hidden_leak(before, dish) and not has_thin_brass(dish)
+    }
+  }
+}
+
+test "a touch 7 units from a corner, or from where a wire meets an edge, opens a gate that shows" {
+  set_time_limit(10m)
+  (wire, inside): (List<Vec2>, Vec2) = each(
+    ([vec2(-60, -60), vec2(0, 0), vec2(-60, 60)], vec2(-30, 0)),
+    ([vec2(-60, -30), vec2(0, 0), vec2(-60, 30)], vec2(-30, 0)),
+    ([vec2(0, -60), vec2(0, 60), vec2(1.5, -60)], vec2(-30, 0)),
+    ([vec2(-60, 0), vec2(60, 0)], vec2(-30, -20)),
+  )
+  edge: F32 = if wire.size == 2 { 0 } else { 40 }
+  var wired = Dish([vec2(-40, -40), vec2(edge, -40), vec2(edge, 40), vec2(-40, 40)], 1)
+  wired.apply(:line(:wire, wire))
+  outside = if edge == 0 { vec2(-30, 20) } else { vec2(30, 0) }
+  expect not can_seep(wired, inside, outside)
+  for place in trace_curve(12, t => direction(t * tau) * 7) {
+    var dish = copy wired
+    drag(edit dish, :tweezers, [place])
+    expect can_seep(dish, inside, outside) and not has_hidden_leak(wired, dish)
   }
 }
