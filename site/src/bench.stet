@@ -2,7 +2,7 @@
 import shading {
   Rgb, Vec2, Vec3, exp, fract, gray, noise, rgb, saturate, smoothstep, sqrt, vec2, vec3, white,
 }
-import ./form { Form, wire_radius }
+import ./form { Form, brass_radius }
 import ./pigments
 import ./scan { Contents, Scan }
 
@@ -66,7 +66,6 @@ fn with_puddle(color: Rgb, contents: Contents, place: Vec2, scan: Scan) -> Rgb {
 
 fn bead_height(scan: Scan, place: Vec2) -> F32 { sqrt(max(scan.puddle_at(place), 0)) / 36 }
 
-// A wire is drawn a little wider than the cells that it closes, to hide their ragged edge.
 fn with_wire(color: Rgb, place: Vec2, pixel: F32, form: Form) -> Rgb {
   distance = form.at(place).to_wire
   if distance > 6 { return color }
@@ -74,7 +73,7 @@ fn with_wire(color: Rgb, place: Vec2, pixel: F32, form: Form) -> Rgb {
   downhill = form.away_from_wire(place) * (distance * 0.7)
   metal = pigments.brass
     * (0.4 + downhill.dot(toward_lamp) * 0.2 - distance * 0.06 + glint(downhill) * 1.5)
-  (color * (1 - shadow * 0.6)).mix(metal, smoothstep(pixel, -pixel, distance - wire_radius - 0.4))
+  (color * (1 - shadow * 0.6)).mix(metal, smoothstep(pixel, -pixel, distance - brass_radius))
 }
 
 fn with_wet_edge(color: Rgb, place: Vec2, form: Form) -> Rgb {

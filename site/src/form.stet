@@ -3,6 +3,7 @@
 import gpu
 import graphics { Grid }
 import shading { Vec2, vec2 }
+import ./gates
 import ./lattice
 import ./shapes {
   Stroke, depth_inside, distance_to_path, distance_to_strokes, far, rim_of, strokes_of,
@@ -10,6 +11,13 @@ import ./shapes {
 
 // A wire is well over a cell wide, so that no two neighbors lie on opposite sides of it.
 pub const wire_radius: F32 = 1.2
+
+// It's drawn a little wider than the cells that it closes, to hide their ragged edge.
+pub const brass_radius = wire_radius + 0.4
+
+// A polished dish has this much brass all along the gel's edge.
+pub const binding_width: F32 = 2.4
+
 pub const knife_radius: F32 = 3.5
 pub const tweezers_radius: F32 = 9
 
@@ -22,17 +30,33 @@ pub fn Ground.is_open(self) -> Bool { @depth > 0 and @to_wire > wire_radius }
 // What a line across the sheet can do. An outline replaces the last one, and leaves the cuts.
 pub type Line = outline | cut | wire | lift_wire
 
-pub type Form { ground: Grid<Ground>, cuts: List<Stroke> = [] }
+// The GPU has the `ground`, and the CPU has the lines that it was worked out from.
+pub type Form {
+  ground: Grid<Ground>,
+  outline: List<Vec2> = [],
+  rim: List<Stroke> = [],
+  cuts: List<Stroke> = [],
+  wires: List<Stroke> = [],
+}
 
 pub fn Form.new() -> Form {
   Form { ground: Grid.filled(lattice.width, lattice.height, Ground { depth: -far, to_wire: far }) }
 }
 
 pub fn Form.draw(edit self, kind: Line, path: [Vec2]) {
+  match kind {
+    :outline => (@outline, @rim) = (path, rim_of(path))
+    :cut => @cuts.extend(strokes_of(path))
+    :wire => @wires.extend(strokes_of(path))
+    :lift_wire => {
+      @wires = gates.wires_left(@wires, path, place => depth_in_gel(@outline, @rim, @cuts, place))
+    }
+  }
+
   points = gpu.Buffer.of(path)
-  rim = gpu.Buffer.of(if kind == :outline { rim_of(path) } else { [] })
-  if kind == :cut { @cuts.extend(strokes_of(path)) }
+  rim = gpu.Buffer.of(if kind == :outline { @rim } else { [] })
   cuts = gpu.Buffer.of(if kind == :outline { @cuts } else { [] })
+  wires = gpu.Buffer.of(if kind == :lift_wire { @wires } else { [] })
   @ground.update((x, y, edit ground) => {
     place = vec2(F32(x), F32(y)) + 0.5 - lattice.size / 2
     distance = distance_to_path(points.items(), place)
@@ -40,7 +64,9 @@ pub fn Form.draw(edit self, kind: Line, path: [Vec2]) {
       :outline => ground.depth = depth_in_gel(points.items(), rim.items(), cuts.items(), place)
       :cut => ground.depth = min(ground.depth, distance - knife_radius)
       :wire => ground.to_wire = min(ground.to_wire, distance)
-      :lift_wire => ground.to_wire = max(ground.to_wire, (tweezers_radius - distance) * 3)
+      :lift_wire => {
+        if distance < gates.range { ground.to_wire = distance_to_strokes(wires.items(), place) }
+      }
     }
   })
 }

@@ -171,3 +171,20 @@ test "a touch 7 units from a corner, or from where a wire meets an edge, opens a
     expect can_seep(dish, inside, outside) and not has_hidden_leak(wired, dish)
   }
 }
+
+test "two wires that touch look like one, so a touch near either takes both, or neither" {
+  set_time_limit(10m)
+  apart: F32 = each(0, 1, 2, 3)
+  var wired = blank_gel()
+  for x in [0, apart] { drag(edit wired, :wire, [vec2(x, -200), vec2(x, 200)]) }
+
+  for distance in [F32(0), 7, 7.3, 8] {
+    var dish = copy wired
+    drag(edit dish, :tweezers, [vec2(-distance, 0)])
+    if can_seep(dish, vec2(-20, 0), vec2(20, 0)) {
+      expect not has_hidden_leak(wired, dish)
+    } else {
+      expect distance > 7 and brass_across(dish, vec2(0, 1)) == brass_across(wired, vec2(0, 1))
+    }
+  }
+}

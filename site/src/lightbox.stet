@@ -1,6 +1,6 @@
 // The finished dish, polished and lit from behind.
 import shading { Rgb, Vec2, abs, black, exp, floor, fract, gray, noise, rgb, sin, smoothstep, vec2 }
-import ./form { Form, wire_radius }
+import ./form { Form, binding_width, brass_radius }
 import ./pigments { brass }
 import ./scan { Contents, Scan }
 
@@ -25,7 +25,8 @@ pub fn color_at(place: Vec2, pixel: F32, scan: Scan, form: Form, lamp: Vec2, glo
   var light = darkness + glow * 0.085
   if ground.depth > -pixel {
     stone = light_through(place, pixel, scan, form, lamp) + glow * 0.015 + gloss(place, lamp)
-    metal = smoothstep(pixel, -pixel, min(ground.depth - 2.4, ground.to_wire - wire_radius - 0.4))
+    metal =
+      smoothstep(pixel, -pixel, min(ground.depth - binding_width, ground.to_wire - brass_radius))
     surface = if metal > 0 { stone.mix(gilding(place, form, lamp), metal) } else { stone }
     light = light.mix(surface, smoothstep(-pixel, pixel, ground.depth))
   }

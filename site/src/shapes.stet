@@ -12,6 +12,30 @@ pub fn Stroke.distance_to(self, place: Vec2) -> F32 {
   (offset - span * along).length()
 }
 
+pub fn Stroke.nearest_to(self, place: Vec2) -> Vec2 {
+  span = @to - @from
+  @from + span * saturate((place - @from).dot(span) / max(span.length_squared(), 0.0001))
+}
+
+// The parts of the stroke where `margin` is positive, to within a twentieth of a unit. It has to
+// change no faster than a distance does.
+pub fn Stroke.parts_where(self, margin: fn(Vec2) -> F32) -> List<Stroke> {
+  length = (@to - @from).length()
+  var parts = List<Stroke>(), start: Vec2? = none, along: F32 = 0
+  loop {
+    is_last = along >= length
+    place = if is_last { @to } else { @at(along / length) }
+    room = margin(place)
+    if room > 0 and start is none { start = place }
+    if room <= 0 or is_last {
+      if start.take() is some(from) { parts.push(Stroke { from, to: place }) }
+    }
+
+    if is_last { return parts }
+    along += max(room.abs(), 0.05)
+  }
+}
+
 // How far a place is from a line through these points. A single point is a dot.
 pub fn distance_to_path(path: [Vec2], place: Vec2) -> F32 {
   var nearest = far
@@ -64,7 +88,7 @@ pub fn rim_of(outline: [Vec2]) -> List<Stroke> {
   })
 }
 
-fn Stroke.at(self, along: F32) -> Vec2 { @from.mix(@to, along) }
+pub fn Stroke.at(self, along: F32) -> Vec2 { @from.mix(@to, along) }
 
 // The stroke in parts, which end wherever another crosses or touches it.
 fn Stroke.split_by(self, others: [Stroke]) -> List<Stroke> {
