@@ -535,6 +535,24 @@ test "whatever was done to a dish and when, it's the same to the pixel after eac
   }
 }
 
+test "a paused dish is the same to the pixel after it's been polished, lit and saved" {
+  set_time_limit(10m)
+  tab = open_studio("Blank gel")
+  drag(tab, "Rubine", [(0.0, 0.0)])
+  tab.click("Fast")
+  expect becomes_true(2s, () => tab.texts(css(".age")) == ["Day 1, hour 1"])
+  tab.click("Pause")
+  paused = saved_picture(tab)
+
+  tab.click("Polish and light it")
+  point(tab, -100.0, 50.0)
+  wait(2s)
+  expect saved_picture(tab) != paused
+  tab.click("Back to the bench")
+  wait(1s)
+  expect saved_picture(tab) == paused
+}
+
 test "the page says that a dish is growing again, and choosing a pace ends the hurry" {
   set_time_limit(10m)
   tab = open_studio("Blank gel")
