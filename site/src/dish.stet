@@ -17,6 +17,13 @@ pub type Mark =
   | dip(salt: Salt, measures: F32)
   | line(kind: Line, path: List<Vec2>)
 
+pub spec fn pours(mark: Mark, salt: Salt) -> Bool {
+  match mark {
+    :drop(poured, _, _) | :dip(poured, _) => poured == salt
+    :line(_, _) => false
+  }
+}
+
 // Each step works out the new cells from the old, so `cells` and `spare` take turns.
 pub type Dish {
   pub readonly cells: gpu.Buffer<Cell>,
@@ -29,6 +36,12 @@ pub type Dish {
   claim every method { keeps_bands(old @cells.items(), @cells.items()) }
   // Nor does any of it lose a grain of salt.
   claim every method { keeps_salt(old @cells.items(), @cells.items()) }
+  // Only a drop or a dip brings any in. `apply` pours those, and claims which salt.
+  claim every method except [apply, place_drop, dip_edge, pour] {
+    every salt: Salt {
+      total(@cells.items(), salt) == total(old @cells.items(), salt)
+    }
+  }
 
 pub spec fn keeps_salt(before: [Cell], after: [Cell]) -> Bool {
   every salt: Salt { total(after, salt) >= total(before, salt) }
@@ -95,6 +108,10 @@ pub fn Dish.apply(edit self, mark: Mark) {
   claim match mark {
     :drop(salt, _, _) | :dip(salt, _) => is_only_poured_on(old @cells.items(), @cells.items(), salt)
     :line(_, _) => is_only_reshaped(old @cells.items(), @cells.items())
+  }
+
+  claim every salt: Salt {
+    pours(mark, salt) or total(@cells.items(), salt) == total(old @cells.items(), salt)
   }
 
   // A drop puts no salt beyond an unbroken wire or cut.

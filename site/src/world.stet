@@ -5,8 +5,8 @@ import shading { Camera2d, Vec2, abs, black, exp, saturate, sin, smoothstep, vec
 import ./bench
 import ./conservation
 import ./cursor
-import ./design { Design }
-import ./dish { Dish, Mark, keeps_bands, keeps_salt }
+import ./design { Design, Move }
+import ./dish { Dish, Mark, keeps_bands, keeps_salt, pours }
 import ./glow
 import ./hand { Hand, Tool }
 import ./lattice
@@ -28,6 +28,10 @@ pub type World {
   // Whatever the page does with a world, its solids stay where they are, and it loses no salt.
   claim every method { keeps_bands(old @dish.cells.items(), @dish.cells.items()) }
   claim every method { keeps_salt(old @dish.cells.items(), @dish.cells.items()) }
+  // Only a step or a mark changes any cell at all.
+  claim every method except [step, apply, follow_design] {
+    identical(@dish.cells.items(), old @dish.cells.items())
+  }
 
 pub fn World.new(take design: Design, seed: Int) -> World {
   var world = World { dish: Dish(design.outline, seed), design }
@@ -38,24 +42,37 @@ pub fn World.new(take design: Design, seed: Int) -> World {
 pub fn World.step(edit self) {
   claim @dish.steps == old @dish.steps + 1
 
-  // Unless the design has a move to make, no salt comes or goes.
-  claim if every move in @design.moves { move.step != @dish.steps } {
-    every salt: Salt {
-      conservation.total(@dish.cells.items(), salt)
-        == conservation.total(old @dish.cells.items(), salt)
-    }
+  // No salt comes or goes, unless the design pours it at this step.
+  claim every salt: Salt {
+    is_due(old @design.moves, @dish.steps, salt) or has_as_much(old @dish, @dish, salt)
   }
 
   @dish.step()
   @follow_design()
 }
 
-pub fn World.apply(edit self, mark: Mark) { @dish.apply(mark) }
+spec fn is_due(moves: [Move], step: Int, salt: Salt) -> Bool {
+  any move in moves { move.step == step and pours(move.mark, salt) }
+}
+
+spec fn has_as_much(before: Dish, after: Dish, salt: Salt) -> Bool {
+  conservation.total(after.cells.items(), salt) == conservation.total(before.cells.items(), salt)
+}
+
+pub fn World.apply(edit self, mark: Mark) {
+  claim every salt: Salt { pours(mark, salt) or has_as_much(old @dish, @dish, salt) }
+
+  @dish.apply(mark)
+}
 
 fn World.follow_design(edit self) {
   claim @dish.steps == old @dish.steps
   claim if every move in @design.moves { move.step != @dish.steps } {
     identical(@dish.cells.items(), old @dish.cells.items())
+  }
+
+  claim every salt: Salt {
+    is_due(old @design.moves, @dish.steps, salt) or has_as_much(old @dish, @dish, salt)
   }
 
   for move in @design.moves {
