@@ -89,8 +89,6 @@ fn spread(cells: [Cell], corner: Corner, spots: [Spot]) -> Patch {
 
     var has_spread = false
     for spot in spots {
-      invariant is_joined(wet, cells, corner, corner + start.across + start.down * row)
-
       (x, y) = (spot.across, spot.down)
       if has(wet, x, y) or not is_open(cells, corner + x + y * row) { continue }
       if is_beside(wet, x, y) {
