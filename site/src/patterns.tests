@@ -9,19 +9,17 @@ test "every design fits the sheet, and its drops land on gel before it's finishe
 ) {
   design = pattern.design(seed)
   expect design.outline.all(corner => form.depth_in_sheet(corner) > 0)
-  for move in design.moves {
-    expect 0 <= move.step < design.steps
-    if move.mark is :drop(_, center, _) {
-      expect shapes.depth(design.outline, center) > drop_radius
-    }
+  for cue in design.cues {
+    expect 0 <= cue.step < design.steps
+    if cue.mark is :drop(_, center, _) { expect shapes.depth(design.outline, center) > drop_radius }
   }
 }
 
 test "no design's drop overlaps one of its wires" (pattern: Pattern, seed: u16) {
-  moves = pattern.design(seed).moves
-  for move in moves {
-    :drop(_, center, _) = move.mark else continue
-    for other in moves {
+  cues = pattern.design(seed).cues
+  for cue in cues {
+    :drop(_, center, _) = cue.mark else continue
+    for other in cues {
       if other.mark is :line(_, path) { expect shapes.distance_to_path(path, center) > drop_radius }
     }
   }
@@ -31,14 +29,14 @@ test "no wire or edge keeps a design's drop from any gel in its circle" {
   set_time_limit(10m)
   design = each(Pattern.agate, :moth, :rose_window, :sluices, :ammonite).design(1)
   var wired = Dish(design.outline, 1)
-  for move in design.moves {
-    if move.mark is :line(_, _) { wired.apply(move.mark) }
+  for cue in design.cues {
+    if cue.mark is :line(_, _) { wired.apply(cue.mark) }
   }
 
-  for move in design.moves {
-    :drop(salt, center, _) = move.mark else continue
+  for cue in design.cues {
+    :drop(salt, center, _) = cue.mark else continue
     var dish = copy wired
-    dish.apply(move.mark)
+    dish.apply(cue.mark)
     for k, cell in dish.cells.items() {
       if cell.is_open and (lattice.place_of(k) - center).length() < drop_radius - 0.01 {
         expect cell.held(salt) > 0

@@ -2,7 +2,7 @@
 import router
 import shading { Vec2 }
 import widgets/dialog
-import ./design { Design, Move }
+import ./design { Design, Cue }
 import ./dish { Mark }
 import ./hand { Grip, Hand, Tool }
 import ./patterns { Pattern }
@@ -121,7 +121,7 @@ pub fn toggle_pause() {
 // The pattern's design with the person's moves added, from which their dish can be grown again.
 pub fn whole_design() -> Design {
   var whole = @pattern.design(@dish_number)
-  whole.moves.extend(@moves)
+  whole.cues.extend(@moves)
   whole
 }
 
@@ -139,7 +139,7 @@ pub var strength = 3
 pub var hand = Hand()
 
 // All that the person has done to this dish, in order.
-pub var moves: List<Move> = []
+pub var moves: List<Cue> = []
 
 // Each notch of strength doubles the dose. Limpid goes further, as the gel is full of it already.
 live dose = F32(2).powi(if @salt == :limpid { @strength - 2 } else { @strength })
@@ -185,6 +185,6 @@ pub fn press_or_release(place: Vec2) {
 pub fn withdraw() { @hand = Hand() }
 
 fn make(take mark: Mark?) {
-  @moves.push(Move { step: @steps, mark: mark else return })
+  @moves.push(Cue { step: @steps, mark: mark else return })
   take_over()
 }

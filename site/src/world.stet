@@ -5,7 +5,7 @@ import shading { Camera2d, Vec2, abs, black, exp, saturate, sin, smoothstep, vec
 import ./bench
 import ./conservation
 import ./cursor
-import ./design { Design, Move }
+import ./design { Design, Cue }
 import ./dish { Dish, Mark, keeps_bands, keeps_salt, pours }
 import ./glow
 import ./hand { Hand, Tool }
@@ -44,15 +44,15 @@ pub fn World.step(edit self) {
 
   // No salt comes or goes, unless the design pours it at this step.
   claim every salt: Salt {
-    is_due(old @design.moves, @dish.steps, salt) or has_as_much(old @dish, @dish, salt)
+    is_due(old @design.cues, @dish.steps, salt) or has_as_much(old @dish, @dish, salt)
   }
 
   @dish.step()
   @follow_design()
 }
 
-spec fn is_due(moves: [Move], step: Int, salt: Salt) -> Bool {
-  any move in moves { move.step == step and pours(move.mark, salt) }
+spec fn is_due(cues: [Cue], step: Int, salt: Salt) -> Bool {
+  any cue in cues { cue.step == step and pours(cue.mark, salt) }
 }
 
 spec fn has_as_much(before: Dish, after: Dish, salt: Salt) -> Bool {
@@ -67,16 +67,16 @@ pub fn World.apply(edit self, mark: Mark) {
 
 fn World.follow_design(edit self) {
   claim @dish.steps == old @dish.steps
-  claim if every move in @design.moves { move.step != @dish.steps } {
+  claim if every cue in @design.cues { cue.step != @dish.steps } {
     identical(@dish.cells.items(), old @dish.cells.items())
   }
 
   claim every salt: Salt {
-    is_due(old @design.moves, @dish.steps, salt) or has_as_much(old @dish, @dish, salt)
+    is_due(old @design.cues, @dish.steps, salt) or has_as_much(old @dish, @dish, salt)
   }
 
-  for move in @design.moves {
-    if move.step == @dish.steps { @dish.apply(move.mark) }
+  for cue in @design.cues {
+    if cue.step == @dish.steps { @dish.apply(cue.mark) }
   }
 }
 
