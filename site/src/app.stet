@@ -42,8 +42,8 @@ task play {
   run while @has_gpu == true and @screen is some(canvas)
   restart on studio.dish_number
 
-  var world = World(studio.whole_design(), studio.dish_number), moves_seen = studio.moves.size
-  studio.report(world.steps(), world.is_finished())
+  var world = World(studio.whole_design(), studio.dish_number), edition_seen: Int? = none
+  report(world)
   var last_frame = await Window.next_frame(), unspent = tick_seconds / 4.0
   loop {
     now = await Window.next_frame()
@@ -51,14 +51,22 @@ task play {
     // A hidden tab gets no frames, so the gap is limited.
     seconds = min((now - last_frame) / 1000.0, 0.25)
     last_frame = now
-    for move in studio.moves[moves_seen..] { world.apply(move.mark) }
-    moves_seen = studio.moves.size
+    if edition_seen != studio.edition {
+      world.seek(studio.whole_design().cues, studio.goal, [])
+      edition_seen = studio.edition
+    }
+
+    world.follow_design()
+    report(world)
 
     // If the GPU can't keep up, the dish grows more slowly and the frames keep coming.
     unspent = min(unspent + seconds, 2.25 * tick_seconds)
     while unspent >= tick_seconds {
-      for _ in 0..studio.steps_per_tick { world.step() }
-      studio.report(world.steps(), world.is_finished())
+      for _ in 0..studio.steps_per_tick {
+        if not world.is_behind() { world.step() }
+      }
+
+      report(world)
       unspent -= tick_seconds
     }
 
@@ -68,6 +76,8 @@ task play {
     @is_drawn = true
   }
 }
+
+fn report(world: World) { studio.report(world.steps(), world.is_behind(), world.is_finished()) }
 
 action save_picture() {
   skip if running

@@ -23,17 +23,23 @@ pub var is_polished = false
 // The pace to go on at after a pause.
 var last_pace = Pace.steady
 
-// How many steps the dish has taken, and the most that it had before any loss of the GPU.
-var steps = 0
-var most_steps = 0
-pub live is_regrowing = @steps < @most_steps
+// How many steps the dish has taken, and the step that it's at or is hurrying to.
+var steps: Size = 0
+pub var goal: Size = 0
+
+// Whether the dish has yet to be given some of this step's marks.
+var is_behind = false
+pub live is_regrowing = @steps < @goal or @is_behind
+
+// This goes up whenever the dish has to look again at its cues and its goal.
+pub var edition = 0
 
 // A step stands for a minute, since a real dish takes days.
 pub live hours = @steps / 60
 
 // A dish that was lost hurries back to where it was. Otherwise nothing grows while it's polished.
-pub live steps_per_tick = if @is_regrowing {
-  min(Pace.fast.steps, @most_steps - @steps)
+pub live steps_per_tick = if @steps < @goal {
+  min(Pace.fast.steps, @goal - @steps)
 } else if @is_polished {
   0
 } else {
@@ -92,7 +98,7 @@ pub fn begin(chosen: Pattern) {
   @pattern = chosen
   @dish_number += 1
   @moves = []
-  (@steps, @most_steps) = (0, 0)
+  (@steps, @goal) = (0, 0)
   @is_polished = false
   @is_touring = chosen != :blank and not @is_tour_refused
 }
@@ -111,7 +117,7 @@ fn take_over() {
 pub fn set_pace(chosen: Pace) {
   @pace = chosen
   if chosen != :paused { @last_pace = chosen }
-  @most_steps = @steps
+  @goal = @steps
 }
 
 pub fn toggle_pause() {
@@ -125,9 +131,9 @@ pub fn whole_design() -> Design {
   whole
 }
 
-pub fn report(steps_taken: Int, is_finished: Bool) {
-  @steps = steps_taken
-  @most_steps = max(@most_steps, steps_taken)
+pub fn report(steps_taken: Size, has_marks_due: Bool, is_finished: Bool) {
+  (@steps, @is_behind) = (steps_taken, has_marks_due)
+  @goal = max(@goal, steps_taken)
   if is_finished and @is_touring { @is_polished = true }
 }
 
@@ -186,5 +192,6 @@ pub fn withdraw() { @hand = Hand() }
 
 fn make(take mark: Mark?) {
   @moves.push(Cue { step: @steps, mark: mark else return })
+  @edition += 1
   take_over()
 }

@@ -1,13 +1,15 @@
-// A dish that's being made to a design.
+// A dish that's being made to a design, which may change as it goes.
 import browser
 import graphics { Frame, RenderPass, Texture }
 import shading { Camera2d, Vec2, abs, black, exp, saturate, sin, smoothstep, vec2 }
 import ./bench
+import ./cell { Cell }
 import ./conservation
 import ./cursor
 import ./design { Design, Cue }
-import ./dish { Dish, Mark, keeps_bands, keeps_salt, pours }
+import ./dish { keeps_bands, keeps_salt, pours }
 import ./glow
+import ./growth { Growth, Progress }
 import ./hand { Hand, Tool }
 import ./lattice
 import ./lightbox
@@ -16,68 +18,103 @@ import ./scan { Scan }
 
 const polishing_seconds = 1.8
 
+// Thousands of marks may be due at one step, and the controls have to answer meanwhile.
+const cues_at_once = 50
+
+// The design's cues are in order. A copy of the dish is `kept` as it passes each of the
+// `bookmarks`, so that it can go back there without growing again.
+//
 // `polish` goes from 0.0 on the bench to 1.0 on the lightbox, whose lamp is behind the place
 // `lamp`.
 pub type World {
   design: Design,
-  dish: Dish,
+  seed: Int,
+  growth: Growth,
+  bookmarks: List<Progress> = [],
+  kept: List<Growth> = [],
   polish: F32 = 0,
   lamp: Vec2 = Vec2.zero(),
   seconds: F32 = 0,
 }
-  // Whatever the page does with a world, its solids stay where they are, and it loses no salt.
-  claim every method { keeps_bands(old @dish.cells.items(), @dish.cells.items()) }
-  claim every method { keeps_salt(old @dish.cells.items(), @dish.cells.items()) }
-  // Only a step or a mark changes any cell at all.
-  claim every method except [step, apply, follow_design] {
-    identical(@dish.cells.items(), old @dish.cells.items())
-  }
+  // As time runs forward, a world's solids stay where they are, and it loses no salt.
+  claim every method except [seek] { keeps_bands(old @cells(), @cells()) }
+  claim every method except [seek] { keeps_salt(old @cells(), @cells()) }
+  // Only a step, a mark or a change of time changes any cell at all.
+  claim every method except [step, follow_design, seek] { identical(@cells(), old @cells()) }
 
 pub fn World.new(take design: Design, seed: Int) -> World {
-  var world = World { dish: Dish(design.outline, seed), design }
+  design.cues.sort_by(cue => cue.step)
+  var world = World { growth: Growth(design.outline, seed), design, seed }
   world.follow_design()
   world
 }
 
 pub fn World.step(edit self) {
-  claim @dish.steps == old @dish.steps + 1
+  require not @is_behind()
+  claim @steps() == old @steps() + 1
 
   // No salt comes or goes, unless the design pours it at this step.
   claim every salt: Salt {
-    is_due(old @design.cues, @dish.steps, salt) or has_as_much(old @dish, @dish, salt)
+    is_due(old @design.cues, @steps(), salt) or has_as_much(old @cells(), @cells(), salt)
   }
 
-  @dish.step()
+  @growth.step()
   @follow_design()
 }
+
+spec fn World.cells(self) -> [Cell] { @growth.dish.cells.items() }
 
 spec fn is_due(cues: [Cue], step: Int, salt: Salt) -> Bool {
   any cue in cues { cue.step == step and pours(cue.mark, salt) }
 }
 
-spec fn has_as_much(before: Dish, after: Dish, salt: Salt) -> Bool {
-  conservation.total(after.cells.items(), salt) == conservation.total(before.cells.items(), salt)
+spec fn has_as_much(before: [Cell], after: [Cell], salt: Salt) -> Bool {
+  conservation.total(after, salt) == conservation.total(before, salt)
 }
 
-pub fn World.apply(edit self, mark: Mark) {
-  claim every salt: Salt { pours(mark, salt) or has_as_much(old @dish, @dish, salt) }
+// Whether a cue that's due has yet to be made. The dish can't take a step until none is.
+pub fn World.is_behind(self) -> Bool { @design.cues.get(@growth.had.size)?.step == @steps() }
 
-  @dish.apply(mark)
-}
-
-fn World.follow_design(edit self) {
-  claim @dish.steps == old @dish.steps
-  claim if every cue in @design.cues { cue.step != @dish.steps } {
-    identical(@dish.cells.items(), old @dish.cells.items())
-  }
-
+pub fn World.follow_design(edit self) {
+  claim @steps() == old @steps()
+  claim if every cue in @design.cues { cue.step != @steps() } { identical(@cells(), old @cells()) }
   claim every salt: Salt {
-    is_due(old @design.cues, @dish.steps, salt) or has_as_much(old @dish, @dish, salt)
+    is_due(old @design.cues, @steps(), salt) or has_as_much(old @cells(), @cells(), salt)
   }
 
-  for cue in @design.cues {
-    if cue.step == @dish.steps { @dish.apply(cue.mark) }
+  @keep_if_bookmarked()
+  for _ in 0..cues_at_once {
+    if not @is_behind() { break }
+    @growth.apply(@design.cues[@growth.had.size])
+    @keep_if_bookmarked()
   }
+}
+
+fn World.keep_if_bookmarked(edit self) {
+  here = @growth.progress()
+  if @bookmarks.has(here) and not @kept.any(growth => growth.progress() == here) {
+    @kept.push(@growth)
+  }
+}
+
+// Gives the design new cues, and leaves the dish as near to step `goal` as it can be without
+// growing. That may mean starting again. Cues that share a step are made in the order given.
+pub fn World.seek(edit self, take cues: List<Cue>, goal: Size, take bookmarks: List<Progress>) {
+  cues.sort_by(cue => cue.step)
+  @kept.retain(growth => growth.is_on_course(cues))
+  var will_do = @steps() <= goal and @growth.is_on_course(cues)
+  for growth in @kept {
+    is_further = (growth.dish.steps, growth.had.size) > (@steps(), @growth.had.size)
+    if growth.dish.steps <= goal and (is_further or not will_do) {
+      @growth = growth
+      will_do = true
+    }
+  }
+
+  if not will_do { @growth = Growth(@design.outline, @seed) }
+  @kept.retain(growth => bookmarks.has(growth.progress()))
+  @design.cues = cues
+  @bookmarks = bookmarks
 }
 
 // The lamp follows the pointer, and wanders when there's none.
@@ -89,9 +126,9 @@ pub fn World.animate(edit self, seconds: F32, is_polished: Bool, pointer: Vec2?)
   @lamp = goal.mix(@lamp, exp(-6 * seconds))
 }
 
-pub fn World.is_finished(self) -> Bool { @dish.steps >= @design.steps }
+pub fn World.is_finished(self) -> Bool { @steps() >= @design.steps }
 
-pub fn World.steps(self) -> Int { @dish.steps }
+pub fn World.steps(self) -> Int { @growth.dish.steps }
 
 // Shows the whole sheet and a margin, in a picture of this size.
 pub fn camera_for(picture: Vec2) -> Camera2d {
@@ -103,12 +140,17 @@ pub fn World.draw(self, canvas: HTMLCanvasElement, hand: Hand, tool: Tool) {
   var frame = Frame.new(canvas)
   camera = camera_for(vec2(F32(frame.width), F32(frame.height)))
   pixel_size = camera.size.y / F32(frame.height)
-  scan = Scan(edit frame, @dish.cells, pixel_size)
-  halo = if @polish > 0 { glow.render(edit frame, camera, scan, @dish.form, @lamp) } else { none }
+  scan = Scan(edit frame, @growth.dish.cells, pixel_size)
+  halo = if @polish > 0 {
+    glow.render(edit frame, camera, scan, @growth.dish.form, @lamp)
+  } else {
+    none
+  }
+
   frame.render_to_screen(black, (edit pass) => {
     pass.camera = camera
     if @polish < 1 {
-      pass.fill(pixel => bench.color_at(pixel.position_2d(), pixel_size, scan, @dish.form))
+      pass.fill(pixel => bench.color_at(pixel.position_2d(), pixel_size, scan, @growth.dish.form))
       cursor.draw(edit pass, hand, tool, pixel_size)
     }
 
@@ -121,7 +163,8 @@ fn World.draw_polished(self, edit pass: RenderPass, pixel_size: F32, scan: Scan,
   swept = smoothstep(0, 1, @polish) * 1.4 - 0.2
   pass.fill_with_alpha(:alpha, pixel => {
     scattered = halo.sample(pixel.uv).rgb()
-    color = lightbox.color_at(pixel.position_2d(), pixel_size, scan, @dish.form, @lamp, scattered)
+    color =
+      lightbox.color_at(pixel.position_2d(), pixel_size, scan, @growth.dish.form, @lamp, scattered)
     behind = swept - pixel.uv.dot(vec2(0.75, 0.25))
     (color + scattered * exp(-60 * abs(behind))).with_alpha(smoothstep(-0.03, 0.01, behind))
   })
