@@ -5,7 +5,7 @@ import shading { Vec2, direction, random, sin, smoothstep, vec2 }
 import ./cell { Cell }
 import ./dish { Dish }
 import ./form { Line }
-import ./hand { Grip, Hand, Tool }
+import ./hand { Tool, grip_of, marks_along }
 import ./lattice { place_of }
 import ./patterns { Pattern }
 import ./seepage { pieces }
@@ -20,14 +20,7 @@ pub fn blank_gel() -> Dish { Dish(Pattern.blank.design(1).outline, 1) }
 fn cell_of(dish: Dish, place: Vec2) -> Cell { dish.cells.items()[lattice.cell_at(place)] }
 
 pub fn drag(edit dish: Dish, tool: Tool, path: [Vec2]) {
-  grip = Grip { tool, salt: :rubine, measures: 1600 }
-  var hand = Hand()
-  if hand.press(path[0], grip) is some(mark) { dish.apply(mark) }
-  for place in path[1..] {
-    if hand.move(place, grip) is some(mark) { dish.apply(mark) }
-  }
-
-  if hand.release(grip) is some(mark) { dish.apply(mark) }
+  for mark in marks_along(grip_of(tool), path) { dish.apply(mark) }
 }
 
 pub fn can_seep(dish: Dish, from: Vec2, to: Vec2) -> Bool {

@@ -16,11 +16,11 @@ fn guides(hand: Hand, tool: Tool) -> List<Guide> {
     Guide { stroke: Stroke { from: place, to: place }, radius: tool.reach, opacity: 0.6 },
   ]
   if tool != :outline { return all }
-  start = hand.trail.first() else return all
-  all.push(Guide { stroke: Stroke { from: place, to: start }, radius: 0, opacity: 0.15 })
-  for k, from in hand.trail {
+  trail = (hand.drag else return all).trail()
+  all.push(Guide { stroke: Stroke { from: place, to: trail[0] }, radius: 0, opacity: 0.15 })
+  for k, from in trail {
     all.push(Guide {
-      stroke: Stroke { from, to: hand.trail.get(k + 1) else place },
+      stroke: Stroke { from, to: trail.get(k + 1) else place },
       radius: 0,
       opacity: 1,
     })

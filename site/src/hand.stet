@@ -1,7 +1,7 @@
 // The tools, and how a hand's presses and drags with them become marks on the dish.
-import shading { Vec2 }
-import ./dish { Mark }
-import ./form { knife_radius, tweezers_radius }
+import shading { Vec2, vec2 }
+import ./design { Cue }
+import ./form { Line, knife_radius, tweezers_radius }
 import ./salts { Salt }
 import ./wetting { drop_radius }
 
@@ -15,57 +15,121 @@ pub table Tool | title: Str | stride: F32 | reach: F32 {
   outline      | "Outline"  | 5           | 2
 }
 
-// What the hand is holding. `measures` is how much the dropper gives.
-pub data Grip { tool: Tool, salt: Salt, measures: F32 }
+// A step stands for a minute, since a real dish takes days.
+pub type Minute = Size
+
+pub type Strength = Int where 1 <= it <= 5
+
+// What a drop or a dip is made of.
+pub data Portion { salt: Salt, strength: Strength }
+
+// Each notch of strength doubles the dose. Limpid goes further, as the gel is full of it already.
+pub fn Portion.dose(self) -> F32 {
+  F32(2).powi(if @salt == :limpid { @strength - 2 } else { @strength })
+}
+
+// What the hand is holding. `portion` is what the dropper gives.
+pub data Grip { tool: Tool, portion: Portion }
+
+// When and where a tool acted. Only the dropper leaves a `drop`.
+pub data Touch { minute: Minute, x: F32, y: F32, drop: Portion? = none }
+
+fn Touch.place(self) -> Vec2 { vec2(@x, @y) }
+
+fn Grip.touch(self, place: Vec2, minute: Minute) -> Touch {
+  Touch { minute, x: place.x, y: place.y, drop: if @tool == :dropper { @portion } else { none } }
+}
+
+// One use of a tool. Its first touch is the press.
+pub data Drag { tool: Tool, touches: List<Touch>, lifted: Minute } where touches.size > 0
+
+pub fn Drag.pressed(self) -> Minute { @touches[0].minute }
+
+pub fn Drag.trail(self) -> List<Vec2> { @touches.map(touch => touch.place()) }
+
+pub fn Drag.cues(self) -> List<Cue> {
+  match @tool {
+    :dropper => @touches.filter_map(touch => {
+      portion = try touch.drop
+      Cue { step: touch.minute, mark: :drop(portion.salt, touch.place(), 200 * portion.dose()) }
+    })
+    :wire => @strokes(:wire)
+    :tweezers => @strokes(:lift_wire)
+    :knife => @strokes(:cut)
+    :outline => [Cue { step: @lifted, mark: :line(:outline, outline_from(@trail())) }]
+  }
+}
+
+// The first is a dot, where the tool was pressed.
+fn Drag.strokes(self, kind: Line) -> List<Cue> {
+  List.filled_by(@touches.size, k => {
+    (from, to) = (@touches[max(k - 1, 0)], @touches[k])
+    Cue { step: to.minute, mark: :line(kind, [from.place(), to.place()]) }
+  })
+}
+
+// There's a `drag` for as long as the tool is down. Each method returns that as it now stands, if
+// it has changed and counts as a move.
+pub type Hand { pub readonly place: Vec2? = none, pub readonly drag: Drag? = none }
+
+pub fn Hand.new() -> Hand { Hand {} }
+
+pub fn Hand.is_down(self) -> Bool { @drag is not none }
+
+pub fn Hand.press(edit self, place: Vec2, grip: Grip, minute: Minute) -> Drag? {
+  drag = Drag { tool: grip.tool, touches: [grip.touch(place, minute)], lifted: minute }
+  self = Hand { place, drag }
+  unless_outline(drag)
+}
+
+pub fn Hand.move(edit self, place: Vec2, grip: Grip, minute: Minute) -> Drag? {
+  @place = place
+  var drag = try @drag
+  if not drag.tool.acts_again(drag.touches[drag.touches.size - 1].place(), place) { return none }
+  drag.last_until(minute)
+  drag.touches.push(grip.touch(place, drag.lifted))
+  @drag = drag
+  unless_outline(drag)
+}
+
+// A line runs on to where it's let go, and an outline is cut.
+pub fn Hand.release(edit self, grip: Grip, minute: Minute) -> Drag? {
+  var drag = try @drag.take()
+  drag.last_until(minute)
+  match drag.tool {
+    :dropper => {}
+    :outline => if is_slip(drag.trail()) { return none }
+    else => drag.touches.push(grip.touch(try @place, drag.lifted))
+  }
+
+  drag
+}
+
+// Lifts the tool, which does nothing more.
+pub fn Hand.abandon(edit self, minute: Minute) -> Drag? {
+  var drag = try @drag.take()
+  drag.last_until(minute)
+  unless_outline(drag)
+}
+
+// If the GPU is lost during a drag, the dish starts again, but the drag doesn't go back in time.
+fn Drag.last_until(edit self, minute: Minute) { @lifted = max(@lifted, minute) }
+
+fn Tool.acts_again(self, last: Vec2, place: Vec2) -> Bool { (place - last).length() >= @stride }
+
+// An outline is no move until it has been cut.
+fn unless_outline(take drag: Drag) -> Drag? {
+  if drag.tool == :outline { none } else { drag }
+}
 
 // An outline that's narrower than this was a slip, and would leave almost no gel.
 const least_outline = 25
 
-// `trail` has the places where the tool has acted since it was pressed, and is otherwise empty.
-pub type Hand { pub readonly place: Vec2? = none, pub readonly trail: List<Vec2> = [] }
-
-pub fn Hand.new() -> Hand { Hand {} }
-
-pub fn Hand.is_down(self) -> Bool { not @trail.is_empty() }
-
-pub fn Hand.press(edit self, place: Vec2, grip: Grip) -> Mark? {
-  self = Hand { place, trail: [place] }
-  grip.mark(from: place, to: place)
+fn is_slip(trail: [Vec2]) -> Bool {
+  breadth(trail) < least_outline or not form.leaves_gel(outline_from(trail))
 }
 
-pub fn Hand.move(edit self, place: Vec2, grip: Grip) -> Mark? {
-  @place = place
-  last = try @trail.last()
-  if (place - last).length() < grip.tool.stride { return none }
-  @trail.push(place)
-  grip.mark(from: last, to: place)
-}
-
-pub fn Hand.release(edit self, grip: Grip) -> Mark? {
-  trail = replace(edit @trail, [])
-  (last, place) = (try trail.last(), try @place)
-  match grip.tool {
-    :dropper => none
-    :outline => Mark.line(:outline, try outline_from(trail))
-    else => grip.mark(from: last, to: place)
-  }
-}
-
-fn Grip.mark(self, from: Vec2, to: Vec2) -> Mark? {
-  match @tool {
-    :dropper => Mark.drop(@salt, to, @measures)
-    :wire => Mark.line(:wire, [from, to])
-    :tweezers => Mark.line(:lift_wire, [from, to])
-    :knife => Mark.line(:cut, [from, to])
-    :outline => none
-  }
-}
-
-fn outline_from(trail: [Vec2]) -> List<Vec2>? {
-  if breadth(trail) < least_outline { return none }
-  outline = rounded(rounded(trail))
-  if form.leaves_gel(outline) { outline } else { none }
-}
+fn outline_from(trail: [Vec2]) -> List<Vec2> { rounded(rounded(trail)) }
 
 // How wide a trail is, across the line between its two tips.
 fn breadth(trail: [Vec2]) -> F32 {

@@ -1,22 +1,33 @@
 import math
 import shading { vec2 }
+import ./dish { Mark }
 import ./shapes { depth }
 
-fn drag(tool: Tool, path: [Vec2]) -> List<Mark> {
-  grip = Grip { tool, salt: :aurel, measures: 7 }
+// The move that a drag along this path comes to, if any. It reaches a place each minute.
+pub fn drag_along(grip: Grip, path: [Vec2]) -> Drag? {
   var hand = Hand()
-  var marks: List<Mark?> = [hand.press(path[0], grip)]
-  for place in path[1..] { marks.push(hand.move(place, grip)) }
-  marks.push(hand.release(grip))
+  _ = hand.press(path[0], grip, 0)
+  for k in 1..path.size { _ = hand.move(path[k], grip, k) }
+  made = hand.release(grip, path.size)
 
   // Once it's lifted, the hand does nothing more.
-  expect hand.move(vec2(999, 999), grip) is none and hand.release(grip) is none
-  marks.filter_map(mark => mark)
+  expect hand.move(vec2(999, 999), grip, 0) is none and hand.release(grip, 0) is none
+  made
 }
+
+pub fn marks_along(grip: Grip, path: [Vec2]) -> List<Mark> {
+  (drag_along(grip, path) else return []).cues().map(cue => cue.mark)
+}
+
+pub fn grip_of(tool: Tool) -> Grip {
+  Grip { tool, portion: Portion { salt: :rubine, strength: 3 } }
+}
+
+fn drag(tool: Tool, path: [Vec2]) -> List<Mark> { marks_along(grip_of(tool), path) }
 
 test "a dragged dropper spaces its drops" {
   marks = drag(:dropper, [vec2(0, 0), vec2(30, 0), vec2(50, 0), vec2(80, 0)])
-  expect marks == [:drop(:aurel, vec2(0, 0), 7), :drop(:aurel, vec2(50, 0), 7)]
+  expect marks == [:drop(:rubine, vec2(0, 0), 1600), :drop(:rubine, vec2(50, 0), 1600)]
 }
 
 test "a wire runs without a break from the press to the release" {
@@ -77,4 +88,28 @@ test "whatever is drawn, on the sheet or off it, an outline leaves some gel" {
     :line(:outline, outline) = mark else panic("it should be an outline")
     expect dish.Dish(outline, 1).cells.items().any(cell => cell.is_open)
   }
+}
+
+test "each part of a drag keeps its own minute, and an outline is cut when it's lifted" {
+  (tool, minutes): (Tool, List<Int>) =
+    each((Tool.dropper, [0, 2, 3]), (Tool.knife, [0, 2, 3, 4]), (Tool.outline, [4]))
+  made = drag_along(grip_of(tool), [vec2(0, 0), vec2(1, 0), vec2(80, 0), vec2(80, 80)])
+    else panic("it should be a move")
+  expect made.cues().map(cue => cue.step) == minutes
+  expect made.pressed() == 0 and made.lifted == 4
+}
+
+test "a drag doesn't go back in time if its dish does" {
+  var hand = Hand()
+  _ = hand.press(vec2(0, 0), grip_of(:wire), 600)
+  _ = hand.move(vec2(50, 0), grip_of(:wire), 12)
+  made = hand.abandon(24) else panic("it should be a move")
+  expect made.cues().map(cue => cue.step) == [600, 600] and made.lifted == 600
+}
+
+test "an outline is no move while it's drawn, or if it's abandoned" {
+  var hand = Hand()
+  expect hand.press(vec2(0, 0), grip_of(:outline), 0) is none
+  for place in [vec2(80, 0), vec2(80, 80)] { expect hand.move(place, grip_of(:outline), 0) is none }
+  expect hand.abandon(0) is none and not hand.is_down()
 }

@@ -2,27 +2,26 @@
 import math { tau }
 import shading { Vec2, direction, vec2 }
 import ./dish { Dish, hurry, round_dish }
-import ./hand { Grip, Hand }
+import ./hand { Grip, Portion, Strength, marks_along }
 import ./lattice
 import ./salts { Salt }
 import ./seepage { has_solid, pieces }
 
-// The dropper's doses at its weakest, usual and strongest.
-const weak = 400
-const usual = 1600
-const strong = 6400
+// The dropper's weakest, usual and strongest notches.
+const weak = 1
+const usual = 3
+const strong = 5
 
 const east = vec2(1, 0)
 const west = vec2(-1, 0)
 
-fn drip(edit dish: Dish, salt: Salt, place: Vec2, measures: F32) {
-  var hand = Hand()
-  dish.apply(hand.press(place, Grip { tool: :dropper, salt, measures }) else panic("nothing fell"))
+fn drip(edit dish: Dish, salt: Salt, place: Vec2, strength: Strength) {
+  dish.apply(marks_along(Grip { tool: :dropper, portion: Portion { salt, strength } }, [place])[0])
 }
 
-fn grown(salt: Salt, measures: F32, steps: Int = 1500) -> Dish {
+fn grown(salt: Salt, strength: Strength, steps: Int = 1500) -> Dish {
   var dish = round_dish(60)
-  drip(edit dish, salt, Vec2.zero(), measures)
+  drip(edit dish, salt, Vec2.zero(), strength)
   hurry(edit dish, steps)
   dish
 }
@@ -77,12 +76,12 @@ test "a drop of any dye leaves rings with clear gel between them, which get fart
 
 test "left alone, rings are round and whole and never touch, and a stronger drop packs in more" {
   set_time_limit(10m)
-  (measures, expected): (F32, List<F32>) = each(
+  (strength, expected): (Strength, List<F32>) = each(
     (weak, [11, 16, 22.5, 29.5, 39]),
     (usual, [11, 16, 21.5, 28, 34.5, 42]),
     (strong, [11, 15.5, 21, 27, 33.5, 40.5, 47.5]),
   )
-  dish = grown(:rubine, measures)
+  dish = grown(:rubine, strength)
   expect pieces(dish.cells.items(), lattice.row, has_solid).size == expected.size
   for found in rims_all_round(dish) {
     expect found.size == expected.size
@@ -120,7 +119,7 @@ test "a fresh drop draws the later rings out round itself, and leaves the earlie
 test "a drop of limpid dents and darkens the rings" {
   set_time_limit(10m)
   var dish = grown(:rubine, usual, steps: 300)
-  drip(edit dish, :limpid, east * 42, usual / 4)
+  drip(edit dish, :limpid, east * 42, usual)
   hurry(edit dish, 1200)
   expect rims(dish, west).any(far => rims(dish, east).all(near => near < far - 5))
 

@@ -2,9 +2,10 @@
 import router
 import shading { Vec2 }
 import widgets/dialog
-import ./design { Design, Cue }
-import ./dish { Mark }
-import ./hand { Grip, Hand, Tool }
+import ./design { Design }
+import ./hand { Drag, Grip, Hand, Minute, Portion, Strength, Tool }
+import ./history { History }
+import ./moves { Dip }
 import ./patterns { Pattern }
 import ./salts { Salt }
 
@@ -24,8 +25,8 @@ pub var is_polished = false
 var last_pace = Pace.steady
 
 // How many steps the dish has taken, and the step that it's at or is hurrying to.
-var steps: Size = 0
-pub var goal: Size = 0
+var steps: Minute = 0
+pub var goal: Minute = 0
 
 // Whether the dish has yet to be given some of this step's marks.
 var is_behind = false
@@ -34,7 +35,6 @@ pub live is_regrowing = @steps < @goal or @is_behind
 // This goes up whenever the dish has to look again at its cues and its goal.
 pub var edition = 0
 
-// A step stands for a minute, since a real dish takes days.
 pub live hours = @steps / 60
 
 // A dish that was lost hurries back to where it was. Otherwise nothing grows while it's polished.
@@ -97,7 +97,8 @@ pub fn start_over(chosen: Pattern) {
 pub fn begin(chosen: Pattern) {
   @pattern = chosen
   @dish_number += 1
-  @moves = []
+  lift()
+  @history = History()
   (@steps, @goal) = (0, 0)
   @is_polished = false
   @is_touring = chosen != :blank and not @is_tour_refused
@@ -124,14 +125,9 @@ pub fn toggle_pause() {
   set_pace(if @pace == :paused { @last_pace } else { :paused })
 }
 
-// The pattern's design with the person's moves added, from which their dish can be grown again.
-pub fn whole_design() -> Design {
-  var whole = @pattern.design(@dish_number)
-  whole.cues.extend(@moves)
-  whole
-}
+pub fn whole_design() -> Design { moves.added_to(@pattern.design(@dish_number), @history.moves) }
 
-pub fn report(steps_taken: Size, has_marks_due: Bool, is_finished: Bool) {
+pub fn report(steps_taken: Minute, has_marks_due: Bool, is_finished: Bool) {
   (@steps, @is_behind) = (steps_taken, has_marks_due)
   @goal = max(@goal, steps_taken)
   if is_finished and @is_touring { @is_polished = true }
@@ -141,17 +137,14 @@ pub fn report(steps_taken: Size, has_marks_due: Bool, is_finished: Bool) {
 
 pub var tool = Tool.dropper
 pub var salt = Salt.rubine
-pub var strength = 3
+pub var strength: Strength = 3
 pub var hand = Hand()
+pub var history = History()
 
-// All that the person has done to this dish, in order.
-pub var moves: List<Cue> = []
+live portion = Portion { salt: @salt, strength: @strength }
+live grip = Grip { tool: @tool, portion: @portion }
 
-// Each notch of strength doubles the dose. Limpid goes further, as the gel is full of it already.
-live dose = F32(2).powi(if @salt == :limpid { @strength - 2 } else { @strength })
-live grip = Grip { tool: @tool, salt: @salt, measures: 200 * @dose }
-
-pub fn is_worked_on() -> Bool { not @moves.is_empty() }
+pub fn is_worked_on() -> Bool { not @history.moves.is_empty() }
 
 pub fn pick_up(chosen: Tool) {
   @tool = chosen
@@ -164,19 +157,27 @@ pub fn fill_dropper(chosen: Salt) {
   pick_up(:dropper)
 }
 
-pub fn set_strength(notch: Int) { @strength = notch }
+pub fn set_strength(notch: Strength) { @strength = notch }
 
-pub fn dip_edge() { make(Mark.dip(@salt, 12 * @dose)) }
+pub fn dip_edge() {
+  @history.add(:dip(Dip { minute: @steps, portion: @portion }))
+  @edition += 1
+  take_over()
+}
 
 // Any press keeps the dish. On a polished one, it only moves the lamp.
 pub fn press(place: Vec2) {
   @is_touring = false
-  make(if @is_polished { @hand.move(place, @grip) } else { @hand.press(place, @grip) })
+  lift()
+  if @is_polished { move(place) } else { make(@hand.press(place, @grip, @steps)) }
 }
 
-pub fn move(place: Vec2) { make(@hand.move(place, @grip)) }
+pub fn move(place: Vec2) { make(@hand.move(place, @grip, @steps)) }
 
-pub fn release() { make(@hand.release(@grip)) }
+pub fn release() {
+  make(@hand.release(@grip, @steps))
+  @history.let_go()
+}
 
 // For a key, which is let go at once. A tool that's dragged stays down until the next time.
 pub fn press_or_release(place: Vec2) {
@@ -188,10 +189,18 @@ pub fn press_or_release(place: Vec2) {
   }
 }
 
-pub fn withdraw() { @hand = Hand() }
+pub fn withdraw() {
+  lift()
+  @hand = Hand()
+}
 
-fn make(take mark: Mark?) {
-  @moves.push(Cue { step: @steps, mark: mark else return })
+fn lift() {
+  @history.hold(@hand.abandon(@steps) else return)
+  @history.let_go()
+}
+
+fn make(take drag: Drag?) {
+  @history.hold(drag else return)
   @edition += 1
   take_over()
 }
