@@ -93,6 +93,15 @@ aside .segmented button { flex: 1; padding-inline: 0; }
 .patterns button { flex: auto; }
 .age { font-weight: 400; font-variant-numeric: tabular-nums; }
 
+.timeline { display: flex; align-items: start; gap: 2px; }
+.track { flex: 1; min-width: 0; }
+.track input { display: block; width: 100%; height: 26px; margin: 0; }
+/* The thumb's middle stops half of its width short of each end. */
+.marks { position: relative; height: 16px; margin: -4px 8px 0; pointer-events: none; }
+.marks span { position: absolute; border-radius: 2px; }
+.marks .pour { width: 4px; height: 4px; margin-left: -2px; background: var(--dye); }
+.marks .move { top: -22px; height: 5px; min-width: 2px; margin-left: -1px; background: white; }
+
 /* On a phone that's held upright, the dish stays in view while the controls scroll under it. */
 @media (max-width: 760px) and (orientation: portrait) {
   main { grid-template: min(85vw, 50dvh) minmax(0, 1fr) / minmax(0, 1fr); }

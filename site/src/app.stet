@@ -6,6 +6,7 @@ import shading { Vec2, vec2 }
 import widgets/dialog
 import widgets/toasts
 import ./assay { Assay }
+import ./hours
 import ./keys
 import ./panel { Panel }
 import ./studio
@@ -32,6 +33,7 @@ task find_gpu {
       await gpu.lost()
       @has_gpu = none
       @is_drawn = false
+      studio.note_lost_gpu()
     }
 
     await sleep(2s)
@@ -139,9 +141,13 @@ view Stage() {
     <p id="steering">{keys.steering}</p>
     if @has_gpu == false {
       <p class="notice" role="alert">"This page needs a browser that has WebGPU."</p>
-    } else if studio.is_regrowing {
+    } else if studio.is_hurrying {
       <p class="notice" role="status">
-        "The browser took its GPU away, so the dish is growing again."
+        if studio.has_lost_gpu {
+          "The browser took its GPU away, so the dish is growing again."
+        } else {
+          "The dish is hurrying to day {hours.day_and_hour(studio.goal)}."
+        }
       </p>
     }
   </div>

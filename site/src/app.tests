@@ -6,7 +6,7 @@ with test_tabs
 
 // The GPU is drawn in software, so the dish is paused, and there are few frames. The canvas has one
 // pixel for each of the dish's units.
-fn open_studio(pattern: Str) -> BrowserTab {
+pub fn open_studio(pattern: Str) -> BrowserTab {
   tab = open_blank_tab()
   tab.add_gpu()
   tab.resize(536 + 320, 416)
@@ -18,47 +18,47 @@ fn open_studio(pattern: Str) -> BrowserTab {
   tab
 }
 
-fn redraw(tab: BrowserTab) {
+pub fn redraw(tab: BrowserTab) {
   wait(100ms)
   tab.set_gpu_drawing(true)
   wait(200ms)
   tab.set_gpu_drawing(false)
 }
 
-fn color(tab: BrowserTab, x: F64, y: F64) -> TestColor {
+pub fn color(tab: BrowserTab, x: F64, y: F64) -> TestColor {
   tab.color_at(css("canvas"), 268.0 + x, 208.0 + y)
 }
 
-fn point(tab: BrowserTab, x: F64, y: F64) { tab.point_at(css("canvas"), 268.0 + x, 208.0 + y) }
+pub fn point(tab: BrowserTab, x: F64, y: F64) { tab.point_at(css("canvas"), 268.0 + x, 208.0 + y) }
 
-fn hold_along(tab: BrowserTab, path: [(F64, F64)]) {
+pub fn hold_along(tab: BrowserTab, path: [(F64, F64)]) {
   for k, (x, y) in path {
     point(tab, x, y)
     if k == 0 { tab.pointer_down() }
   }
 }
 
-fn drag(tab: BrowserTab, button: Str, path: [(F64, F64)]) {
+pub fn drag(tab: BrowserTab, button: Str, path: [(F64, F64)]) {
   tab.click(button)
   hold_along(tab, path)
   tab.pointer_up()
 }
 
-fn is_red(seen: TestColor) -> Bool { seen.r > seen.g + 80 and seen.g < seen.b + 30 }
+pub fn is_red(seen: TestColor) -> Bool { seen.r > seen.g + 80 and seen.g < seen.b + 30 }
 
-fn is_gold(seen: TestColor) -> Bool { seen.r > seen.g > seen.b + 60 }
+pub fn is_gold(seen: TestColor) -> Bool { seen.r > seen.g > seen.b + 60 }
 
 fn is_white(seen: TestColor) -> Bool { min(seen.r, min(seen.g, seen.b)) > 135 }
 
-fn is_mat(seen: TestColor) -> Bool { 8 < seen.g < 50 and seen.g - seen.r < 8 }
+pub fn is_mat(seen: TestColor) -> Bool { 8 < seen.g < 50 and seen.g - seen.r < 8 }
 
-fn is_gel(seen: TestColor) -> Bool {
+pub fn is_gel(seen: TestColor) -> Bool {
   60 < seen.g < 120 and seen.r + 15 < seen.g < seen.b < seen.g + 20
 }
 
-fn is_brass(seen: TestColor) -> Bool { seen.r > seen.g > seen.b + 20 }
+pub fn is_brass(seen: TestColor) -> Bool { seen.r > seen.g > seen.b + 20 }
 
-fn is_blue(seen: TestColor) -> Bool { seen.b > seen.g + 25 and seen.b > seen.r + 60 }
+pub fn is_blue(seen: TestColor) -> Bool { seen.b > seen.g + 25 and seen.b > seen.r + 60 }
 
 fn is_green(seen: TestColor) -> Bool { seen.g > seen.b + 20 and seen.g > seen.r + 40 }
 
@@ -175,7 +175,7 @@ test "an outline shows while it's drawn, and the gel is cut to it when it's let 
   expect is_gel(color(tab, -100.0, -20.0)) and is_mat(color(tab, 60.0, 0.0))
 }
 
-fn circle(radius: F64) -> List<(F64, F64)> {
+pub fn circle(radius: F64) -> List<(F64, F64)> {
   List.filled_by(24, k => {
     angle = F64(k) * math.tau / 24.0
     (angle.cos() * radius, angle.sin() * radius)
@@ -236,9 +236,9 @@ test "a polished dish shines in the dark, under a lamp that follows the pointer"
   expect is_gel(color(tab, 190.0, -110.0))
 }
 
-const switch = "Finish each dish and go on"
+pub const switch = "Finish each dish and go on"
 
-fn chosen_pattern(tab: BrowserTab) -> List<Text> { tab.texts(css(".patterns [aria-pressed=true]")) }
+pub fn chosen_pattern(tab: BrowserTab) -> List<Text> { tab.texts(css(".patterns [aria-pressed=true]")) }
 
 test "a polished dish is shown for a while, and then the book goes on, and round" {
   tab = open_tab("/")
@@ -259,7 +259,7 @@ test "a dish that the person has worked on is never taken away" {
   expect chosen_pattern(tab) == ["Agate"] and tab.is_visible("Back to the bench")
 }
 
-fn touch_the_gel(tab: BrowserTab) {
+pub fn touch_the_gel(tab: BrowserTab) {
   point(tab, 0.0, 0.0)
   tab.pointer_down()
   tab.pointer_up()
@@ -332,7 +332,7 @@ test "after any use of the controls, only the person turns on a switch that they
   }
 }
 
-const question = "Throw this dish away?"
+pub const question = "Throw this dish away?"
 
 test "a pattern's button asks before it throws away the person's work" {
   tab = open_tab("/")
@@ -496,7 +496,7 @@ test "a drop right on a wire wets one side, and the same one when a lost GPU com
 }
 
 // The pointer and the focus leave the dish first, or the tool's ring would be in the picture.
-fn saved_picture(tab: BrowserTab) -> List<u8> {
+pub fn saved_picture(tab: BrowserTab) -> List<u8> {
   tab.hover("Save picture")
   tab.focus("Save picture")
   tab.set_gpu_drawing(true)
@@ -628,7 +628,7 @@ test "keys choose tools and salts, pause and polish, and a sheet lists them" {
   expect tab.is_visible("Pause, or go on")
 }
 
-fn chosen_pace(tab: BrowserTab) -> List<Text> { tab.texts(css(".segmented [aria-pressed=true]")) }
+pub fn chosen_pace(tab: BrowserTab) -> List<Text> { tab.texts(css(".segmented [aria-pressed=true]")) }
 
 test "P goes on at the last pace, whether P or the button paused it" {
   tab = open_tab("/")

@@ -9,6 +9,17 @@ pub data Cue { step: Int, mark: Mark }
 // The dish is finished after `steps`.
 pub data Design { outline: List<Vec2>, steps: Int, cues: List<Cue> = [] }
 
+// One of a design's drops or dips.
+pub data Pour { minute: Int, salt: Salt, is_dip: Bool }
+
+pub fn Design.pours(self) -> List<Pour> {
+  @cues.filter_map(cue => match cue.mark {
+    :drop(salt, _, _) => Pour { minute: cue.step, salt, is_dip: false }
+    :dip(salt, _) => Pour { minute: cue.step, salt, is_dip: true }
+    :line(_, _) => none
+  })
+}
+
 pub fn Design.wire(edit self, take path: List<Vec2>) {
   @cues.push(Cue { step: 0, mark: :line(:wire, path) })
 }

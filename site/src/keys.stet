@@ -6,6 +6,7 @@ import ./hand { Tool }
 import ./lattice
 import ./salts { Salt }
 import ./studio
+import ./timeline
 
 pub type Request = pick_up(Tool) | fill_dropper(Salt) | dip | pause | polish
 
@@ -85,6 +86,7 @@ pub view KeysButton() {
     <Dialog aria-label="Keyboard shortcuts" on.close={@is_open = false}>
       <shortcuts.Sheet commands={@commands}/>
       <p>"Tab to the dish to work on it. {steering}"</p>
+      <p>{timeline.steering}</p>
       <button on.click={@is_open = false}>"Close"</button>
     </Dialog>
   }

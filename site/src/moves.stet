@@ -6,6 +6,17 @@ pub type Move = drag(Drag) | dip(Dip)
 
 pub data Dip { minute: Minute, portion: Portion }
 
+pub fn Move.began(self) -> Minute {
+  match self {
+    :drag(drag) => drag.pressed()
+    :dip(dip) => dip.minute
+  }
+}
+
+pub fn Move.ended(self) -> Minute {
+  if self is :drag(drag) { drag.lifted } else { @began() }
+}
+
 fn Move.cues(self) -> List<Cue> {
   match self {
     :drag(drag) => drag.cues()

@@ -1,7 +1,9 @@
 // The controls beside the dish.
+import ./hours
 import ./keys { KeysButton }
 import ./patterns { Pattern }
 import ./studio { Pace }
+import ./timeline { Timeline }
 import ./toolbox { Salts, Tools }
 
 pub view Panel(on.save) {
@@ -47,7 +49,7 @@ view PatternBook() {
 
 view Timing() {
   <section>
-    <h2>"Time" <span class="age">"Day {studio.hours / 24 + 1}, hour {studio.hours % 24}"</span></h2>
+    <h2>"Time" <span class="age">{hours.label(studio.steps)}</span></h2>
     <div class="segmented" role="group" aria-label="Pace">
       for pace in Pace.all {
         <button aria-pressed={pace == studio.pace} on.click={studio.set_pace(pace)}>
@@ -55,6 +57,8 @@ view Timing() {
         </button>
       }
     </div>
+    <Timeline/>
+    <p class="end-time">"The timeline ends in day {hours.day_and_hour(studio.end)}."</p>
   </section>
 }
 

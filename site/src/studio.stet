@@ -24,20 +24,26 @@ pub var is_polished = false
 // The pace to go on at after a pause.
 var last_pace = Pace.steady
 
-// How many steps the dish has taken, and the step that it's at or is hurrying to.
-var steps: Minute = 0
+// How many steps the dish has taken, the step that it's at or is hurrying to, and the most that it
+// has ever had.
+pub var steps: Minute = 0
 pub var goal: Minute = 0
+var oldest: Minute = 0
+
+// Where the timeline ends.
+pub live end: Minute = max(@oldest, @design.steps)
 
 // Whether the dish has yet to be given some of this step's marks.
 var is_behind = false
-pub live is_regrowing = @steps < @goal or @is_behind
+pub live is_hurrying = @steps < @goal or @is_behind
+
+// Whether the GPU has been lost since the person last chose a time.
+pub var has_lost_gpu = false
 
 // This goes up whenever the dish has to look again at its cues and its goal.
 pub var edition = 0
 
-pub live hours = @steps / 60
-
-// A dish that was lost hurries back to where it was. Otherwise nothing grows while it's polished.
+// A dish hurries to its goal. Otherwise nothing grows while it's polished.
 pub live steps_per_tick = if @steps < @goal {
   min(Pace.fast.steps, @goal - @steps)
 } else if @is_polished {
@@ -48,6 +54,9 @@ pub live steps_per_tick = if @steps < @goal {
 
 // Each dish has the next number, which is also its seed.
 pub var dish_number: Size = 0
+
+live design = @pattern.design(@dish_number)
+pub live pours = @design.pours()
 
 // Until the person takes over, each dish is polished when it's finished, and the next one follows.
 pub var is_touring = true
@@ -99,7 +108,7 @@ pub fn begin(chosen: Pattern) {
   @dish_number += 1
   lift()
   @history = History()
-  (@steps, @goal) = (0, 0)
+  (@steps, @goal, @oldest) = (0, 0, 0)
   @is_polished = false
   @is_touring = chosen != :blank and not @is_tour_refused
 }
@@ -114,7 +123,7 @@ fn take_over() {
   @is_touring = false
 }
 
-// Choosing a pace ends any hurry to regrow.
+// Choosing a pace ends any hurry.
 pub fn set_pace(chosen: Pace) {
   @pace = chosen
   if chosen != :paused { @last_pace = chosen }
@@ -125,11 +134,23 @@ pub fn toggle_pause() {
   set_pace(if @pace == :paused { @last_pace } else { :paused })
 }
 
-pub fn whole_design() -> Design { moves.added_to(@pattern.design(@dish_number), @history.moves) }
+// Pauses the dish at this minute, which it may have to hurry to.
+pub fn go_to(minute: Minute) {
+  lift()
+  @pace = :paused
+  @is_touring = false
+  @has_lost_gpu = false
+  (@steps, @goal) = (min(@steps, minute), minute)
+  @edition += 1
+}
+
+pub fn note_lost_gpu() { @has_lost_gpu = true }
+
+pub fn whole_design() -> Design { moves.added_to(@design, @history.moves) }
 
 pub fn report(steps_taken: Minute, has_marks_due: Bool, is_finished: Bool) {
   (@steps, @is_behind) = (steps_taken, has_marks_due)
-  @goal = max(@goal, steps_taken)
+  (@goal, @oldest) = (max(@goal, steps_taken), max(@oldest, steps_taken))
   if is_finished and @is_touring { @is_polished = true }
 }
 

@@ -1,0 +1,126 @@
+import test_tabs { BrowserTab, becomes_true, css, open_tab, role, wait }
+import ./app {
+  chosen_pace, color, drag, is_blue, is_brass, is_gel, open_studio, point, redraw, saved_picture,
+  switch,
+}
+
+with test_tabs
+
+pub fn age(tab: BrowserTab) -> Text { tab.texts(css(".age")).join("") }
+
+pub fn minute(tab: BrowserTab) -> Int {
+  tab.value("Timeline").to_int() else panic("the timeline should be at a minute")
+}
+
+pub fn last_minute(tab: BrowserTab) -> Int {
+  tab.attribute("Timeline", "max")?.to_int() else panic("the timeline should have an end")
+}
+
+pub fn is_hurrying(tab: BrowserTab) -> Bool { tab.count(css(".notice[role=status]")) > 0 }
+
+pub fn settle(tab: BrowserTab) {
+  wait(200ms)
+  expect becomes_true(10s, () => not is_hurrying(tab))
+}
+
+// Grows past the hour first, if the timeline doesn't reach it.
+pub fn go_to_hour(tab: BrowserTab, hour: Int) {
+  if last_minute(tab) < hour * 60 {
+    tab.click("Fast")
+    expect becomes_true(10s, () => last_minute(tab) > hour * 60)
+  }
+
+  tab.type("Timeline", "{hour * 60}")
+  settle(tab)
+  expect_paused_at(tab, hour)
+}
+
+pub fn expect_paused_at(tab: BrowserTab, hour: Int) {
+  expect age(tab) == "Day 1, hour {hour}" and minute(tab) == hour * 60
+  expect chosen_pace(tab) == ["Pause"]
+}
+
+test "the keys and the buttons choose any whole hour or either end, and pause and stop the book" {
+  tab = open_tab("/")
+  tab.click("Ammonite")
+  expect tab.is_visible("The timeline ends in day 6, hour 13.") and tab.is_checked(switch)
+  for (key, expected) in [("home", 0), ("right", 60), ("end", 8000), ("left", 7980), ("up", 8000)] {
+    tab.press_in("Timeline", key)
+    expect minute(tab) == expected
+    expect chosen_pace(tab) == ["Pause"] and not tab.is_checked(switch)
+  }
+
+  for button in ["An hour earlier", "An hour earlier", "An hour later"] { tab.click(button) }
+  expect minute(tab) == 7980
+
+  // The person didn't turn the switch off themselves.
+  tab.click("Moth")
+  expect tab.is_checked(switch) and minute(tab) == 0
+}
+
+test "the pointer chooses whole hours and both ends, and the marks lie under their times" {
+  tab = open_tab("/")
+  tab.click("Geode")
+  tab.hover("Timeline")
+  track = tab.bounding_box("Timeline")
+  tab.point_at("Timeline", track.width - 1.0, 13.0)
+  tab.pointer_down()
+  expect minute(tab) == 11_000
+
+  // The last dip is at minute 3800, and a pixel is about an hour.
+  marks = tab.bounding_boxes(css(".marks .pour"))
+  tab.point_at("Timeline", marks[3].x + 2.0 - track.x, 13.0)
+  expect minute(tab) % 60 == 0 and 3720 <= minute(tab) <= 3900
+  tab.point_at("Timeline", 1.0, 13.0)
+  tab.pointer_up()
+  expect minute(tab) == 0
+}
+
+test "the timeline marks the design's drops and dips by salt, and each of the person's moves" {
+  tab = open_tab("/")
+  tab.click("Ammonite")
+  counts =
+    ["rubine", "aurel", "cerule", "viridine"].map(salt => tab.count(css(".pour.bead-{salt}")))
+  expect counts == [6, 6, 5, 5] and tab.count(css(".move")) == 0
+  tab.click("Dip the edge")
+  drag(tab, "Wire", [(0.0, 0.0), (50.0, 0.0), (50.0, 50.0)])
+  expect tab.count(css(".move")) == 2
+}
+
+test "a dish hurries to a chosen hour without blaming the GPU, and is the same from either side" {
+  set_time_limit(15m)
+  tab = open_studio("Ammonite")
+  tab.lose_gpu(missing_for: 1s)
+  wait(3s)
+  tab.type("Timeline", "120")
+  expect tab.texts(css(".notice")) == ["The dish is hurrying to day 1, hour 2."]
+  settle(tab)
+  expect_paused_at(tab, 2)
+  picture = saved_picture(tab)
+  expect is_blue(color(tab, 110.0, -60.0))
+
+  // A press on the thumb chooses the hour that it's nearest to.
+  tab.click("Slow")
+  wait(300ms)
+  tab.click("Pause")
+  expect 120 < minute(tab) < 150
+  tab.point_at("Timeline", 11.0, 13.0)
+  tab.pointer_down()
+  tab.pointer_up()
+  settle(tab)
+  expect_paused_at(tab, 2)
+  expect saved_picture(tab) == picture
+}
+
+test "choosing a time lifts a tool that's down" {
+  set_time_limit(5m)
+  tab = open_studio("Blank gel")
+  tab.click("Wire")
+  tab.finger_down(css("canvas"), 168.0, 208.0)
+  tab.finger_move(css("canvas"), 268.0, 208.0)
+  tab.click("An hour earlier")
+  tab.finger_move(css("canvas"), 368.0, 208.0)
+  tab.finger_up()
+  redraw(tab)
+  expect is_brass(color(tab, -50.0, 0.0)) and is_gel(color(tab, 50.0, 0.0))
+}
