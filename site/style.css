@@ -24,9 +24,10 @@ canvas:not(:focus-visible) + #steering { display: none; }
 aside {
   display: flex;
   flex-direction: column;
-  gap: 14px;
-  padding: 18px 20px 0;
+  gap: 12px;
+  padding: 14px 20px 0;
   overflow-y: auto;
+  scroll-padding-bottom: 7rem;
   border-left: 1px solid var(--border);
 }
 aside header {
@@ -50,14 +51,17 @@ aside section { display: grid; grid-template-columns: minmax(0, 1fr); gap: 8px; 
 aside button[aria-pressed="true"] { color: var(--primary-text); border-color: var(--primary); }
 aside footer {
   display: flex;
+  flex-wrap: wrap;
   gap: 6px;
   margin-top: auto;
   position: sticky;
   bottom: 0;
-  padding: 10px 0 16px;
+  padding: 8px 0 12px;
   background: var(--background);
 }
-aside footer .primary { flex: 1; }
+aside footer .primary { flex: 1; padding-inline: 0; }
+.files { display: flex; gap: 6px; width: 100%; }
+.files button { flex: auto; padding-inline: 0; }
 aside .segmented { display: flex; width: 100%; }
 aside .segmented button { flex: 1; padding-inline: 0; }
 
@@ -90,7 +94,7 @@ aside .segmented button { flex: 1; padding-inline: 0; }
 .dose input { flex: 1; min-width: 0; }
 
 .patterns { display: flex; flex-wrap: wrap; gap: 6px; }
-.patterns button { flex: auto; }
+.patterns button { flex: auto; padding-inline: 6px; }
 .age { font-weight: 400; font-variant-numeric: tabular-nums; }
 
 .timeline { display: flex; align-items: start; gap: 2px; }
@@ -101,6 +105,10 @@ aside .segmented button { flex: 1; padding-inline: 0; }
 .marks span { position: absolute; border-radius: 2px; }
 .marks .pour { width: 4px; height: 4px; margin-left: -2px; background: var(--dye); }
 .marks .move { top: -22px; height: 5px; min-width: 2px; margin-left: -1px; background: white; }
+
+@media (max-height: 800px) {
+  aside header > p { display: none; }
+}
 
 /* On a phone that's held upright, the dish stays in view while the controls scroll under it. */
 @media (max-width: 760px) and (orientation: portrait) {

@@ -54,7 +54,9 @@ task play {
     seconds = min((now - last_frame) / 1000.0, 0.25)
     last_frame = now
     if edition_seen != studio.edition {
-      world.seek(studio.whole_design().cues, studio.goal, [])
+      cues = studio.whole_design().cues
+      bookmarks = studio.bookmarks(cues)
+      world.seek(cues, studio.goal, bookmarks)
       edition_seen = studio.edition
     }
 

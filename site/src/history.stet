@@ -1,18 +1,28 @@
 // All that the person has done to a dish.
-import ./hand { Drag }
+import ./hand { Drag, Minute }
 import ./moves { Move }
 
 // The moves are in the order made, whatever their minutes. One is `held` while its tool is down.
 // That needn't be the last, since a key can dip the edge meanwhile.
-pub type History { pub readonly moves: List<Move> = [], held: Size? = none }
+pub type History {
+  pub readonly moves: List<Move> = [],
+  pub readonly undone: List<Move> = [],
+  held: Size? = none,
+}
   claim if @held is some(k) { k < @moves.size }
+  // Only Undo takes a move away, and only the one that's still being made can change.
+  claim every method except [undo] {
+    @moves.size >= old @moves.size
+      and every k in 0..old @moves.size { old @held == k or identical(@moves[k], (old @moves)[k]) }
+  }
 
 pub fn History.new() -> History { History {} }
 
 pub fn History.add(edit self, take move: Move) {
-  claim identical(@moves, old @moves + [move])
+  claim identical(@moves, old @moves + [move]) and @undone.is_empty()
 
   @moves.push(move)
+  @undone = []
 }
 
 // Adds a drag that has just begun, or brings the one that's held up to date.
@@ -26,3 +36,33 @@ pub fn History.hold(edit self, take drag: Drag) {
 }
 
 pub fn History.let_go(edit self) { @held = none }
+
+// Returns the minute to show, or none if there's nothing to undo.
+pub fn History.undo(edit self) -> Minute? {
+  claim if (old @moves).last() is some(last) {
+    result == last.began()
+      and identical(@moves + [last], old @moves)
+      and identical(@undone, old @undone + [last])
+  } else {
+    result is none and identical(self, old self)
+  }
+
+  move = try @moves.pop()
+  @held = none
+  @undone.push(move)
+  move.began()
+}
+
+pub fn History.redo(edit self) -> Minute? {
+  claim if (old @undone).last() is some(last) {
+    result == last.ended()
+      and identical(@moves, old @moves + [last])
+      and identical(@undone + [last], old @undone)
+  } else {
+    result is none and identical(self, old self)
+  }
+
+  move = try @undone.pop()
+  @moves.push(move)
+  move.ended()
+}

@@ -8,7 +8,7 @@ import ./salts { Salt }
 import ./studio
 import ./timeline
 
-pub type Request = pick_up(Tool) | fill_dropper(Salt) | dip | pause | polish
+pub type Request = pick_up(Tool) | fill_dropper(Salt) | dip | pause | polish | undo | redo
 
 table key_for(tool: Tool) -> Keys {
   :dropper  => "d"
@@ -32,6 +32,8 @@ fn list_commands() -> List<Command<Request>> {
   all.push(Command { id: :dip, label: "Dip the edge", keys: "e" })
   all.push(Command { id: :pause, label: "Pause, or go on", keys: "p" })
   all.push(Command { id: :polish, label: "Light it, or go back to the bench", keys: "l" })
+  all.push(Command { id: :undo, label: "Undo", keys: "mod+z" })
+  all.push(Command { id: :redo, label: "Redo", keys: "mod+shift+z" })
   all
 }
 
@@ -47,6 +49,8 @@ pub fn press(event: KeyEvent) {
     :dip => studio.dip_edge()
     :pause => studio.toggle_pause()
     :polish => studio.toggle_polish()
+    :undo => studio.undo()
+    :redo => studio.redo()
   }
 }
 

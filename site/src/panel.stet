@@ -64,9 +64,13 @@ view Timing() {
 
 view Finishing(on.save) {
   <footer>
+    <button disabled={not studio.can_undo} on.click={studio.undo()}>"Undo"</button>
+    <button disabled={not studio.can_redo} on.click={studio.redo()}>"Redo"</button>
     <button class="primary" on.click={studio.toggle_polish()}>
       if studio.is_polished { "Back to the bench" } else { "Polish and light it" }
     </button>
-    <button on.click={on.save()}>"Save picture"</button>
+    <div class="files">
+      <button class="small" on.click={on.save()}>"Save picture"</button>
+    </div>
   </footer>
 }

@@ -2,7 +2,8 @@
 import router
 import shading { Vec2 }
 import widgets/dialog
-import ./design { Design }
+import ./design { Cue, Design }
+import ./growth { Progress }
 import ./hand { Drag, Grip, Hand, Minute, Portion, Strength, Tool }
 import ./history { History }
 import ./moves { Dip }
@@ -148,6 +149,10 @@ pub fn note_lost_gpu() { @has_lost_gpu = true }
 
 pub fn whole_design() -> Design { moves.added_to(@design, @history.moves) }
 
+pub fn bookmarks(cues: [Cue]) -> List<Progress> {
+  moves.bookmarks(cues, @history.moves, drawing: if @tool == :outline { @hand.drag } else { none })
+}
+
 pub fn report(steps_taken: Minute, has_marks_due: Bool, is_finished: Bool) {
   (@steps, @is_behind) = (steps_taken, has_marks_due)
   (@goal, @oldest) = (max(@goal, steps_taken), max(@oldest, steps_taken))
@@ -191,6 +196,7 @@ pub fn press(place: Vec2) {
   @is_touring = false
   lift()
   if @is_polished { move(place) } else { make(@hand.press(place, @grip, @steps)) }
+  @edition += 1
 }
 
 pub fn move(place: Vec2) { make(@hand.move(place, @grip, @steps)) }
@@ -224,4 +230,15 @@ fn make(take drag: Drag?) {
   @history.hold(drag else return)
   @edition += 1
   take_over()
+}
+
+pub live can_undo = not @hand.is_down() and not @history.moves.is_empty()
+pub live can_redo = not @hand.is_down() and not @history.undone.is_empty()
+
+pub fn undo() {
+  if @can_undo { go_to(@history.undo() else return) }
+}
+
+pub fn redo() {
+  if @can_redo { go_to(@history.redo() else return) }
 }
