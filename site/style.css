@@ -98,6 +98,8 @@ aside .segmented button { flex: 1; padding-inline: 0; }
 .age { font-weight: 400; font-variant-numeric: tabular-nums; }
 
 .timeline { display: flex; align-items: start; gap: 2px; }
+.coming { display: flex; align-items: center; gap: 10px; min-height: 39px; }
+.coming p { flex: 1; }
 .track { flex: 1; min-width: 0; }
 .track input { display: block; width: 100%; height: 26px; margin: 0; }
 /* The thumb's middle stops half of its width short of each end. */

@@ -20,6 +20,18 @@ pub fn Design.pours(self) -> List<Pour> {
   })
 }
 
+pub fn next_pour(pours: [Pour], after: Int) -> Pour? {
+  claim if result is some(next) {
+    pours.has(next)
+      and next.minute > after
+      and every pour in pours { not (after < pour.minute < next.minute) }
+  } else {
+    every pour in pours { pour.minute <= after }
+  }
+
+  pours.filter(pour => pour.minute > after).min_by(pour => pour.minute)
+}
+
 pub fn Design.wire(edit self, take path: List<Vec2>) {
   @cues.push(Cue { step: 0, mark: :line(:wire, path) })
 }

@@ -3,14 +3,18 @@ import ./design { Cue, Design }
 import ./growth { Progress }
 import ./hand { Drag, Minute, Portion }
 
-pub type Move = drag(Drag) | dip(Dip)
+pub type Move = drag(Drag) | dip(Dip) | stop(Stop)
 
 pub data Dip { minute: Minute, portion: Portion }
+
+// Cancels the design's drops and dips after this minute.
+pub data Stop { minute: Minute }
 
 pub fn Move.began(self) -> Minute {
   match self {
     :drag(drag) => drag.pressed()
     :dip(dip) => dip.minute
+    :stop(stop) => stop.minute
   }
 }
 
@@ -22,13 +26,23 @@ fn Move.cues(self) -> List<Cue> {
   match self {
     :drag(drag) => drag.cues()
     :dip(dip) => [Cue { step: dip.minute, mark: :dip(dip.portion.salt, 12 * dip.portion.dose()) }]
+    :stop(_) => []
   }
 }
 
-// Within a minute, the design goes first, and then the person's moves in the order made.
-pub fn added_to(take design: Design, moves: [Move]) -> Design {
-  for move in moves { design.cues.append(move.cues()) }
+// What's left of the design's own cues. Its wires are all laid at the start, so they're never lost.
+pub fn unstopped(take design: Design, moves: [Move]) -> Design {
+  design.cues.retain(cue => not moves.any(move => move.cancels(cue)))
   design
+}
+
+fn Move.cancels(self, cue: Cue) -> Bool { self is :stop(stop) and cue.step > stop.minute }
+
+// Within a minute, the design goes first, and then the person's moves in the order made.
+pub fn added_to(design: Design, moves: [Move]) -> Design {
+  var whole = unstopped(design, moves)
+  for move in moves { whole.cues.append(move.cues()) }
+  whole
 }
 
 // How far the dish had got just before each of the last two moves began, so that Undo can go

@@ -59,6 +59,19 @@ view Timing() {
     </div>
     <Timeline/>
     <p class="end-time">"The timeline ends in day {hours.day_and_hour(studio.end)}."</p>
+    <div class="coming">
+      <p>
+        if studio.coming_pour is some(pour) {
+          kind = if pour.is_dip { "dip" } else { "drop" }
+          "Next: a {kind} of {pour.salt.name} at day {hours.day_and_hour(pour.minute)}."
+        } else {
+          "The design has no more to pour."
+        }
+      </p>
+      <button class="small" disabled={studio.coming_pour is none} on.click={studio.stop_design()}>
+        "Stop the design"
+      </button>
+    </div>
   </section>
 }
 

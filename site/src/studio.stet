@@ -2,11 +2,11 @@
 import router
 import shading { Vec2 }
 import widgets/dialog
-import ./design { Cue, Design }
+import ./design { Cue, Design, next_pour }
 import ./growth { Progress }
 import ./hand { Drag, Grip, Hand, Minute, Portion, Strength, Tool }
 import ./history { History }
-import ./moves { Dip }
+import ./moves { Dip, Stop }
 import ./patterns { Pattern }
 import ./salts { Salt }
 
@@ -57,7 +57,8 @@ pub live steps_per_tick = if @steps < @goal {
 pub var dish_number: Size = 0
 
 live design = @pattern.design(@dish_number)
-pub live pours = @design.pours()
+pub live pours = moves.unstopped(@design, @history.moves).pours()
+pub live coming_pour = next_pour(@pours, after: @steps)
 
 // Until the person takes over, each dish is polished when it's finished, and the next one follows.
 pub var is_touring = true
@@ -189,6 +190,13 @@ pub fn dip_edge() {
   @history.add(:dip(Dip { minute: @steps, portion: @portion }))
   @edition += 1
   take_over()
+}
+
+pub fn stop_design() {
+  if @coming_pour is none { return }
+  @history.add(:stop(Stop { minute: @steps }))
+  @edition += 1
+  @is_touring = false
 }
 
 // Any press keeps the dish. On a polished one, it only moves the lamp.

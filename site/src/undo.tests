@@ -252,3 +252,37 @@ test "a dish takes no more memory as it ages and is worked on" {
   // One copy of the cells would be 15 MB.
   expect sizes[1] < sizes[0] + 200_000
 }
+
+fn coming(tab: BrowserTab) -> Text { tab.texts(css(".coming p")).join("") }
+
+test "stopping the design cancels what's to come, and is a move that can be undone" {
+  set_time_limit(20m)
+  tab = open_studio("Ammonite")
+  cerule = "Next: a drop of cerule at day 1, hour 2."
+  expect tab.is_visible("The timeline ends in day 6, hour 13.") and coming(tab) == cerule
+  go_to_hour(tab, 1)
+  tab.click("Stop the design")
+  expect coming(tab) == "The design has no more to pour." and tab.is_disabled("Stop the design")
+  expect tab.count(css(".marks .pour")) == 1 and tab.count(css(".marks .move")) == 1
+  go_to_hour(tab, 3)
+  redraw(tab)
+  expect is_gel(color(tab, 110.0, -60.0))
+
+  tab.click("Moth")
+  tab.click("Keep it")
+  undo_at_once(tab, 1)
+  expect coming(tab) == cerule
+  go_to_hour(tab, 2)
+  redraw(tab)
+  expect is_blue(color(tab, 110.0, -60.0))
+  expect coming(tab) == "Next: a drop of rubine at day 1, hour 4."
+}
+
+test "stopping the design stops the book, and leaves the pace and the polish alone" {
+  tab = open_tab("/")
+  for button in ["Geode", "Polish and light it"] { tab.click(button) }
+  expect coming(tab) == "Next: a dip of rubine at day 1, hour 15."
+  tab.click("Stop the design")
+  expect not tab.is_checked(switch) and chosen_pace(tab) == ["Steady"]
+  expect tab.is_visible("Back to the bench")
+}
