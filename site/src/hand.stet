@@ -68,6 +68,34 @@ fn Drag.strokes(self, kind: Line) -> List<Cue> {
   })
 }
 
+// Whether a hand could have made it.
+pub fn Drag.is_possible(self) -> Bool {
+  salt = @touches[0].drop?.salt
+  for k, touch in @touches {
+    if touch.drop?.salt != salt or within_reach(touch.place()) != touch.place() { return false }
+    if k == 0 { continue }
+
+    // A line's last touch is wherever it was let go.
+    last = @touches[k - 1]
+    is_line_end = k == @touches.size - 1 and @tool is :wire | :tweezers | :knife
+    is_spaced = is_line_end or @tool.acts_again(last.place(), touch.place())
+    if not is_spaced or touch.minute < last.minute { return false }
+  }
+
+  (salt is not none) == (@tool == :dropper)
+    and @touches.all(touch => touch.minute <= @lifted)
+    and not (@tool == :outline and is_slip(@trail()))
+}
+
+// A drag may leave the sheet, but no screen is this wide. Much farther out, floats are too coarse
+// for the tweezers to find their way along a wire.
+const farthest_reach: F32 = 10_000
+
+fn within_reach(place: Vec2) -> Vec2 {
+  limit = vec2(farthest_reach, farthest_reach)
+  place.max(-limit).min(limit)
+}
+
 // There's a `drag` for as long as the tool is down. Each method returns that as it now stands, if
 // it has changed and counts as a move.
 pub type Hand { pub readonly place: Vec2? = none, pub readonly drag: Drag? = none }
@@ -76,13 +104,15 @@ pub fn Hand.new() -> Hand { Hand {} }
 
 pub fn Hand.is_down(self) -> Bool { @drag is not none }
 
-pub fn Hand.press(edit self, place: Vec2, grip: Grip, minute: Minute) -> Drag? {
+pub fn Hand.press(edit self, pointer: Vec2, grip: Grip, minute: Minute) -> Drag? {
+  place = within_reach(pointer)
   drag = Drag { tool: grip.tool, touches: [grip.touch(place, minute)], lifted: minute }
   self = Hand { place, drag }
   unless_outline(drag)
 }
 
-pub fn Hand.move(edit self, place: Vec2, grip: Grip, minute: Minute) -> Drag? {
+pub fn Hand.move(edit self, pointer: Vec2, grip: Grip, minute: Minute) -> Drag? {
+  place = within_reach(pointer)
   @place = place
   var drag = try @drag
   if not drag.tool.acts_again(drag.touches[drag.touches.size - 1].place(), place) { return none }

@@ -1,9 +1,11 @@
 // The person's moves, and what they make of a design.
+import json { Json }
 import ./design { Cue, Design }
 import ./growth { Progress }
 import ./hand { Drag, Minute, Portion }
 
 pub type Move = drag(Drag) | dip(Dip) | stop(Stop)
+pub Move is Json { tag = :member("move") }
 
 pub data Dip { minute: Minute, portion: Portion }
 
@@ -31,9 +33,8 @@ fn Move.cues(self) -> List<Cue> {
 }
 
 // What's left of the design's own cues. Its wires are all laid at the start, so they're never lost.
-pub fn unstopped(take design: Design, moves: [Move]) -> Design {
-  design.cues.retain(cue => not moves.any(move => move.cancels(cue)))
-  design
+pub fn unstopped(design: Design, moves: [Move]) -> Design {
+  Design { ..design, cues: design.cues.filter(cue => not moves.any(move => move.cancels(cue))) }
 }
 
 fn Move.cancels(self, cue: Cue) -> Bool { self is :stop(stop) and cue.step > stop.minute }
