@@ -12,9 +12,9 @@ import ./panel { Panel }
 import ./studio
 import ./world { World, camera_for }
 
-// No control or timer replaces a dish that the person has worked on, unless they agree to it.
+// No control or timer replaces a dish that has unsaved changes, unless the person agrees to it.
 claim before studio.begin(_) {
-  studio.is_worked_on() returned false or dialog.confirm returned true
+  studio.is_unsaved() returned false or dialog.confirm returned true
 }
 
 const tick_seconds = 1.0 / 60.0
@@ -44,7 +44,7 @@ task play {
   run while @has_gpu == true and @screen is some(canvas)
   restart on studio.dish_number
 
-  var world = World(studio.whole_design(), studio.dish_number), edition_seen: Int? = none
+  var world = World(studio.whole_design(), studio.seed), edition_seen: Int? = none
   report(world)
   var last_frame = await Window.next_frame(), unspent = tick_seconds / 4.0
   loop {

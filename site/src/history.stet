@@ -3,11 +3,13 @@ import ./hand { Drag, Minute }
 import ./moves { Move }
 
 // The moves are in the order made, whatever their minutes. One is `held` while its tool is down.
-// That needn't be the last, since a key can dip the edge meanwhile.
+// That needn't be the last, since a key can dip the edge meanwhile. `saved` has the moves that
+// were last saved or opened.
 pub type History {
   pub readonly moves: List<Move> = [],
   pub readonly undone: List<Move> = [],
   held: Size? = none,
+  saved: List<Move> = [],
 }
   claim if @held is some(k) { k < @moves.size }
   // Only Undo takes a move away, and only the one that's still being made can change.
@@ -15,8 +17,14 @@ pub type History {
     @moves.size >= old @moves.size
       and every k in 0..old @moves.size { old @held == k or identical(@moves[k], (old @moves)[k]) }
   }
+  // Nothing but saving makes a move count as saved.
+  claim every method except [note_saved] { identical(@saved, old @saved) }
 
-pub fn History.new() -> History { History {} }
+pub fn History.new(saved: [Move] = []) -> History { History { moves: saved, saved } }
+
+pub fn History.is_unsaved(self) -> Bool { @moves != @saved }
+
+pub fn History.note_saved(edit self) { @saved = @moves }
 
 pub fn History.add(edit self, take move: Move) {
   claim identical(@moves, old @moves + [move]) and @undone.is_empty()

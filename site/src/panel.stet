@@ -1,5 +1,8 @@
 // The controls beside the dish.
+import uploads { FileButton }
+import widgets/toasts
 import ./hours
+import ./journal { Journal }
 import ./keys { KeysButton }
 import ./patterns { Pattern }
 import ./studio { Pace }
@@ -75,6 +78,19 @@ view Timing() {
   </section>
 }
 
+fn read_dish(file: File) -> Journal? { journal.read(try await Files.read_bytes(file)) }
+
+action open_dish(file: File) {
+  restart if running
+
+  saved = await read_dish(file) else {
+    toasts.show("That isn't a whole dish that these tools could make.", kind: :error)
+    return
+  }
+
+  await studio.open(saved)
+}
+
 view Finishing(on.save) {
   <footer>
     <button disabled={not studio.can_undo} on.click={studio.undo()}>"Undo"</button>
@@ -84,6 +100,10 @@ view Finishing(on.save) {
     </button>
     <div class="files">
       <button class="small" on.click={on.save()}>"Save picture"</button>
+      <button class="small" on.click={studio.save()}>"Save dish"</button>
+      <FileButton class="small" multiple={false} on.files={for file in value { open_dish(file) }}>
+        "Open dish"
+      </FileButton>
     </div>
   </footer>
 }

@@ -6,6 +6,7 @@ import ./design { Cue, Design, next_pour }
 import ./growth { Progress }
 import ./hand { Drag, Grip, Hand, Minute, Portion, Strength, Tool }
 import ./history { History }
+import ./journal { Journal }
 import ./moves { Dip, Stop }
 import ./patterns { Pattern }
 import ./salts { Salt }
@@ -38,7 +39,7 @@ pub live end: Minute = max(@oldest, @design.steps)
 var is_behind = false
 pub live is_hurrying = @steps < @goal or @is_behind
 
-// Whether the GPU has been lost since the person last chose a time.
+// Whether the GPU has been lost since the dish began, and since the person last chose a time.
 pub var has_lost_gpu = false
 
 // This goes up whenever the dish has to look again at its cues and its goal.
@@ -53,10 +54,11 @@ pub live steps_per_tick = if @steps < @goal {
   @pace.steps
 }
 
-// Each dish has the next number, which is also its seed.
+// Each dish has the next number, which is also its seed unless it came from a file.
 pub var dish_number: Size = 0
+pub var seed: Size = 0
 
-live design = @pattern.design(@dish_number)
+live design = @pattern.design(@seed)
 pub live pours = moves.unstopped(@design, @history.moves).pours()
 pub live coming_pour = next_pour(@pours, after: @steps)
 
@@ -76,7 +78,7 @@ task tour {
 }
 
 task warn_before_leaving {
-  run while is_worked_on()
+  run while is_unsaved()
 
   await router.ask_before_leaving("Leave this dish? It isn't saved.")
 }
@@ -86,33 +88,54 @@ pub fn set_touring(is_on: Bool) {
   @is_tour_refused = not is_on
 }
 
-// Keeping a dish also stops the book, or it would soon ask again.
 pub fn start_over(chosen: Pattern) {
-  if is_worked_on() {
-    is_unwanted = await dialog.confirm(
-      "Throw this dish away?",
-      detail: "You've worked on it, and it can't be brought back.",
-      accept: "Throw it away",
-      decline: "Keep it",
-      is_destructive: true,
-    )
-    if not is_unwanted {
-      @is_touring = false
-      return
-    }
-  }
-
-  begin(chosen)
+  if not await may_replace() { return }
+  begin(Journal(chosen, seed: @dish_number + 1))
+  @is_touring = chosen != :blank and not @is_tour_refused
 }
 
-pub fn begin(chosen: Pattern) {
-  @pattern = chosen
-  @dish_number += 1
+pub fn open(take saved: Journal) {
+  if not await may_replace() { return }
+  minute = saved.minute
+  begin(saved)
+  go_to(minute)
+}
+
+// Keeping a dish also stops the book, or it would soon ask again.
+fn may_replace() -> Bool {
+  if not is_unsaved() { return true }
+  is_unwanted = await dialog.confirm(
+    "Throw this dish away?",
+    detail: "It has changes that aren't saved, and they can't be brought back.",
+    accept: "Throw it away",
+    decline: "Keep it",
+    is_destructive: true,
+  )
+  if not is_unwanted { @is_touring = false }
+  is_unwanted
+}
+
+pub fn begin(take journal: Journal) {
   lift()
-  @history = History()
-  (@steps, @goal, @oldest) = (0, 0, 0)
+  (@pattern, @seed) = (journal.pattern, journal.seed)
+  @dish_number += 1
+  @history = History(saved: journal.moves)
+  (@steps, @goal, @oldest, @is_behind) = (0, 0, journal.oldest, false)
   @is_polished = false
-  @is_touring = chosen != :blank and not @is_tour_refused
+  @has_lost_gpu = false
+}
+
+pub fn save() {
+  journal = Journal {
+    ..Journal(@pattern, @seed),
+    minute: @goal,
+    oldest: @oldest,
+    moves: @history.moves,
+  }
+
+  file = Files.from_bytes("rings-in-the-gel.dish", "application/octet-stream", journal.write())
+  Files.download(file)
+  @history.note_saved()
 }
 
 pub fn toggle_polish() {
@@ -171,7 +194,7 @@ pub var history = History()
 live portion = Portion { salt: @salt, strength: @strength }
 live grip = Grip { tool: @tool, portion: @portion }
 
-pub fn is_worked_on() -> Bool { not @history.moves.is_empty() }
+pub fn is_unsaved() -> Bool { @history.is_unsaved() }
 
 pub fn pick_up(chosen: Tool) {
   @tool = chosen
