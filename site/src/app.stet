@@ -6,6 +6,7 @@ import shading { Vec2, vec2 }
 import widgets/dialog
 import widgets/toasts
 import ./assay { Assay }
+import ./history
 import ./hours
 import ./keys
 import ./panel { Panel }
@@ -16,6 +17,9 @@ import ./world { World, camera_for }
 claim before studio.begin(_) {
   studio.is_unsaved() returned false or dialog.confirm returned true
 }
+
+// Moves only count as saved once a file has been handed to the browser.
+claim before history.History.note_saved { Files.download called }
 
 const tick_seconds = 1.0 / 60.0
 
@@ -81,7 +85,9 @@ task play {
   }
 }
 
-fn report(world: World) { studio.report(world.steps(), world.is_behind(), world.is_finished()) }
+fn report(world: World) {
+  studio.report(world.steps(), world.is_behind(), world.is_finished())
+}
 
 action save_picture() {
   skip if running

@@ -238,7 +238,9 @@ test "a polished dish shines in the dark, under a lamp that follows the pointer"
 
 pub const switch = "Finish each dish and go on"
 
-pub fn chosen_pattern(tab: BrowserTab) -> List<Text> { tab.texts(css(".patterns [aria-pressed=true]")) }
+pub fn chosen_pattern(tab: BrowserTab) -> List<Text> {
+  tab.texts(css(".patterns [aria-pressed=true]"))
+}
 
 test "a polished dish is shown for a while, and then the book goes on, and round" {
   tab = open_tab("/")
@@ -628,7 +630,9 @@ test "keys choose tools and salts, pause and polish, and a sheet lists them" {
   expect tab.is_visible("Pause, or go on")
 }
 
-pub fn chosen_pace(tab: BrowserTab) -> List<Text> { tab.texts(css(".segmented [aria-pressed=true]")) }
+pub fn chosen_pace(tab: BrowserTab) -> List<Text> {
+  tab.texts(css(".segmented [aria-pressed=true]"))
+}
 
 test "P goes on at the last pace, whether P or the button paused it" {
   tab = open_tab("/")

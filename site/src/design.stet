@@ -4,13 +4,13 @@ import ./dish { Mark }
 import ./salts { Salt }
 
 // A mark, and the step at which it's made.
-pub data Cue { step: Int, mark: Mark }
+pub data Cue { step: Size, mark: Mark }
 
 // The dish is finished after `steps`.
 pub data Design { outline: List<Vec2>, steps: Int, cues: List<Cue> = [] }
 
 // One of a design's drops or dips.
-pub data Pour { minute: Int, salt: Salt, is_dip: Bool }
+pub data Pour { minute: Size, salt: Salt, is_dip: Bool }
 
 pub fn Design.pours(self) -> List<Pour> {
   @cues.filter_map(cue => match cue.mark {
@@ -36,10 +36,10 @@ pub fn Design.wire(edit self, take path: List<Vec2>) {
   @cues.push(Cue { step: 0, mark: :line(:wire, path) })
 }
 
-pub fn Design.place(edit self, step: Int, salt: Salt, center: Vec2, measures: F32) {
+pub fn Design.place(edit self, step: Size, salt: Salt, center: Vec2, measures: F32) {
   @cues.push(Cue { step, mark: :drop(salt, center, measures) })
 }
 
-pub fn Design.dip(edit self, step: Int, salt: Salt, measures: F32) {
+pub fn Design.dip(edit self, step: Size, salt: Salt, measures: F32) {
   @cues.push(Cue { step, mark: :dip(salt, measures) })
 }

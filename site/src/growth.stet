@@ -5,18 +5,29 @@ import ./design { Cue }
 import ./dish { Dish }
 
 pub type Growth { pub readonly dish: Dish, pub readonly had: List<Cue> = [] }
+  // A dish only changes by taking a step, or by being given a cue that goes on its record.
+  claim every method { identical(self, old self) or @progress() != old @progress() }
 
 // How far a dish has got: its age, and how many cues it has had.
 pub data Progress { steps: Int, cues: Int }
 
-pub fn Growth.new(outline: [Vec2], seed: Int) -> Growth { Growth { dish: Dish(outline, seed) } }
+pub fn Growth.new(outline: [Vec2], seed: Int) -> Growth {
+  claim result.dish.steps == 0 and result.had.is_empty()
+
+  Growth { dish: Dish(outline, seed) }
+}
 
 pub fn Growth.progress(self) -> Progress { Progress { steps: @dish.steps, cues: @had.size } }
 
-pub fn Growth.step(edit self) { @dish.step() }
+pub fn Growth.step(edit self) {
+  claim @dish.steps == old @dish.steps + 1 and identical(@had, old @had)
+
+  @dish.step()
+}
 
 pub fn Growth.apply(edit self, cue: Cue) {
   proved require cue.step == @dish.steps
+  claim @dish.steps == old @dish.steps and identical(@had, old @had + [cue])
 
   @dish.apply(cue.mark)
   @had.push(cue)
@@ -24,7 +35,20 @@ pub fn Growth.apply(edit self, cue: Cue) {
 
 // Whether a new dish that followed these cues, which are in order, would come to be this one.
 pub fn Growth.is_on_course(self, cues: [Cue]) -> Bool {
+  claim if result { has_followed(self, cues) }
+
   @had.size <= cues.size
     and @had == cues[..@had.size]
     and cues[@had.size..].all(cue => cue.step >= @dish.steps)
+}
+
+// It has had the first of these cues and no others, and its time hasn't passed any of the rest.
+pub spec fn has_followed(growth: Growth, cues: [Cue]) -> Bool {
+  growth.had.size <= cues.size and every k in 0..cues.size {
+    if k < growth.had.size {
+      growth.had[k] == cues[k] or identical(growth.had[k], cues[k])
+    } else {
+      cues[k].step >= growth.dish.steps
+    }
+  }
 }

@@ -50,6 +50,8 @@ pub fn added_to(design: Design, moves: [Move]) -> Design {
 // straight there. `cues` has those of the design and the moves. An outline that's `drawing` may
 // turn out to be a move, so it counts as the last.
 pub fn bookmarks(cues: [Cue], moves: [Move], drawing: Drag?) -> List<Progress> {
+  claim result.size <= 2
+
   var found = List<Progress>()
   if drawing is some(drag) { found.push(progress_without([], cues, drag.pressed())) }
   for k in reverse 0..moves.size {

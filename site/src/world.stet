@@ -6,10 +6,10 @@ import ./bench
 import ./cell { Cell }
 import ./conservation
 import ./cursor
-import ./design { Design, Cue }
+import ./design { Cue, Design }
 import ./dish { keeps_bands, keeps_salt, pours }
 import ./glow
-import ./growth { Growth, Progress }
+import ./growth { Growth, Progress, has_followed }
 import ./hand { Hand, Tool }
 import ./lattice
 import ./lightbox
@@ -21,7 +21,7 @@ const polishing_seconds = 1.8
 // Thousands of marks may be due at one step, and the controls have to answer meanwhile.
 const cues_at_once = 50
 
-// The design's cues are in order. A copy of the dish is `kept` as it passes each of the
+// A copy of the dish is `kept` as it passes each of the
 // `bookmarks`, so that it can go back there without growing again.
 //
 // `polish` goes from 0.0 on the bench to 1.0 on the lightbox, whose lamp is behind the place
@@ -36,6 +36,17 @@ pub type World {
   lamp: Vec2 = Vec2.zero(),
   seconds: F32 = 0,
 }
+  // However it got to its age, a dish has followed the design as that now stands.
+  claim every later in 0..@design.cues.size {
+    every earlier in 0..later { @design.cues[earlier].step <= @design.cues[later].step }
+  }
+  claim has_followed(@growth, @design.cues)
+  claim every growth in @kept { has_followed(growth, @design.cues) }
+  // It has at most one copy for each bookmark, however old it is.
+  claim every k in 0..@kept.size {
+    @bookmarks.has(@kept[k].progress())
+      and every other in 0..k { @kept[other].progress() != @kept[k].progress() }
+  }
   // As time runs forward, a world's solids stay where they are, and it loses no salt.
   claim every method except [seek] { keeps_bands(old @cells(), @cells()) }
   claim every method except [seek] { keeps_salt(old @cells(), @cells()) }
@@ -100,18 +111,24 @@ fn World.keep_if_bookmarked(edit self) {
 // Gives the design new cues, and leaves the dish as near to step `goal` as it can be without
 // growing. That may mean starting again. Cues that share a step are made in the order given.
 pub fn World.seek(edit self, take cues: List<Cue>, goal: Size, take bookmarks: List<Progress>) {
-  cues.sort_by(cue => cue.step)
-  @kept.retain(growth => growth.is_on_course(cues))
-  var will_do = @steps() <= goal and @growth.is_on_course(cues)
-  for growth in @kept {
-    is_further = (growth.dish.steps, growth.had.size) > (@steps(), @growth.had.size)
-    if growth.dish.steps <= goal and (is_further or not will_do) {
-      @growth = growth
-      will_do = true
-    }
+  claim is_permutation(@design.cues, old cues) and @steps() <= goal
+
+  // It never starts from further back than it has to.
+  claim every growth in old @kept + [old @growth] {
+    not (growth.is_on_course(@design.cues) and @steps() < growth.dish.steps <= goal)
   }
 
-  if not will_do { @growth = Growth(@design.outline, @seed) }
+  cues.sort_by(cue => cue.step)
+  @kept.retain(growth => growth.is_on_course(cues))
+  will_do = @steps() <= goal and @growth.is_on_course(cues)
+  best: read Growth? =
+    @kept.max_by(growth => (growth.dish.steps <= goal, growth.dish.steps, growth.had.size))
+  if best is some(copied) and copied.dish.steps <= goal {
+    if not will_do or copied.dish.steps > @steps() { @growth = copied }
+  } else if not will_do {
+    @growth = Growth(@design.outline, @seed)
+  }
+
   @kept.retain(growth => bookmarks.has(growth.progress()))
   @design.cues = cues
   @bookmarks = bookmarks
