@@ -181,10 +181,12 @@ test "a file with the largest numbers opens, and its timeline answers" {
   open_dish(tab, file)
   wait(200ms)
   expect saved_dish(tab).contains("\"minute\":{most}")
+  tab.press_in("Timeline", "home")
   tab.hover("Timeline")
   tab.point_at("Timeline", tab.bounding_box("Timeline").width - 1.0, 13.0)
   tab.pointer_down()
   tab.pointer_up()
+  expect minute(tab) > most / 2
   for key in ["left", "right", "right", "home"] { tab.press_in("Timeline", key) }
   settle(tab)
   expect_paused_at(tab, 0)

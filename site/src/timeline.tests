@@ -74,6 +74,12 @@ test "the pointer chooses whole hours and both ends, and the marks lie under the
   tab.point_at("Timeline", 1.0, 13.0)
   tab.pointer_up()
   expect minute(tab) == 0
+
+  // The thumb never rests between two hours.
+  for between in ["110", "130"] {
+    tab.type("Timeline", between)
+    expect minute(tab) == 120
+  }
 }
 
 test "the timeline marks the design's drops and dips by salt, and each of the person's moves" {

@@ -197,6 +197,21 @@ test "a dip during a drag leaves the same dish after both are undone and redone"
   expect saved_picture(tab) == picture
 }
 
+test "a long wire that's laid in one minute is put back over several frames, with a notice" {
+  set_time_limit(10m)
+  tab = open_studio("Blank gel")
+
+  // A test's click lets a few frames go by, so this is several frames' worth.
+  drag(tab, "Wire", List.filled_by(220, k => (F64(k) * 2.0 - 220.0, F64(k % 2) * 4.0)))
+  settle(tab)
+  picture = saved_picture(tab)
+  undo_at_once(tab, 0)
+  tab.click("Redo")
+  expect is_hurrying(tab)
+  settle(tab)
+  expect saved_picture(tab) == picture
+}
+
 test "Undo and Redo pause and stop the book, leave a dish polished, and end with the dish" {
   tab = open_tab("/")
   expect tab.is_disabled("Undo") and tab.is_disabled("Redo")
@@ -214,8 +229,9 @@ test "Undo and Redo pause and stop the book, leave a dish polished, and end with
 test "the keys for Undo and Redo work from the timeline or a spent button, and are on the sheet" {
   tab = open_tab("/")
   tab.click("Dip the edge")
-  tab.hover("Undo")
-  expect tab.bounding_box("Undo").width > 0.0
+
+  // Asking for a box moves this test to Chromium, where a disabled button loses the focus.
+  _ = tab.bounding_box("Undo")
   tab.click("Undo")
   tab.press("ctrl+shift+z")
   expect tab.is_enabled("Undo")
