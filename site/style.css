@@ -5,7 +5,16 @@
 
 main { display: grid; grid-template-columns: minmax(0, 1fr) 320px; height: 100dvh; }
 
-.stage { position: relative; background: black; }
+/* Words are stacked at the bottom, which leaves the dish's middle clear and the top for toasts. */
+.stage {
+  position: relative;
+  display: flex;
+  flex-direction: column-reverse;
+  align-items: center;
+  gap: 0.25rem;
+  padding: 0.5rem 1rem;
+  background: black;
+}
 .stage canvas {
   position: absolute;
   inset: 0;
@@ -15,9 +24,14 @@ main { display: grid; grid-template-columns: minmax(0, 1fr) 320px; height: 100dv
   cursor: crosshair;
   outline-offset: -3px;
 }
-#steering { position: absolute; inset: auto 1rem 0.5rem; text-align: center; pointer-events: none; }
+.stage p { position: relative; margin: 0; text-align: center; pointer-events: none; }
 canvas:not(:focus-visible) + #steering { display: none; }
-.notice { position: absolute; inset: 45% 1rem auto; text-align: center; pointer-events: none; }
+.notice {
+  padding: 0.25rem 0.75rem;
+  border: 1px solid var(--border);
+  border-radius: 8px;
+  background: var(--background);
+}
 .toasts { --toasts-inset: 1rem auto auto 1rem; }
 .assay { max-width: 44rem; margin: auto; padding: 2rem 1rem; }
 

@@ -130,3 +130,42 @@ test "choosing a time lifts a tool that's down" {
   redraw(tab)
   expect is_brass(color(tab, -50.0, 0.0)) and is_gel(color(tab, 50.0, 0.0))
 }
+
+// The keys' own hint shows at the bottom too, while the dish has the focus.
+test "a notice is at the bottom of the picture, clear of the dish's middle and of the keys' hint" {
+  set_time_limit(10m)
+  (width, height) = each((1280, 720), (360, 740), (320, 568), (740, 360))
+  tab = open_studio("Moth")
+  tab.resize(width, height)
+  tab.click("Polish and light it")
+  tab.press_in("Timeline", "end")
+  expect_plate(tab, "The dish is hurrying to day 7, hour 6.")
+
+  tab.focus(css("canvas"))
+  tab.lose_gpu(missing_for: 1s)
+  expect_plate(tab, "The browser took its GPU away, so the dish is growing again.")
+  expect not tab.bounding_box(css(".notice")).overlaps(tab.bounding_box(css("#steering")))
+}
+
+fn expect_plate(tab: BrowserTab, words: Str) {
+  expect becomes_true(1s, () => tab.texts(css(".notice")) == [words])
+  (plate, picture) = (tab.bounding_box(css(".notice")), tab.bounding_box(css("canvas")))
+  expect plate.y > picture.height * 0.6 and plate.y + plate.height <= picture.height
+  expect plate.x >= 0.0 and plate.x + plate.width <= picture.width
+}
+
+test "a picture that's saved during a hurry is the same whatever the notice says" {
+  set_time_limit(10m)
+  pictures = [(9000, "day 7, hour 6"), (600, "day 1, hour 10")].map(((goal, time)) => {
+    tab = open_studio("Moth")
+    tab.click("Polish and light it")
+    wait(2s)
+    tab.type("Timeline", "{goal}")
+    picture = saved_picture(tab)
+    expect tab.texts(css(".notice")) == ["The dish is hurrying to {time}."]
+    tab.close()
+    picture
+  })
+
+  expect pictures[0] == pictures[1]
+}
