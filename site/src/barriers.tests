@@ -11,7 +11,7 @@ import ./patterns { Pattern }
 import ./seepage { pieces }
 import ./shapes { trace_curve }
 
-const whole_sheet = [vec2(-900, -900), vec2(900, -900), vec2(900, 900), vec2(-900, 900)]
+pub const whole_sheet = [vec2(-900, -900), vec2(900, -900), vec2(900, 900), vec2(-900, 900)]
 
 const down_the_middle = [vec2(0, -200), vec2(0, 200)]
 
@@ -30,7 +30,7 @@ pub fn can_seep(dish: Dish, from: Vec2, to: Vec2) -> Bool {
     .any(piece => piece.has(start) and piece.has(end))
 }
 
-fn somewhere(seed: Int) -> Vec2 {
+pub fn somewhere(seed: Int) -> Vec2 {
   (vec2(random(seed), random(seed + 1000)) - 0.5) * vec2(440, 320)
 }
 

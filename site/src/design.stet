@@ -16,7 +16,7 @@ pub fn Design.pours(self) -> List<Pour> {
   @cues.filter_map(cue => match cue.mark {
     :drop(salt, _, _) => Pour { minute: cue.step, salt, is_dip: false }
     :dip(salt, _) => Pour { minute: cue.step, salt, is_dip: true }
-    :line(_, _) => none
+    :line(_, _) | :lay(_, _) | :join(_, _) => none
   })
 }
 

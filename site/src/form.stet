@@ -4,6 +4,7 @@ import gpu
 import graphics { Grid }
 import shading { Vec2, vec2 }
 import ./gates
+import ./joins { Label, Wire }
 import ./lattice
 import ./shapes {
   Stroke, depth_inside, distance_to_path, distance_to_strokes, far, rim_of, strokes_of,
@@ -36,18 +37,18 @@ pub type Form {
   outline: List<Vec2> = [],
   rim: List<Stroke> = [],
   cuts: List<Stroke> = [],
-  wires: List<Stroke> = [],
+  wires: List<Wire> = [],
 }
 
 pub fn Form.new() -> Form {
   Form { ground: Grid.filled(lattice.width, lattice.height, Ground { depth: -far, to_wire: far }) }
 }
 
-pub fn Form.draw(edit self, kind: Line, path: [Vec2]) {
+pub fn Form.draw(edit self, kind: Line, path: [Vec2], label: Label? = none) {
   match kind {
     :outline => (@outline, @rim) = (path, rim_of(path))
     :cut => @cuts.extend(strokes_of(path))
-    :wire => @wires.extend(strokes_of(path))
+    :wire => @wires.extend(strokes_of(path).map(middle => Wire { middle, label }))
     :lift_wire => {
       @wires = gates.wires_left(@wires, path, place => depth_in_gel(@outline, @rim, @cuts, place))
     }
@@ -56,7 +57,7 @@ pub fn Form.draw(edit self, kind: Line, path: [Vec2]) {
   points = gpu.Buffer.of(path)
   rim = gpu.Buffer.of(if kind == :outline { @rim } else { [] })
   cuts = gpu.Buffer.of(if kind == :outline { @cuts } else { [] })
-  wires = gpu.Buffer.of(if kind == :lift_wire { @wires } else { [] })
+  wires = gpu.Buffer.of(if kind == :lift_wire { @wires.map(wire => wire.middle) } else { [] })
   @ground.update((x, y, edit ground) => {
     place = vec2(F32(x), F32(y)) + 0.5 - lattice.size / 2
     distance = distance_to_path(points.items(), place)
@@ -71,14 +72,39 @@ pub fn Form.draw(edit self, kind: Line, path: [Vec2]) {
   })
 }
 
+// Where a join from this end of a wire would run to. The wire's own `tail` doesn't count.
+pub fn Form.place_to_join(self, end: Vec2, tail: Label) -> Vec2? {
+  if depth_in_gel(@outline, @rim, @cuts, end) <= 0 { return none }
+  on_wires = @wires.filter(wire => not wire.is_in(tail)).map(wire => wire.middle.nearest_to(end))
+  joins.nearest(on_wires + @edges_facing(end), end)
+}
+
+// The nearest place on each part of the rim, each cut's bank and each side of the sheet. Some may
+// be off the gel, but from a place that's on it, the nearest of them all is on its edge.
+fn Form.edges_facing(self, place: Vec2) -> List<Vec2> {
+  var found = @rim.map(stroke => stroke.nearest_to(place))
+  for cut in @cuts {
+    middle = cut.nearest_to(place)
+    found.push(middle + (place - middle).normalize_or_zero() * knife_radius)
+  }
+
+  for corner in [-sheet_corner, sheet_corner] {
+    found.extend([vec2(corner.x, place.y), vec2(place.x, corner.y)])
+  }
+
+  found
+}
+
 fn depth_in_gel(outline: [Vec2], rim: [Stroke], cuts: [Stroke], place: Vec2) -> F32 {
   uncut = min(depth_inside(outline, rim, place), depth_in_sheet(place))
   min(uncut, distance_to_strokes(cuts, place) - knife_radius)
 }
 
 // The gel stops short of the sheet's edge, where each row of cells runs on into the next.
+const sheet_corner = lattice.size / 2 - 4
+
 pub fn depth_in_sheet(place: Vec2) -> F32 {
-  inside = lattice.size / 2 - 4 - place.abs()
+  inside = sheet_corner - place.abs()
   min(inside.x, inside.y)
 }
 
