@@ -4,7 +4,7 @@ import math { tau }
 import shading { Vec2, direction, random, sin, smoothstep, vec2 }
 import ./cell { Cell }
 import ./dish { Dish }
-import ./form { Line }
+import ./form { Line, next_move }
 import ./hand { Tool, grip_of, marks_along }
 import ./lattice { place_of }
 import ./patterns { Pattern }
@@ -20,7 +20,7 @@ pub fn blank_gel() -> Dish { Dish(Pattern.blank.design(1).outline, 1) }
 fn cell_of(dish: Dish, place: Vec2) -> Cell { dish.cells.items()[lattice.cell_at(place)] }
 
 pub fn drag(edit dish: Dish, tool: Tool, path: [Vec2]) {
-  for mark in marks_along(grip_of(tool), path) { dish.apply(mark) }
+  for mark in marks_along(grip_of(tool), path, move: next_move(dish.form)) { dish.apply(mark) }
 }
 
 pub fn can_seep(dish: Dish, from: Vec2, to: Vec2) -> Bool {
@@ -66,9 +66,12 @@ test "a gate lets salt through until it's wired shut again, at any slant" {
   drag(edit dish, :tweezers, [gate])
   expect can_seep(dish, left, right)
 
-  // The new wire only just reaches the old one's ends, and is a little askew.
-  drag(edit dish, :wire, [gate - along * 9 + across, gate + along * 9 - across])
-  expect not can_seep(dish, left, right)
+  // The new wire only just reaches the old one's ends, and is a little askew. It needs no join.
+  mend = [gate - along * 9 + across, gate + along * 9 - across]
+  var unjoined = copy dish
+  unjoined.apply(:line(:wire, mend))
+  drag(edit dish, :wire, mend)
+  expect not can_seep(dish, left, right) and not can_seep(unjoined, left, right)
 }
 
 test "a cut right across the gel parts it, and the tweezers don't mend it" {

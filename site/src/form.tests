@@ -2,6 +2,11 @@ import math { pi }
 import shading { random }
 import ./shapes
 
+// A number that none of the wires has for its move.
+pub fn next_move(form: Form) -> Int {
+  (form.wires.filter_map(wire => wire.label?.move).max() else 0) + 1
+}
+
 // Adds up the angle that the outline turns through, as it's seen from the place.
 fn is_wound_round(outline: [Vec2], place: Vec2) -> Bool {
   var angle: F32 = 0

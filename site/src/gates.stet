@@ -56,7 +56,8 @@ fn clipped(wires: [Wire], gripped: [Stroke], reach: F32) -> (List<Wire>, List<Ve
 // Strokes across each gap beside a wire's end that salt might pass, but that shows less gel than
 // `showing`.
 fn slits_at(end: Vec2, wires: [Wire], showing: F32, depth: fn(Vec2) -> F32) -> List<Stroke> {
-  near = wires.filter(wire => wire.middle.distance_to(end) < 2 * brass_radius + showing)
+  near = wires
+    .filter(wire => wire.middle.distance_to(end) < 2 * brass_radius + showing)
     .map(wire => wire.middle)
   var gaps = near.map(wire => Stroke { from: end, to: wire.nearest_to(end) })
   if 0 < depth(end) < brass_radius + binding_width + showing {

@@ -1,7 +1,9 @@
 // The tools, and how a hand's presses and drags with them become marks on the dish.
 import shading { Vec2, vec2 }
 import ./design { Cue }
-import ./form { Line, knife_radius, tweezers_radius }
+import ./dish { Mark }
+import ./form { knife_radius, tweezers_radius }
+import ./joins { Label }
 import ./salts { Salt }
 import ./wetting { drop_radius }
 
@@ -40,32 +42,51 @@ fn Grip.touch(self, place: Vec2, minute: Minute) -> Touch {
   Touch { minute, x: place.x, y: place.y, drop: if @tool == :dropper { @portion } else { none } }
 }
 
-// One use of a tool. Its first touch is the press.
-pub data Drag { tool: Tool, touches: List<Touch>, lifted: Minute } where touches.size > 0
+// The ends of a wire that join what's near: its first, and its last too once it's been let go.
+pub type Ends = first | both
+
+// One use of a tool. Its first touch is the press. Only a wire `joins`, and not one that was saved
+// before wires did.
+pub data Drag { tool: Tool, touches: List<Touch>, lifted: Minute, joins: Ends? = none }
+  where touches.size > 0
 
 pub fn Drag.pressed(self) -> Minute { @touches[0].minute }
 
 pub fn Drag.trail(self) -> List<Vec2> { @touches.map(touch => touch.place()) }
 
-pub fn Drag.cues(self) -> List<Cue> {
+// `move` is a number that no other move on the dish has.
+pub fn Drag.cues(self, move: Int) -> List<Cue> {
   match @tool {
     :dropper => @touches.filter_map(touch => {
       portion = try touch.drop
       Cue { step: touch.minute, mark: :drop(portion.salt, touch.place(), 200 * portion.dose()) }
     })
-    :wire => @strokes(:wire)
-    :tweezers => @strokes(:lift_wire)
-    :knife => @strokes(:cut)
+    :wire => @wire_cues(move)
+    :tweezers => @strokes((path, _) => :line(:lift_wire, path))
+    :knife => @strokes((path, _) => :line(:cut, path))
     :outline => [Cue { step: @lifted, mark: :line(:outline, outline_from(@trail())) }]
   }
 }
 
 // The first is a dot, where the tool was pressed.
-fn Drag.strokes(self, kind: Line) -> List<Cue> {
+fn Drag.strokes(self, mark_for: fn(List<Vec2>, Int) -> Mark) -> List<Cue> {
   List.filled_by(@touches.size, k => {
     (from, to) = (@touches[max(k - 1, 0)], @touches[k])
-    Cue { step: to.minute, mark: :line(kind, [from.place(), to.place()]) }
+    Cue { step: to.minute, mark: mark_for([from.place(), to.place()], k) }
   })
+}
+
+fn Drag.wire_cues(self, move: Int) -> List<Cue> {
+  var cues = @strokes((path, touch) => :lay(path, Label { move, touch }))
+  if @joins is not none { cues.insert(1, @join_at(0, move)) }
+  if @joins == :both { cues.push(@join_at(@touches.size - 1, move)) }
+  cues
+}
+
+fn Drag.join_at(self, touch: Int, move: Int) -> Cue {
+  end = @touches[touch]
+  tail = Label { move, touch: joins.start_of_tail(@trail()[..touch], end.place()) }
+  Cue { step: end.minute, mark: :join(end.place(), tail) }
 }
 
 // Whether a hand could have made it.
@@ -77,12 +98,16 @@ pub fn Drag.is_possible(self) -> Bool {
 
     // A line's last touch is wherever it was let go.
     last = @touches[k - 1]
-    is_line_end = k == @touches.size - 1 and @tool is :wire | :tweezers | :knife
+    is_line_end =
+      k == @touches.size - 1 and @tool is :wire | :tweezers | :knife and @joins != :first
     is_spaced = is_line_end or @tool.acts_again(last.place(), touch.place())
     if not is_spaced or touch.minute < last.minute { return false }
   }
 
+  ends_at_lift = @touches.size > 1 and @touches.last()?.minute == @lifted
   (salt is not none) == (@tool == :dropper)
+    and (@joins is none or @tool == :wire)
+    and (@joins != :both or ends_at_lift)
     and @touches.all(touch => touch.minute <= @lifted)
     and not (@tool == :outline and is_slip(@trail()))
 }
@@ -106,7 +131,13 @@ pub fn Hand.is_down(self) -> Bool { @drag is not none }
 
 pub fn Hand.press(edit self, pointer: Vec2, grip: Grip, minute: Minute) -> Drag? {
   place = within_reach(pointer)
-  drag = Drag { tool: grip.tool, touches: [grip.touch(place, minute)], lifted: minute }
+  drag = Drag {
+    tool: grip.tool,
+    touches: [grip.touch(place, minute)],
+    lifted: minute,
+    joins: if grip.tool == :wire { :first } else { none },
+  }
+
   self = Hand { place, drag }
   unless_outline(drag)
 }
@@ -122,7 +153,7 @@ pub fn Hand.move(edit self, pointer: Vec2, grip: Grip, minute: Minute) -> Drag? 
   unless_outline(drag)
 }
 
-// A line runs on to where it's let go, and an outline is cut.
+// A line runs on to where it's let go, a wire joins its last end, and an outline is cut.
 pub fn Hand.release(edit self, grip: Grip, minute: Minute) -> Drag? {
   var drag = try @drag.take()
   drag.last_until(minute)
@@ -132,6 +163,7 @@ pub fn Hand.release(edit self, grip: Grip, minute: Minute) -> Drag? {
     else => drag.touches.push(grip.touch(try @place, drag.lifted))
   }
 
+  if drag.tool == :wire { drag.joins = :both }
   drag
 }
 

@@ -15,8 +15,8 @@ pub fn drag_along(grip: Grip, path: [Vec2]) -> Drag? {
   made
 }
 
-pub fn marks_along(grip: Grip, path: [Vec2]) -> List<Mark> {
-  (drag_along(grip, path) else return []).cues().map(cue => cue.mark)
+pub fn marks_along(grip: Grip, path: [Vec2], move: Int = 0) -> List<Mark> {
+  (drag_along(grip, path) else return []).cues(move).map(cue => cue.mark)
 }
 
 pub fn grip_of(tool: Tool) -> Grip {
@@ -30,10 +30,15 @@ test "a dragged dropper spaces its drops" {
   expect marks == [:drop(:rubine, vec2(0, 0), 1600), :drop(:rubine, vec2(50, 0), 1600)]
 }
 
-test "a wire runs without a break from the press to the release" {
+test "a wire runs without a break from the press to the release, and joins at each" {
   (start, middle, end) = (vec2(0, 0), vec2(90, 0), vec2(91, 0))
-  expect drag(:wire, [start, vec2(1, 0), middle, end])
-    == [:line(:wire, [start, start]), :line(:wire, [start, middle]), :line(:wire, [middle, end])]
+  expect drag(:wire, [start, vec2(1, 0), middle, end]) == [
+    :lay([start, start], Label { move: 0, touch: 0 }),
+    :join(start, Label { move: 0, touch: 0 }),
+    :lay([start, middle], Label { move: 0, touch: 1 }),
+    :lay([middle, end], Label { move: 0, touch: 2 }),
+    :join(end, Label { move: 0, touch: 1 }),
+  ]
 }
 
 test "an outline is cut when it's let go" {
@@ -91,11 +96,15 @@ test "whatever is drawn, on the sheet or off it, an outline leaves some gel" {
 }
 
 test "each part of a drag keeps its own minute, and an outline is cut when it's lifted" {
-  (tool, minutes): (Tool, List<Int>) =
-    each((Tool.dropper, [0, 2, 3]), (Tool.knife, [0, 2, 3, 4]), (Tool.outline, [4]))
+  (tool, minutes): (Tool, List<Int>) = each(
+    (Tool.dropper, [0, 2, 3]),
+    (Tool.knife, [0, 2, 3, 4]),
+    (Tool.wire, [0, 0, 2, 3, 4, 4]),
+    (Tool.outline, [4]),
+  )
   made = drag_along(grip_of(tool), [vec2(0, 0), vec2(1, 0), vec2(80, 0), vec2(80, 80)])
     else panic("it should be a move")
-  expect made.cues().map(cue => cue.step) == minutes
+  expect made.cues(0).map(cue => cue.step) == minutes
   expect made.pressed() == 0 and made.lifted == 4
 }
 
@@ -104,7 +113,7 @@ test "a drag doesn't go back in time if its dish does" {
   _ = hand.press(vec2(0, 0), grip_of(:wire), 600)
   _ = hand.move(vec2(50, 0), grip_of(:wire), 12)
   made = hand.abandon(24) else panic("it should be a move")
-  expect made.cues().map(cue => cue.step) == [600, 600] and made.lifted == 600
+  expect made.cues(0).map(cue => cue.step) == [600, 600, 600] and made.lifted == 600
 }
 
 test "an outline is no move while it's drawn, or if it's abandoned" {

@@ -8,7 +8,7 @@ const example = """
     \{"move":"drag","tool":"dropper","lifted":61,"touches":[
       \{"minute":60,"x":-60,"y":0,"drop":\{"salt":"rubine","strength":3}},
       \{"minute":61,"x":-15,"y":0,"drop":\{"salt":"rubine","strength":5}}]},
-    \{"move":"drag","tool":"wire","lifted":9,"touches":[
+    \{"move":"drag","tool":"wire","lifted":9,"joins":"both","touches":[
       \{"minute":7,"x":0,"y":-200},\{"minute":8,"x":0,"y":200},\{"minute":9,"x":1,"y":200}]},
     \{"move":"drag","tool":"outline","lifted":30,"touches":[
       \{"minute":20,"x":0,"y":0},\{"minute":20,"x":90,"y":0},\{"minute":20,"x":90,"y":90}]},
@@ -21,6 +21,16 @@ test "a file in the README's form is read" {
   expect (journal.pattern, journal.seed, journal.minute, journal.oldest) == (:moth, 1, 120, 240)
   expect journal.moves.map(move => (move.began(), move.ended()))
     == [(60, 61), (7, 9), (20, 30), (200, 200), (100, 100)]
+}
+
+test "a wire from before ends were joined is read, makes no join, and is saved as it was" {
+  old_file = example.replace(`"joins":"both",`, "")
+  for (file, joins) in [(example, 2), (old_file, 0)] {
+    journal = read(file) else panic("it should be read")
+    cues = moves.added_to(Pattern.blank.design(1), journal.moves).cues
+    expect cues.count(cue => cue.mark is :join(_, _)) == joins
+    expect journal.write().contains("joins") == (joins > 0)
+  }
 }
 
 test "no part of a file is read as a dish" {
@@ -53,6 +63,12 @@ test "a file is refused if it holds what nobody could have done" {
     (`"minute":7`, `"minute":-7`),
     (`"minute":8`, `"minute":6`),
     (`"lifted":9`, `"lifted":8`),
+    (`"lifted":9`, `"lifted":10`),
+    (`"both"`, `"last"`),
+    (`"both"`, `"first"`),
+    (`"wire"`, `"knife"`),
+    (`"lifted":61,`, `"lifted":61,"joins":"first",`),
+    (`{"minute":7,"x":0,"y":-200},{"minute":8,"x":0,"y":200},`, ""),
     (`"x":90,"y":90`, `"x":90,"y":10`),
     (`"stop","minute":100}`, `"stop","minute":100},{"move":"stop","minute":50}`),
     (`"stop","minute":100}`, `"drag","tool":"knife","lifted":0,"touches":[]}`),

@@ -24,12 +24,19 @@ pub fn Move.ended(self) -> Minute {
   if self is :drag(drag) { drag.lifted } else { @began() }
 }
 
-fn Move.cues(self) -> List<Cue> {
+fn Move.cues(self, number: Int) -> List<Cue> {
   match self {
-    :drag(drag) => drag.cues()
+    :drag(drag) => drag.cues(number)
     :dip(dip) => [Cue { step: dip.minute, mark: :dip(dip.portion.salt, 12 * dip.portion.dose()) }]
     :stop(_) => []
   }
+}
+
+// Each move is numbered by its place in the list, which never changes.
+fn cues_of(moves: [Move], from: Size) -> List<Cue> {
+  var cues = List<Cue>()
+  for k in from..moves.size { cues.append(moves[k].cues(k)) }
+  cues
 }
 
 // What's left of the design's own cues. Its wires are all laid at the start, so they're never lost.
@@ -42,7 +49,7 @@ fn Move.cancels(self, cue: Cue) -> Bool { self is :stop(stop) and cue.step > sto
 // Within a minute, the design goes first, and then the person's moves in the order made.
 pub fn added_to(design: Design, moves: [Move]) -> Design {
   var whole = unstopped(design, moves)
-  for move in moves { whole.cues.append(move.cues()) }
+  whole.cues.append(cues_of(moves, from: 0))
   whole
 }
 
@@ -56,13 +63,13 @@ pub fn bookmarks(cues: [Cue], moves: [Move], drawing: Drag?) -> List<Progress> {
   if drawing is some(drag) { found.push(progress_without([], cues, drag.pressed())) }
   for k in reverse 0..moves.size {
     if found.size == 2 { break }
-    found.push(progress_without(moves[k..], cues, moves[k].began()))
+    found.push(progress_without(cues_of(moves, from: k), cues, moves[k].began()))
   }
 
   found
 }
 
-fn progress_without(moves: [Move], cues: [Cue], minute: Minute) -> Progress {
-  left_out = moves.sum(move => move.cues().count(cue => cue.step <= minute))
+fn progress_without(later: [Cue], cues: [Cue], minute: Minute) -> Progress {
+  left_out = later.count(cue => cue.step <= minute)
   Progress { steps: minute, cues: cues.count(cue => cue.step <= minute) - left_out }
 }
