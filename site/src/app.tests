@@ -676,7 +676,7 @@ test "after any use of the controls, the dish is paused or at the pace that was 
   }
 }
 
-fn hold_key(tab: BrowserTab, key: Str, repeats: Int) {
+pub fn hold_key(tab: BrowserTab, key: Str, repeats: Int) {
   tab.key_down(key)
   for _ in 0..repeats { tab.key_repeat(key) }
   tab.key_up(key)

@@ -7,7 +7,7 @@ import ./undo { undo }
 
 with test_tabs
 
-fn saved_dish(tab: BrowserTab) -> Text {
+pub fn saved_dish(tab: BrowserTab) -> Text {
   tab.click("Save dish")
   wait(200ms)
   file = tab.downloads().last() else panic("there should be a download")
@@ -15,7 +15,7 @@ fn saved_dish(tab: BrowserTab) -> Text {
   file.text()
 }
 
-fn open_dish(tab: BrowserTab, file: [u8]) {
+pub fn open_dish(tab: BrowserTab, file: [u8]) {
   tab.add_file("chosen.dish", "application/octet-stream", file)
   tab.type(css("input[type=file]"), "chosen.dish")
   wait(100ms)

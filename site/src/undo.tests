@@ -12,13 +12,13 @@ pub fn undo(tab: BrowserTab) {
   settle(tab)
 }
 
-fn redo(tab: BrowserTab) {
+pub fn redo(tab: BrowserTab) {
   tab.click("Redo")
   settle(tab)
 }
 
 // A hurry from the start would show an earlier hour in one of the first frames.
-fn undo_at_once(tab: BrowserTab, hour: Int) {
+pub fn undo_at_once(tab: BrowserTab, hour: Int) {
   tab.click("Undo")
   for _ in 0..3 {
     wait(100ms)

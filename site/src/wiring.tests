@@ -1,0 +1,164 @@
+// Joining wires on the page.
+import shading { vec2 }
+import test_tabs { BrowserTab, css, wait }
+import ./app {
+  color, drag, hold_along, hold_key, is_brass, is_gel, open_studio, point, redraw, saved_picture,
+}
+import ./barriers { can_seep }
+import ./dish { Dish }
+import ./files { open_dish, saved_dish }
+import ./journal
+import ./moves
+import ./timeline { go_to_hour, settle }
+import ./undo { redo, undo_at_once }
+
+with test_tabs
+
+// A test can't read the page's cells, so this makes the lines in the page's file on a dish of its
+// own.
+fn are_parted(tab: BrowserTab, one: (F32, F32), other: (F32, F32)) -> Bool {
+  saved = journal.read(saved_dish(tab)) else panic("the page's file should open")
+  design = moves.added_to(saved.pattern.design(saved.seed), saved.moves)
+  var dish = Dish(design.outline, saved.seed)
+  for cue in design.cues.sorted_by(cue => cue.step) {
+    if cue.step <= saved.minute { dish.apply(cue.mark) }
+  }
+
+  not can_seep(dish, vec2(one.0, one.1), vec2(other.0, other.1))
+}
+
+// The tool's ring is moved out of the way first.
+fn look(tab: BrowserTab) {
+  point(tab, 150.0, 150.0)
+  redraw(tab)
+}
+
+const down_the_middle = [(0.0, -200.0), (0.0, 200.0)]
+
+test "a wire that stops 5 short of another runs on to it in one move, and one 7 short doesn't" {
+  set_time_limit(10m)
+  tab = open_studio("Blank gel")
+  drag(tab, "Wire", down_the_middle)
+  first_alone = saved_picture(tab)
+  drag(tab, "Wire", [(-260.0, 0.0), (-5.0, 0.0)])
+  joined = saved_picture(tab)
+  for x in -8..0 { expect is_brass(color(tab, F64(x), 0.0)) }
+  expect are_parted(tab, (-30, -30), (-30, 30))
+
+  undo_at_once(tab, 0)
+  expect saved_picture(tab) == first_alone
+  redo(tab)
+  expect saved_picture(tab) == joined
+
+  undo_at_once(tab, 0)
+  drag(tab, "Wire", [(-260.0, 0.0), (-7.0, 0.0)])
+  look(tab)
+  expect is_gel(color(tab, -4.0, 0.0)) and not are_parted(tab, (-30, -30), (-30, 30))
+}
+
+test "a wire's first end is joined while the tool is still down, and tweezers open the join" {
+  set_time_limit(10m)
+  tab = open_studio("Blank gel")
+  drag(tab, "Wire", down_the_middle)
+  hold_along(tab, [(-5.0, 0.0)])
+
+  // This is too small a move to lay any wire, but it takes the tool's ring off the join.
+  point(tab, -7.5, 0.0)
+  redraw(tab)
+  for x in -4..0 { expect is_brass(color(tab, F64(x), 0.0)) }
+
+  point(tab, -260.0, 0.0)
+  tab.pointer_up()
+  expect are_parted(tab, (-30, -30), (-30, 30))
+  drag(tab, "Tweezers", [(-3.0, 0.0)])
+  expect not are_parted(tab, (-30, -30), (-30, 30))
+}
+
+test "a wire's ends join the gel's edge from 5 units away, and not from 7" {
+  set_time_limit(10m)
+  (end, is_joined) = each((180.0, true), (178.0, false))
+  tab = open_studio("Blank gel")
+  drag(tab, "Wire", [(0.0, -end), (0.0, end)])
+  look(tab)
+  expect is_brass(color(tab, 0.0, -183.0)) == is_joined
+  expect are_parted(tab, (-30, 0), (30, 0)) == is_joined
+}
+
+test "a wire's end joins a cut's bank from 4.5 units away, and not from 7.5" {
+  set_time_limit(10m)
+  (end, is_joined) = each((42.0, true), (39.0, false))
+  tab = open_studio("Blank gel")
+  drag(tab, "Knife", [(50.0, -200.0), (50.0, 200.0)])
+  drag(tab, "Wire", [(-260.0, 0.0), (end, 0.0)])
+  expect are_parted(tab, (0, -30), (0, 30)) == is_joined
+}
+
+// An arrow moves the tool 6 units, or 1 with Shift.
+fn steer(tab: BrowserTab, arrow: Str, units: Int) {
+  hold_key(tab, arrow, units / 6 - 1)
+  for _ in 0..units % 6 { tab.press("shift+{arrow}") }
+}
+
+type Ending = pointer_up | pointer_leaves | space | escape
+
+test "a loop closes when it's let go, by pointer or keyboard, but not when it's broken off" {
+  set_time_limit(10m)
+  ending = Ending.all[each(0..4)]
+  tab = open_studio("Blank gel")
+  tab.click("Wire")
+  if ending is :pointer_up | :pointer_leaves {
+    hold_along(tab, [(-40.0, -40.0), (40.0, -40.0), (40.0, 40.0), (-40.0, 40.0), (-40.0, -35.0)])
+    if ending == :pointer_leaves { tab.fire_event(css("canvas"), "pointerleave") }
+    tab.pointer_up()
+  } else {
+    tab.focus(css("canvas"))
+    for arrow in ["left", "up"] { steer(tab, arrow, 40) }
+    tab.press("space")
+    for arrow in ["right", "down", "left"] { steer(tab, arrow, 80) }
+    steer(tab, "up", 75)
+    tab.press(ending.name)
+  }
+
+  expect are_parted(tab, (0, 0), (90, 0)) == (ending is :pointer_up | :space)
+}
+
+test "each end between two wires joins the nearer one alone" {
+  set_time_limit(10m)
+  tab = open_studio("Blank gel")
+  for x in [-4.0, 5.0] { drag(tab, "Wire", [(x, -200.0), (x, 200.0)]) }
+  drag(tab, "Wire", [(0.0, 0.0), (0.0, 50.0)])
+  expect not are_parted(tab, (0, -30), (0, 80))
+  for beyond in [F32(-30), 80] { expect are_parted(tab, (-2, 25), (0, beyond)) }
+}
+
+test "a wire joins both of the moth's from 5 units away, and neither from 7" {
+  set_time_limit(10m)
+  (end, is_joined) = each((40.0, true), (38.0, false))
+  tab = open_studio("Moth")
+  drag(tab, "Wire", [(-end, 4.0), (end, 4.0)])
+  look(tab)
+  for x in [-43.0, 42.0] { expect is_brass(color(tab, x, 4.0)) == is_joined }
+  expect are_parted(tab, (0, -30), (0, 30)) == is_joined
+}
+
+test "a join is found in the dish as it is when its move plays, and a file keeps it" {
+  set_time_limit(20m)
+  tab = open_studio("Blank gel")
+  go_to_hour(tab, 1)
+  drag(tab, "Wire", [(-260.0, 0.0), (-5.0, 0.0)])
+  go_to_hour(tab, 0)
+  drag(tab, "Wire", down_the_middle)
+  go_to_hour(tab, 1)
+  (picture, file) = (saved_picture(tab), saved_dish(tab))
+  expect is_brass(color(tab, -3.0, 0.0)) and are_parted(tab, (-30, -30), (-30, 30))
+
+  // The same file, as it would have been saved before ends were joined.
+  open_dish(tab, file.replace(`,"joins":"both"`, ""))
+  settle(tab)
+  redraw(tab)
+  expect not is_brass(color(tab, -3.0, 0.0)) and not are_parted(tab, (-30, -30), (-30, 30))
+
+  open_dish(tab, file)
+  settle(tab)
+  expect saved_picture(tab) == picture
+}
