@@ -7,6 +7,8 @@ pub fn next_move(form: Form) -> Int {
   (form.wires.filter_map(wire => wire.label?.move).max() else 0) + 1
 }
 
+pub fn middles_of(form: Form) -> List<Stroke> { form.wires.map(wire => wire.middle) }
+
 // Adds up the angle that the outline turns through, as it's seen from the place.
 fn is_wound_round(outline: [Vec2], place: Vec2) -> Bool {
   var angle: F32 = 0

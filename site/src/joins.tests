@@ -1,9 +1,12 @@
 import math { tau }
 import shading { direction, random, vec2 }
-import ./barriers { can_seep, somewhere, whole_sheet }
+import ./barriers { blank_gel, can_seep, drag, somewhere, whole_sheet }
 import ./cell { Cell }
 import ./dish { Dish }
+import ./form { middles_of, next_move }
+import ./hand { Tool, grip_of, marks_along }
 import ./lattice
+import ./shapes { distance_to_path, distance_to_strokes, strokes_of }
 
 const label = Label { move: 0, touch: 0 }
 
@@ -61,4 +64,106 @@ test "a join through a band only closes cells, and each keeps all that it holds"
   under = lattice.cell_at(vec2(2, 0))
   expect before[under].is_open and before[under].solid(:tidespar) > 0
   expect not dish.cells.items()[under].is_open
+}
+
+// The slow way: walks back along a wire, in small steps, to where it last came within 12 of its
+// end.
+fn before_last_approach(path: [Vec2]) -> List<Vec2> {
+  end = path[path.size - 1]
+  for k in reverse 1..path.size {
+    for step in 0..=200 {
+      place = path[k].mix(path[k - 1], F32(step) / 200)
+      if (place - end).length() > 12 { return path[..k] + [place] }
+    }
+  }
+
+  []
+}
+
+// Checks what was added for one end, by distances alone, and returns where it runs to.
+fn checked_join(added: [Stroke], end: Vec2, wires: [Stroke], depth: fn(Vec2) -> F32) -> Vec2 {
+  gap = min(depth(end), distance_to_strokes(wires, end))
+  if depth(end) <= 0 or gap > 6 {
+    expect added.is_empty()
+    return end
+  }
+
+  [dot, piece] = added else panic("there should be one join")
+  expect dot == Stroke { from: end, to: end } and piece.from == end
+  expect ((piece.to - end).length() - gap).abs() < 0.01
+  expect min(depth(piece.to).abs(), distance_to_strokes(wires, piece.to)) < 0.01
+  piece.to
+}
+
+// It's at a corner of the sheet, so there are all kinds of edge.
+test "after any use of the tools, each end joins the nearest place that counts, or none" {
+  set_time_limit(10m)
+  seed = each(0..12) * 10_000
+  middle = vec2(232, 172) * vec2(each(-1, 1), each(-1, 1))
+  outline = List.filled_by(5, k => middle + direction(F32(k) * tau / 5 + random(seed)) * 40)
+  var dish = Dish(outline, 1), cuts = List<Stroke>(), count = 0
+  for turn in 0..12 {
+    draw = seed + turn * 100
+    tool = [Tool.wire, :wire, :tweezers, :wire, :knife, :wire][turn % 6]
+    var path: List<Vec2> = [middle + somewhere(draw) / 7]
+    for k in 0..(random(draw + 1) * (if tool == :wire { 9 } else { 2 })).to_int_clamped(0, 8) {
+      stride = direction(random(draw + 2) * tau + F32(k) * (0.6 + random(draw + 3)))
+      path.push(path[k] + stride * (3.1 + random(draw + 10 + k) * 12))
+    }
+
+    if tool == :knife { cuts.extend(strokes_of(path)) }
+    others = middles_of(dish.form)
+    var joined = List<List<Stroke>>()
+    for mark in marks_along(grip_of(tool), path, move: next_move(dish.form)) {
+      before = middles_of(dish.form)
+      dish.apply(mark)
+      if mark is not :join(_, _) { continue }
+      after = middles_of(dish.form)
+      expect after[..before.size] == before
+      joined.push(after[before.size..])
+    }
+
+    expect joined.size == if tool == :wire { 2 } else { 0 }
+    if tool != :wire { continue }
+    start = checked_join(joined[0], path[0], others, place => depth_of(place, outline, cuts))
+    wires = others + strokes_of(before_last_approach([start] + path))
+    _ = checked_join(joined[1], path[path.size - 1], wires, place => depth_of(place, outline, cuts))
+    count += joined.count(added => not added.is_empty())
+  }
+
+  expect count > 0
+}
+
+fn depth_of(place: Vec2, outline: [Vec2], cuts: [Stroke]) -> F32 {
+  in_sheet = min(256 - place.x.abs(), 196 - place.y.abs())
+  min(min(shapes.depth(outline, place), in_sheet), distance_to_strokes(cuts, place) - 3.5)
+}
+
+fn has_brass(dish: Dish, x: F32, y: F32) -> Bool { dish.form.at(vec2(x, y)).to_wire < 1 }
+
+test "a hook joins its own wire only if it has been more than 12 units away since" {
+  (length, is_joined): (F32, Bool) = each((10, false), (11, true))
+  var dish = blank_gel()
+  drag(edit dish, :wire, [vec2(-90, 0), vec2(length, 0), vec2(length, 5), vec2(0, 5)])
+  expect has_brass(dish, 0, 2.5) == is_joined
+}
+
+test "an older wire under a wire's tail still counts, so an end that's on it joins nothing else" {
+  var dish = blank_gel()
+  drag(edit dish, :wire, [vec2(-90, 0), vec2(0, 0)])
+  dish.apply(:line(:wire, [vec2(5, -50), vec2(5, 50)]))
+  drag(edit dish, :wire, [vec2(-90, 0), vec2(0, 0)])
+  expect not has_brass(dish, 2.5, 0)
+}
+
+// A move that's made in the past can fall in the middle of a slow drag.
+test "a wire's tail doesn't count even if the tweezers have been at it before it's let go" {
+  var dish = blank_gel()
+  dish.apply(:line(:wire, [vec2(5, -50), vec2(5, 50)]))
+  for mark in marks_along(grip_of(:wire), [vec2(-90, 0), vec2(0, 0)]) {
+    if mark is :join(_, _) { dish.apply(:line(:lift_wire, [vec2(-14, 0)])) }
+    dish.apply(mark)
+  }
+
+  expect has_brass(dish, 2.5, 0) and not has_brass(dish, -14, 0)
 }
