@@ -127,8 +127,8 @@ pub fn Dish.apply(edit self, mark: Mark) {
     :dip(salt, measures) => @dip_edge(salt, measures)
     :line(kind, path) => @reshape(kind, path)
     :lay(path, label) => @reshape(:wire, path, label: label)
-    :join(end, tail) => if @form.place_to_join(end, tail) is some(place) {
-      @reshape(:wire, [end, place], label: tail)
+    :join(end, tail) => if @form.join_from(end, tail) is some(path) {
+      @reshape(:wire, path, label: tail)
     }
   }
 }

@@ -72,12 +72,16 @@ pub fn Form.draw(edit self, kind: Line, path: [Vec2], label: Label? = none) {
   })
 }
 
-// Where a join from this end of a wire would run to. The wire's own `tail` doesn't count.
-pub fn Form.place_to_join(self, end: Vec2, tail: Label) -> Vec2? {
-  if depth_in_gel(@outline, @rim, @cuts, end) <= 0 { return none }
+// The path of the join from this end of a wire, if it makes one. Its own `tail` doesn't count.
+pub fn Form.join_from(self, end: Vec2, tail: Label) -> List<Vec2>? {
+  if @depth_at(end) <= 0 { return none }
   on_wires = @wires.filter(wire => not wire.is_in(tail)).map(wire => wire.middle.nearest_to(end))
-  joins.nearest(on_wires + @edges_facing(end), end)
+  target = try joins.nearest(on_wires + @edges_facing(end), end)
+  way_out = joins.way_out_of_notch(target, @rim, place => @depth_at(place))
+  if way_out is some(place) { [end, target, place] } else { [end, target] }
 }
+
+fn Form.depth_at(self, place: Vec2) -> F32 { depth_in_gel(@outline, @rim, @cuts, place) }
 
 // The nearest place on each part of the rim, each cut's bank and each side of the sheet. Some may
 // be off the gel, but from a place that's on it, the nearest of them all is on its edge.

@@ -1,5 +1,5 @@
 import math { tau }
-import shading { direction, random, vec2 }
+import shading { direction, random }
 import ./barriers { blank_gel, can_seep, drag, somewhere, whole_sheet }
 import ./cell { Cell }
 import ./dish { Dish }
@@ -7,6 +7,7 @@ import ./form { middles_of, next_move }
 import ./hand { Tool, grip_of, marks_along }
 import ./lattice
 import ./shapes { distance_to_path, distance_to_strokes, strokes_of }
+import ./patterns { Pattern }
 
 const label = Label { move: 0, touch: 0 }
 
@@ -166,4 +167,32 @@ test "a wire's tail doesn't count even if the tweezers have been at it before it
   }
 
   expect has_brass(dish, 2.5, 0) and not has_brass(dish, -14, 0)
+}
+
+// The notch opens to the right, until it's moved and turned. A hand's outline is rounded a little.
+test "a join to a sharp notch in the edge is tight too, at its tip or its side" {
+  set_time_limit(10m)
+  (degrees, seed): (F32, Int) = (each(10, 20, 30, 54, 90), each(0..12) * 10)
+  side = direction(degrees / 2 * tau / 360)
+  half: List<Vec2> = [side * 5.1, side * 60, vec2(-60, 90)]
+  outline = placed(half + half.reversed().map(at => vec2(at.x, -at.y)) + [Vec2.zero()], seed)
+  var dish = Dish(outline, 1)
+  if seed % 20 == 0 { drag(edit dish, :outline, outline) }
+
+  drag(edit dish, :wire, placed([vec2(-200, 10), vec2(random(seed + 2) * 7 - 3, 3.5)], seed))
+  sides = placed([vec2(-15, 25), vec2(-15, -25)], seed)
+  expect not can_seep(dish, sides[0], sides[1])
+}
+
+fn placed(places: [Vec2], seed: Int) -> List<Vec2> {
+  places.map(place => place.rotate(direction(random(seed) * tau)) + somewhere(seed + 1) / 10)
+}
+
+test "a wire down the moth's body parts its wings, from anywhere near the notch between them" {
+  set_time_limit(10m)
+  outline = Pattern.moth.design(1).outline
+  var dish = Dish(outline, 1)
+  end = outline[110] + direction(F32(each(0..=8)) * tau / -16) * 5.5
+  drag(edit dish, :wire, [vec2(0, -52), end])
+  expect not can_seep(dish, vec2(-30, 0), vec2(30, 0))
 }
