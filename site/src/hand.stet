@@ -124,6 +124,8 @@ fn within_reach(place: Vec2) -> Vec2 {
 // There's a `drag` for as long as the tool is down. Each method returns that as it now stands, if
 // it has changed and counts as a move.
 pub type Hand { pub readonly place: Vec2? = none, pub readonly drag: Drag? = none }
+  // A wire's last end isn't joined while it's still being laid.
+  claim @drag?.joins != :both
 
 pub fn Hand.new() -> Hand { Hand {} }
 
@@ -155,6 +157,8 @@ pub fn Hand.move(edit self, pointer: Vec2, grip: Grip, minute: Minute) -> Drag? 
 
 // A line runs on to where it's let go, a wire joins its last end, and an outline is cut.
 pub fn Hand.release(edit self, grip: Grip, minute: Minute) -> Drag? {
+  claim if result is some(drag) and drag.tool == :wire { drag.joins == :both }
+
   var drag = try @drag.take()
   drag.last_until(minute)
   match drag.tool {
@@ -169,6 +173,8 @@ pub fn Hand.release(edit self, grip: Grip, minute: Minute) -> Drag? {
 
 // Lifts the tool, which does nothing more.
 pub fn Hand.abandon(edit self, minute: Minute) -> Drag? {
+  claim result?.joins != :both
+
   var drag = try @drag.take()
   drag.last_until(minute)
   unless_outline(drag)
