@@ -199,8 +199,7 @@ test "the mat still shows through a cut after a smaller outline, and then a wide
 test "the panel explains the tool and the salt, and choosing a salt picks up the dropper" {
   tab = open_tab("/")
   tab.click("Wire")
-  expect tab.texts(css(".hint"))
-    == ["Drag to lay a wire that no salt can cross. Its ends join a nearby wire or edge."]
+  expect tab.texts(css(".hint")) == ["Drag to lay a wire. Its ends join what's near."]
   tab.click("Aurel")
   expect tab.texts(css(".hint")) == ["Touch the gel to place a drop."]
   expect tab.texts(css(".recipe")) == ["2 aurel + 3 limpid → honeyglass"]

@@ -6,7 +6,7 @@ import ./studio
 
 table hint(tool: Tool) -> Str {
   :dropper  => "Touch the gel to place a drop."
-  :wire     => "Drag to lay a wire that no salt can cross. Its ends join a nearby wire or edge."
+  :wire     => "Drag to lay a wire. Its ends join what's near."
   :tweezers => "Touch a wire to open a gate in it."
   :knife    => "Drag to cut a channel through the gel."
   :outline  => "Draw any loop, and the gel is cut to it."
