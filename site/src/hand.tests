@@ -122,3 +122,16 @@ test "an outline is no move while it's drawn, or if it's abandoned" {
   for place in [vec2(80, 0), vec2(80, 80)] { expect hand.move(place, grip_of(:outline), 0) is none }
   expect hand.abandon(0) is none and not hand.is_down()
 }
+
+// It runs through the corners and the middles of the sides.
+pub fn rectangle(length: F32, width: F32, degrees: F32 = 0) -> List<Vec2> {
+  halves: List<(F32, F32)> = [(0, 0), (1, 0), (2, 0), (2, 1), (2, 2), (1, 2), (0, 2), (0, 1)]
+  turn = shading.direction(degrees * math.tau / 360)
+  halves.map(((x, y)) => (vec2(x * length, y * width) / 2).rotate(turn))
+}
+
+test "a rectangle is an outline only if its shorter side is at least 25, however it's turned" {
+  (length, width): (F32, F32) =
+    each((60, 14), (60, 24), (20, 20), (24, 24), (25, 25), (60, 25), (26, 26), (60, 26))
+  expect drag(:outline, rectangle(length, width, degrees: each(0, 30))).is_empty() == (width < 25)
+}
