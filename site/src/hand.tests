@@ -135,3 +135,29 @@ test "a rectangle is an outline only if its shorter side is at least 25, however
     each((60, 14), (60, 24), (20, 20), (24, 24), (25, 25), (60, 25), (26, 26), (60, 26))
   expect drag(:outline, rectangle(length, width, degrees: each(0, 30))).is_empty() == (width < 25)
 }
+
+// The slow way: tries a pair of parallel lines at each twentieth of a degree.
+fn least_span(places: [Vec2]) -> F32 {
+  spans = List.filled_by(3600, k => {
+    heights = places.map(place => place.dot(shading.direction(F32(k) * math.pi / 3600)))
+    (heights.max() else 0) - (heights.min() else 0)
+  })
+
+  spans.min() else 0
+}
+
+test "a loop of any shape is an outline just if no two parallel lines under 25 apart hold it" {
+  set_time_limit(5m)
+  seed = each(0..60) * 100
+  (count, turn) = (3 + seed / 100 % 9, shading.direction(shading.random(seed) * math.tau))
+  radii = vec2(30 + shading.random(seed + 1) * 60, 30)
+  shape = List.filled_by(count, k => {
+    angle = (F32(k) + shading.random(seed + 10 + k) * 0.4) * math.tau / F32(count)
+    (shading.direction(angle) * radii * (1 - shading.random(seed + 30 + k) * 0.3)).rotate(turn)
+  })
+
+  for width in [F32(24.9), 25.1] {
+    path = shape.map(place => place * (width / least_span(shape)))
+    expect drag(:outline, path + [path[0]]).is_empty() == (width < 25)
+  }
+}
