@@ -5,6 +5,7 @@ import ./dish { Mark }
 import ./form { knife_radius, tweezers_radius }
 import ./joins { Label }
 import ./salts { Salt }
+import ./shapes { hair }
 import ./wetting { drop_radius }
 
 // A dragged tool acts again each time that it has moved `stride`. `reach` is the size of its
@@ -89,7 +90,8 @@ fn Drag.join_at(self, touch: Int, move: Int) -> Cue {
   Cue { step: end.minute, mark: :join(end.place(), tail) }
 }
 
-// Whether a hand could have made it.
+// Whether a hand could have made it. An outline may be of any width, since older files hold narrow
+// ones.
 pub fn Drag.is_possible(self) -> Bool {
   salt = @touches[0].drop?.salt
   for k, touch in @touches {
@@ -109,7 +111,7 @@ pub fn Drag.is_possible(self) -> Bool {
     and (@joins is none or @tool == :wire)
     and (@joins != :both or ends_at_lift)
     and @touches.all(touch => touch.minute <= @lifted)
-    and not (@tool == :outline and is_slip(@trail()))
+    and (@tool != :outline or form.leaves_gel(outline_from(@trail())))
 }
 
 // A drag may leave the sheet, but no screen is this wide. Much farther out, floats are too coarse
@@ -191,35 +193,13 @@ fn unless_outline(take drag: Drag) -> Drag? {
 }
 
 // An outline that's narrower than this was a slip, and would leave almost no gel.
-const least_outline = 25
+const least_outline: F32 = 25
 
 fn is_slip(trail: [Vec2]) -> Bool {
-  breadth(trail) < least_outline or not form.leaves_gel(outline_from(trail))
+  shapes.width_of(trail) < least_outline - hair or not form.leaves_gel(outline_from(trail))
 }
 
 fn outline_from(trail: [Vec2]) -> List<Vec2> { rounded(rounded(trail)) }
-
-// How wide a trail is, across the line between its two tips.
-fn breadth(trail: [Vec2]) -> F32 {
-  tip = farthest(trail, from: trail.first() else return 0)
-  along = (farthest(trail, from: tip) - tip).normalize_or_zero()
-  var left: F32 = 0, right: F32 = 0
-  for place in trail {
-    left = min(left, along.cross(place - tip))
-    right = max(right, along.cross(place - tip))
-  }
-
-  right - left
-}
-
-fn farthest(trail: [Vec2], from: Vec2) -> Vec2 {
-  var found = from
-  for place in trail {
-    if (place - from).length() > (found - from).length() { found = place }
-  }
-
-  found
-}
 
 // Cuts each corner off a loop, to take the shake out of it.
 fn rounded(corners: [Vec2]) -> List<Vec2> {

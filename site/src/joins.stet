@@ -1,15 +1,11 @@
 // Where a wire's end is joined to.
 import shading { Vec2, vec2 }
-import ./shapes { Stroke, distance_to_strokes }
+import ./shapes { Stroke, distance_to_strokes, hair }
 
 const reach: F32 = 6
 
 // A wire isn't joined to its own tail, which is all that it laid since it last came this near.
 const tail_radius: F32 = 12
-
-// Lengths that differ by less than this are the same but for rounding. The keys often put an end
-// just at the limit of its reach, or just halfway between two wires.
-const hair: F32 = 0.001
 
 // The rim stops salt where a place one unit outside it is this far from all gel.
 const least_clearance: F32 = 0.7

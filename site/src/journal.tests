@@ -33,6 +33,10 @@ test "a wire from before ends were joined is read, makes no join, and is saved a
   }
 }
 
+test "an outline in a file may be narrower than one that's drawn" {
+  expect read(example.replace(`"x":90,"y":90`, `"x":90,"y":20`)) is not none
+}
+
 test "no part of a file is read as a dish" {
   for size in 0..example.size { expect read(example.bytes[..size]) is none }
 }
@@ -69,7 +73,8 @@ test "a file is refused if it holds what nobody could have done" {
     (`"wire"`, `"knife"`),
     (`"lifted":61,`, `"lifted":61,"joins":"first",`),
     (`{"minute":7,"x":0,"y":-200},{"minute":8,"x":0,"y":200},`, ""),
-    (`"x":90,"y":90`, `"x":90,"y":10`),
+    (`"x":90,"y":90`, `"x":90,"y":4`),
+    (`"x":90,"y":90`, `"x":180,"y":0`),
     (`"stop","minute":100}`, `"stop","minute":100},{"move":"stop","minute":50}`),
     (`"stop","minute":100}`, `"drag","tool":"knife","lifted":0,"touches":[]}`),
   )

@@ -4,6 +4,10 @@ import shading { Vec2, saturate, vec2 }
 // This is farther than anything on the sheet.
 pub const far: F32 = 1000
 
+// Lengths that differ by less than this are the same but for rounding. The keys often put a place
+// just at a limit, or just halfway between two wires.
+pub const hair: F32 = 0.001
+
 pub data Stroke { from: Vec2, to: Vec2 }
 
 pub fn Stroke.distance_to(self, place: Vec2) -> F32 {
@@ -109,6 +113,35 @@ fn Stroke.split_by(self, others: [Stroke]) -> List<Stroke> {
 pub fn depth_inside(outline: [Vec2], rim: [Stroke], place: Vec2) -> F32 {
   nearest = distance_to_strokes(rim, place)
   if is_inside(outline, place) { nearest } else { -nearest }
+}
+
+// The least distance between two parallel lines that have all of these places between them. One of
+// those lines always runs along a side of the places' convex hull.
+pub fn width_of(places: [Vec2]) -> F32 {
+  var sorted: List<Vec2> = places
+  sorted.sort_with((a, b) => a.x < b.x or (a.x == b.x and a.y < b.y))
+  hull = half_hull(sorted) + half_hull(sorted.reversed())
+  widths = strokes_of(hull).filter(side => side.from != side.to).map(side => {
+    along = (side.to - side.from).normalize_or_zero()
+    heights = hull.map(corner => along.cross(corner - side.from))
+    (heights.max() else 0) - (heights.min() else 0)
+  })
+
+  widths.min() else 0
+}
+
+// The corners on one side of the convex hull, from the first of these places to the last.
+fn half_hull(sorted: [Vec2]) -> List<Vec2> {
+  var corners = List<Vec2>()
+  for place in sorted {
+    while corners is [.., before, last] and (last - before).cross(place - before) <= 0 {
+      _ = corners.pop()
+    }
+
+    corners.push(place)
+  }
+
+  corners
 }
 
 // Points along a curve, as t goes from 0.0 to 1.0.
