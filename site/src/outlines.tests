@@ -1,10 +1,14 @@
 // Drawing outlines on the page.
 import shading { Vec2 }
-import test_tabs { css }
-import ./app { color, drag, is_gel, is_mat, open_studio, redraw }
+import test_tabs { BrowserTab, TestColor, becomes_true, css, wait }
+import ./app {
+  circle, color, drag, hold_along, is_gel, is_mat, open_studio, point, redraw, saved_picture,
+}
 import ./files { open_dish, saved_dish }
 import ./hand { rectangle }
-import ./timeline { settle }
+import ./journal
+import ./timeline { minute, settle }
+import ./undo { redo, undo, undo_at_once }
 
 with test_tabs
 
@@ -45,4 +49,75 @@ test "a file whose outline is 14 wide shows that strip, and opens when it's save
     file = saved_dish(tab)
     tab.click("Blank gel")
   }
+}
+
+// The tools of the drags in the page's file, and its other moves, in their order.
+fn saved_moves(tab: BrowserTab) -> List<Text> {
+  saved = journal.read(saved_dish(tab)) else panic("the page's file should open")
+  saved.moves.map(move => match move {
+    :drag(made) => made.tool.title
+    :dip(_) => "Dip the edge"
+    :stop(_) => "Stop the design"
+  })
+}
+
+// A new dip only tints the gel.
+fn is_dyed(seen: TestColor) -> Bool { seen.r > seen.g + 10 }
+
+fn dip_halfway_round(tab: BrowserTab) {
+  tab.click("Outline")
+  hold_along(tab, circle(100.0)[..12])
+  tab.press("e")
+  wait(200ms)
+}
+
+fn finish_circle(tab: BrowserTab) {
+  for (x, y) in circle(100.0)[12..] { point(tab, x, y) }
+  tab.pointer_up()
+}
+
+test "a dip in the middle of an outline dyes the new edge, and is the first to be undone" {
+  set_time_limit(10m)
+  tab = open_studio("Blank gel")
+  bare = saved_picture(tab)
+  dip_halfway_round(tab)
+  finish_circle(tab)
+  dyed = saved_picture(tab)
+  expect is_dyed(color(tab, 0.0, 96.0)) and saved_moves(tab) == ["Outline", "Dip the edge"]
+
+  undo_at_once(tab, 0)
+  redraw(tab)
+  expect is_gel(color(tab, 0.0, 90.0)) and not is_dyed(color(tab, 0.0, 96.0))
+  expect is_mat(color(tab, 0.0, 150.0))
+  undo_at_once(tab, 0)
+  expect saved_picture(tab) == bare
+  for _ in 0..2 { redo(tab) }
+  expect saved_picture(tab) == dyed
+}
+
+test "a dip keeps its own minute, so it dyes the old edge if the outline is let go later" {
+  set_time_limit(10m)
+  tab = open_studio("Blank gel")
+  dip_halfway_round(tab)
+  tab.press("p")
+  expect becomes_true(10s, () => minute(tab) >= 60)
+  tab.press("p")
+  redraw(tab)
+  expect is_dyed(color(tab, 0.0, 182.0))
+  finish_circle(tab)
+  redraw(tab)
+  expect is_mat(color(tab, 0.0, 150.0)) and not is_dyed(color(tab, 0.0, 96.0))
+  undo(tab)
+  expect saved_moves(tab) == ["Outline"]
+}
+
+test "a dip stays if the outline that it was made in is too thin to count" {
+  set_time_limit(10m)
+  tab = open_studio("Blank gel")
+  tab.click("Outline")
+  hold_along(tab, on_page(rectangle(60, 14)))
+  tab.press("e")
+  tab.pointer_up()
+  redraw(tab)
+  expect is_dyed(color(tab, 0.0, 182.0)) and saved_moves(tab) == ["Dip the edge"]
 }
