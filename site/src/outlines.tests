@@ -1,11 +1,12 @@
 // Drawing outlines on the page.
+import random
 import shading { Vec2 }
-import test_tabs { BrowserTab, TestColor, becomes_true, css, wait }
+import test_tabs { BrowserTab, TestColor, becomes_true, css, open_tab, wait }
 import ./app {
   circle, color, drag, hold_along, is_gel, is_mat, open_studio, point, redraw, saved_picture,
 }
 import ./files { open_dish, saved_dish }
-import ./hand { rectangle }
+import ./hand { Tool, rectangle }
 import ./journal
 import ./timeline { minute, settle }
 import ./undo { redo, undo, undo_at_once }
@@ -120,4 +121,31 @@ test "a dip stays if the outline that it was made in is too thin to count" {
   tab.pointer_up()
   redraw(tab)
   expect is_dyed(color(tab, 0.0, 182.0)) and saved_moves(tab) == ["Dip the edge"]
+}
+
+test "with any tool, and however its drag ends, the moves are in the order that they began" {
+  set_time_limit(10m)
+  tab = open_tab("/")
+  tab.resize(536 + 320, 416)
+  for button in ["Pause", "Geode"] { tab.click(button) }
+  var rng = random.new(each(0..2)), expected = List<Text>()
+  for turn in 0..15 {
+    tool = if turn % 2 == 0 { Tool.outline } else { Tool.all[turn / 2 % Tool.all.size] }
+    (is_thin, is_broken_off) = (rng.chance(0.25), rng.chance(0.25))
+    if tool != :outline or not (is_thin or is_broken_off) { expected.push(tool.title) }
+    tab.click(tool.title)
+    for k, (x, y) in on_page(rectangle(60, if is_thin { 14 } else { 60 })) {
+      point(tab, x, y)
+      if k == 0 { tab.pointer_down() }
+      if not rng.chance(0.2) { continue }
+      button = if tab.is_enabled("Stop the design") { "Stop the design" } else { "Dip the edge" }
+      tab.press_in(button, "enter")
+      expected.push(button)
+    }
+
+    if is_broken_off { tab.fire_event(css("canvas"), "pointerleave") }
+    tab.pointer_up()
+    expect saved_moves(tab) == expected
+    if rng.chance(0.3) and expected.pop() is not none { tab.click("Undo") }
+  }
 }
