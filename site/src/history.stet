@@ -2,20 +2,29 @@
 import ./hand { Drag, Minute }
 import ./moves { Move }
 
-// The moves are in the order made, whatever their minutes. One is `held` while its tool is down.
-// That needn't be the last, since a key can dip the edge meanwhile. `saved` has the moves that
-// were last saved or opened.
+// The moves are in the order begun, whatever their minutes. One is `held` while its tool is down.
+// That needn't be the last, since a key can dip the edge meanwhile. An outline is no move until
+// it's cut, so till then its place is `reserved`. `saved` has the moves that were last saved or
+// opened.
 pub type History {
   pub readonly moves: List<Move> = [],
   pub readonly undone: List<Move> = [],
   held: Size? = none,
+  pub readonly reserved: Size? = none,
   saved: List<Move> = [],
 }
   claim if @held is some(k) { k < @moves.size }
-  // Only Undo takes a move away, and only the one that's still being made can change.
+  claim if @reserved is some(k) { k <= @moves.size and @held is none }
+  // Only Undo takes a move away, and only the one that's still being made can change. The rest keep
+  // their order, though a drag may come in at the place that was reserved for it.
   claim every method except [undo] {
-    @moves.size >= old @moves.size
-      and every k in 0..old @moves.size { old @held == k or identical(@moves[k], (old @moves)[k]) }
+    if old @reserved is some(place) and @held == place {
+      identical(@moves[..place] + @moves[place + 1..], old @moves)
+    } else {
+      @moves.size >= old @moves.size and every k in 0..old @moves.size {
+        old @held == k or identical(@moves[k], (old @moves)[k])
+      }
+    }
   }
   // Nothing but saving makes a move count as saved.
   claim every method except [note_saved] { identical(@saved, old @saved) }
@@ -33,17 +42,29 @@ pub fn History.add(edit self, take move: Move) {
   @undone = []
 }
 
-// Adds a drag that has just begun, or brings the one that's held up to date.
+// A tool has been pressed, and its drag goes before whatever is done from now on.
+pub fn History.reserve(edit self) {
+  claim @reserved == @moves.size
+
+  (@held, @reserved) = (none, @moves.size)
+}
+
+// Adds a drag that has just become a move, or brings the one that's held up to date.
 pub fn History.hold(edit self, take drag: Drag) {
+  claim if old @reserved is some(k) {
+    @held == k and identical(@moves[k], :drag(drag)) and @undone.is_empty()
+  }
+
   if @held is some(k) {
     @moves[k] = :drag(drag)
   } else {
-    @add(:drag(drag))
-    @held = @moves.size - 1
+    k = @reserved.take() else @moves.size
+    @moves.insert(k, :drag(drag))
+    (@held, @undone) = (k, [])
   }
 }
 
-pub fn History.let_go(edit self) { @held = none }
+pub fn History.let_go(edit self) { (@held, @reserved) = (none, none) }
 
 // Returns the minute to show, or none if there's nothing to undo.
 pub fn History.undo(edit self) -> Minute? {
@@ -56,7 +77,7 @@ pub fn History.undo(edit self) -> Minute? {
   }
 
   move = try @moves.pop()
-  @held = none
+  (@held, @reserved) = (none, none)
   @undone.push(move)
   move.began()
 }

@@ -108,7 +108,7 @@ test "whatever is done to a dish, its file opens as it was saved, even in the mi
     match input {
       :press(tool, portion, x, y) => {
         if hand.abandon(now) is some(drag) { history.hold(drag) }
-        history.let_go()
+        history.reserve()
         (grip, place) = (Grip { tool, portion }, vec2(F32(x), F32(y)) / 100)
         if hand.press(place, grip, now) is some(drag) { history.hold(drag) }
       }

@@ -32,7 +32,8 @@ fn Move.cues(self, number: Int) -> List<Cue> {
   }
 }
 
-// Each move is numbered by its place in the list, which never changes.
+// Each move is numbered by its place in the list. Only a dip's or a stop's place ever changes, and
+// those don't use their numbers.
 fn cues_of(moves: [Move], from: Size) -> List<Cue> {
   var cues = List<Cue>()
   for k in from..moves.size { cues.append(moves[k].cues(k)) }
@@ -55,12 +56,15 @@ pub fn added_to(design: Design, moves: [Move]) -> Design {
 
 // How far the dish had got just before each of the last two moves began, so that Undo can go
 // straight there. `cues` has those of the design and the moves. An outline that's `drawing` may
-// turn out to be a move, so it counts as the last.
-pub fn bookmarks(cues: [Cue], moves: [Move], drawing: Drag?) -> List<Progress> {
+// turn out to be a move, at the place that's `reserved` for it, so it counts as one of the two.
+pub fn bookmarks(cues: [Cue], moves: [Move], drawing: Drag?, reserved: Size?) -> List<Progress> {
   claim result.size <= 2
 
   var found = List<Progress>()
-  if drawing is some(drag) { found.push(progress_without([], cues, drag.pressed())) }
+  if drawing is some(drag) and reserved is some(k) {
+    found.push(progress_without(cues_of(moves, from: k), cues, drag.pressed()))
+  }
+
   for k in reverse 0..moves.size {
     if found.size == 2 { break }
     found.push(progress_without(cues_of(moves, from: k), cues, moves[k].began()))

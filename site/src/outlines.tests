@@ -8,7 +8,7 @@ import ./app {
 import ./files { open_dish, saved_dish }
 import ./hand { Tool, rectangle }
 import ./journal
-import ./timeline { minute, settle }
+import ./timeline { age, go_to_hour, is_hurrying, minute, settle }
 import ./undo { redo, undo, undo_at_once }
 
 with test_tabs
@@ -147,5 +147,22 @@ test "with any tool, and however its drag ends, the moves are in the order that 
     tab.pointer_up()
     expect saved_moves(tab) == expected
     if rng.chance(0.3) and expected.pop() is not none { tab.click("Undo") }
+  }
+}
+
+test "an outline with dips in it is cut at once, however old the dish is" {
+  set_time_limit(10m)
+  tab = open_studio("Blank gel")
+  go_to_hour(tab, 2)
+  dip_halfway_round(tab)
+  for _ in 0..2 {
+    tab.press("e")
+    wait(200ms)
+  }
+
+  finish_circle(tab)
+  for _ in 0..3 {
+    wait(100ms)
+    expect age(tab) == "Day 1, hour 2" and not is_hurrying(tab)
   }
 }

@@ -174,7 +174,7 @@ pub fn note_lost_gpu() { @has_lost_gpu = true }
 pub fn whole_design() -> Design { moves.added_to(@design, @history.moves) }
 
 pub fn bookmarks(cues: [Cue]) -> List<Progress> {
-  moves.bookmarks(cues, @history.moves, drawing: if @tool == :outline { @hand.drag } else { none })
+  moves.bookmarks(cues, @history.moves, drawing: @hand.drag, reserved: @history.reserved)
 }
 
 pub fn report(steps_taken: Minute, has_marks_due: Bool, is_finished: Bool) {
@@ -226,7 +226,13 @@ pub fn stop_design() {
 pub fn press(place: Vec2) {
   @is_touring = false
   lift()
-  if @is_polished { move(place) } else { make(@hand.press(place, @grip, @steps)) }
+  if @is_polished {
+    move(place)
+  } else {
+    @history.reserve()
+    make(@hand.press(place, @grip, @steps))
+  }
+
   @edition += 1
 }
 
@@ -253,7 +259,7 @@ pub fn withdraw() {
 }
 
 fn lift() {
-  @history.hold(@hand.abandon(@steps) else return)
+  if @hand.abandon(@steps) is some(drag) { @history.hold(drag) }
   @history.let_go()
 }
 
