@@ -184,7 +184,7 @@ test "a join to a sharp notch in the edge is tight too, at its tip or its side" 
   expect not can_seep(dish, sides[0], sides[1])
 }
 
-fn placed(places: [Vec2], seed: Int) -> List<Vec2> {
+pub fn placed(places: [Vec2], seed: Int) -> List<Vec2> {
   places.map(place => place.rotate(direction(random(seed) * tau)) + somewhere(seed + 1) / 10)
 }
 

@@ -1,7 +1,10 @@
 // Joins at thin notches and cracks in the gel's edge.
 import math { tau }
-import shading { Vec2, direction, round, vec2 }
+import shading { Vec2, direction, random, round, sin, smoothstep, vec2 }
 import ./barriers { blank_gel, can_seep, drag }
+import ./dish { Dish }
+import ./form { middles_of }
+import ./joins { placed }
 import ./lattice
 import ./shapes { trace_curve }
 
@@ -28,4 +31,86 @@ test "no dye gets past a join at the thin notch that an overshot outline leaves"
   }
 
   expect not can_seep(dish, vec2(84, -10), vec2(96, 12))
+}
+
+// How a notch's width goes from its tip to its mouth. A keyhole leads in to a wide hole.
+type Profile = taper | hairline | waists | keyhole
+
+fn width_at(profile: Profile, t: F32, seed: Int) -> F32 {
+  thin = 0.05 + random(seed + 2) * 0.9
+  match profile {
+    :taper => t * (1.5 + random(seed + 2) * 3)
+    :hairline => thin
+    :waists => thin + 4 * sin(t * tau).powi(4)
+    :keyhole => thin + 30 * smoothstep(0.25, 0.15, t)
+  }
+}
+
+// The middle of a winding crack that runs to the right from (0, 0), for 60 to 130 units.
+fn along_crack(t: F32, seed: Int) -> Vec2 {
+  vec2(t * (60 + random(seed + 3) * 70), sin(t * 9) * random(seed + 4) * 6)
+}
+
+// Both sides of that crack, from its right end and back.
+fn sides_of_crack(seed: Int, width: fn(F32) -> F32) -> List<Vec2> {
+  below = trace_curve(40, t => along_crack(1 - t, seed) + vec2(0, width(1 - t) / 2))
+  below + trace_curve(40, t => along_crack(t, seed) - vec2(0, width(t) / 2))
+}
+
+// The crack opens on the gel's right edge.
+fn notched_gel(profile: Profile, seed: Int) -> List<Vec2> {
+  right = along_crack(1, seed).x
+  corners: List<Vec2> = [vec2(right, -50), vec2(-40, -50), vec2(-40, 50), vec2(right, 50)]
+  corners + sides_of_crack(seed, t => width_at(profile, t, seed))
+}
+
+// It comes from the left edge, and down to this end.
+fn wire_to(end: Vec2) -> List<Vec2> { [vec2(-200, 30), vec2(end.x, 30), end] }
+
+test "a join to a notch is tight however thin, long or winding that is, and wherever it's met" {
+  set_time_limit(20m)
+  (profile, seed) = (Profile.all[each(0..4)], each(0..12) * 10)
+  var dish = Dish(placed(notched_gel(profile, seed), seed), 1)
+  t = shading.mix(if profile == :keyhole { 0.3 } else { 0 }, 0.85, random(seed + 5))
+  end = along_crack(t, seed) + vec2(0, width_at(profile, t, seed) / 2 + 3.5)
+  drag(edit dish, :wire, placed(wire_to(end), seed))
+  sides = placed([vec2(-20, 40), vec2(-20, 0)], seed)
+  expect not can_seep(dish, sides[0], sides[1])
+}
+
+// The outline goes in to the crack and out again along one line, which leaves no edge.
+fn cracked_gel(seed: Int, width: fn(F32) -> F32) -> List<Vec2> {
+  crack = placed(sides_of_crack(seed, width), seed)
+  corners = placed([vec2(160, -50), vec2(-40, -50), vec2(-40, 50), vec2(160, 50)], seed)
+  corners + crack + [crack[0], corners[3]]
+}
+
+fn last_brass(dish: Dish) -> Vec2 {
+  middles_of(dish.form).last()?.to else panic("it has no wire")
+}
+
+test "nothing joins a crack that's nowhere wide enough to stop salt, so the next nearest counts" {
+  set_time_limit(10m)
+  seed = each(0..12) * 10
+  var dish = Dish(cracked_gel(seed, t => sin(t * tau / 2) * (0.1 + random(seed + 2))), 1)
+  end = along_crack(random(seed + 5), seed) + vec2(0, 3)
+  path = placed(wire_to(end), seed)
+  var alone = copy dish
+  drag(edit alone, :wire, path)
+  expect last_brass(alone) == path[2]
+
+  other = placed([end + vec2(5, -20), end + vec2(5, 20)], seed)
+  dish.apply(:line(:wire, other))
+  drag(edit dish, :wire, path)
+  expect (last_brass(dish) - other[0].mix(other[1], 0.5)).length() < 0.01
+}
+
+test "two wires that join the ends of a crack with wide parts make one wall with it" {
+  set_time_limit(10m)
+  seed = each(0..12) * 10
+  var dish = Dish(cracked_gel(seed, t => width_at(:waists, t, seed)), 1)
+  drag(edit dish, :wire, placed(wire_to(vec2(0, 4)), seed))
+  drag(edit dish, :wire, placed([vec2(200, 0), along_crack(1, seed) + vec2(4, 0)], seed))
+  sides = placed([vec2(-20, 40), vec2(-20, 0)], seed)
+  expect not can_seep(dish, sides[0], sides[1])
 }
