@@ -2,10 +2,11 @@
 // distances, so that their edges can be drawn more smoothly than the cells lie.
 import gpu
 import graphics { Grid }
-import shading { Vec2, vec2 }
+import shading { Vec2, floor, mix, vec2 }
 import ./gates
 import ./joins { Label, Wire }
 import ./lattice
+import ./notches
 import ./shapes {
   Stroke, depth_inside, distance_to_path, distance_to_strokes, far, rim_of, strokes_of,
 }
@@ -76,9 +77,37 @@ pub fn Form.draw(edit self, kind: Line, path: [Vec2], label: Label? = none) {
 pub fn Form.join_from(self, end: Vec2, tail: Label) -> List<Vec2>? {
   if @depth_at(end) <= 0 { return none }
   on_wires = @wires.filter(wire => not wire.is_in(tail)).map(wire => wire.middle.nearest_to(end))
-  target = try joins.nearest(on_wires + @edges_facing(end), end)
-  way_out = joins.way_out_of_notch(target, @rim, place => @depth_at(place))
-  if way_out is some(place) { [end, target, place] } else { [end, target] }
+  var places = on_wires + @edges_facing(end)
+  loop {
+    target = try joins.nearest(places, end)
+    is_on_wire = on_wires.has(target)
+    ways = notches.ways_out(target, @rim, place => @depth_at(place))
+
+    // A crack that's nowhere wide enough to stop salt is no edge.
+    if ways.is_empty() and not is_on_wire {
+      places.retain(place => place != target)
+      continue
+    }
+
+    var path: List<Vec2> = [end, target]
+    if notches.straight_way_out(target, @rim, place => @depth_at(place)) is some(place) {
+      path.push(place)
+    }
+
+    return if is_on_wire { path } else { @sealed(path, ways) }
+  }
+}
+
+// Runs a join on along each of the ways out of its notch, as far as salt would get by. Each leads
+// from the join's second place, so the path doubles back to there first.
+fn Form.sealed(self, take path: List<Vec2>, ways: [List<Vec2>]) -> List<Vec2> {
+  for way in ways {
+    wires = @wires.map(wire => wire.middle) + strokes_of(path)
+    part = notches.leaky_part(way, wires, place => @depth_at(place))
+    if not part.is_empty() { path.extend(path[1..].reversed()[1..] + part[1..]) }
+  }
+
+  path
 }
 
 fn Form.depth_at(self, place: Vec2) -> F32 { depth_in_gel(@outline, @rim, @cuts, place) }
@@ -129,6 +158,16 @@ pub fn Form.at(self, place: Vec2) -> Ground {
   ground = @ground.sample(lattice.uv_of(place), (a, b, t) => a + (b - a) * t)
   beyond_sheet = (place.abs() - lattice.size / 2).max(Vec2.zero()).length()
   Ground { ..ground, depth: ground.depth - beyond_sheet }
+}
+
+// What `Form.at` makes of a distance, which the ground only has for the middle of each square unit.
+pub fn sampled(place: Vec2, distance: fn(Vec2) -> F32) -> F32 {
+  corner = (place - 0.5).map(floor) + 0.5
+  rows = [corner, corner + vec2(0, 1)].map(left => {
+    mix(distance(left), distance(left + vec2(1, 0)), place.x - corner.x)
+  })
+
+  mix(rows[0], rows[1], place.y - corner.y)
 }
 
 // The direction that leads out of the gel.

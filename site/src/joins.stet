@@ -1,17 +1,11 @@
 // Where a wire's end is joined to.
-import shading { Vec2, vec2 }
-import ./shapes { Stroke, distance_to_strokes, hair }
+import shading { Vec2 }
+import ./shapes { Stroke, hair }
 
 const reach: F32 = 6
 
 // A wire isn't joined to its own tail, which is all that it laid since it last came this near.
 const tail_radius: F32 = 12
-
-// The rim stops salt where a place one unit outside it is this far from all gel.
-const least_clearance: F32 = 0.7
-
-// A notch that's too narrow for longer than this is a crack, which salt crosses anyway.
-const longest_notch: F32 = 12
 
 // Which of the person's moves laid a piece of wire, and at which touch.
 pub data Label { move: Int, touch: Int }
@@ -36,24 +30,6 @@ pub fn nearest(places: [Vec2], end: Vec2) -> Vec2? {
   in_reach = places.filter(place => (place - end).length() <= reach + hair)
   tied = least(in_reach, place => (place - end).length())
   least(tied, place => place.x).min_by(place => place.y)
-}
-
-// Near its tip, a sharp notch in the gel's edge is narrower than a cell, and salt would cross it
-// just beyond a join. So a join to that part of the rim runs on, to where the notch is wide enough.
-// `depth` says how far a place is inside the gel.
-pub fn way_out_of_notch(place: Vec2, rim: [Stroke], depth: fn(Vec2) -> F32) -> Vec2? {
-  if distance_to_strokes(rim, place) > 0.01 { return none }
-  wide = rim.filter(stroke => stroke.distance_to(place) < longest_notch).flat_map(stroke => {
-    span = stroke.to - stroke.from
-    aside = vec2(-span.y, span.x).normalize_or_zero()
-    stroke.parts_where(at => {
-      clearance = -min(depth(at + aside), depth(at - aside))
-      min(clearance - least_clearance, longest_notch - (at - place).length())
-    })
-  })
-
-  way_out = try wide.map(part => part.nearest_to(place)).min_by(at => (at - place).length())
-  if (way_out - place).length() > 0.1 { way_out } else { none }
 }
 
 fn least(places: [Vec2], measure: fn(Vec2) -> F32) -> List<Vec2> {

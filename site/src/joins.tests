@@ -1,5 +1,5 @@
 import math { tau }
-import shading { direction, random }
+import shading { direction, random, vec2 }
 import ./barriers { blank_gel, can_seep, drag, somewhere, whole_sheet }
 import ./cell { Cell }
 import ./dish { Dish }

@@ -1,0 +1,135 @@
+// Where a notch in the gel's edge is narrower than a cell, salt crosses it. So a join that meets a
+// notch runs on along it, until no salt can get by. `depth` says how far a place is inside the gel.
+import shading { Vec2, vec2 }
+import ./form { sampled, wire_radius }
+import ./lattice { CellIndex, cell_at, place_of, row }
+import ./shapes { Stroke, distance_to_path, distance_to_strokes, strokes_of }
+
+// A crack that's this wide stops salt, however it lies among the cells.
+const tight_width: F32 = 1.2
+
+// A notch ends where it has opened out to this width.
+const mouth_width: F32 = 12
+
+// A join goes straight to the nearest part of the rim where a place one unit outside it is this far
+// from all gel, if that's within `longest_straight`.
+const least_clearance: F32 = 0.7
+const longest_straight: F32 = 12
+
+// Strokes of the rim meet if their ends are this near.
+const touching: F32 = 0.1
+
+// The GPU may round a distance differently by this much.
+const slack: F32 = 0.01
+
+// A way along the rim, in steps of a unit at most. Its first `wide_size` places end with the last
+// one where the notch stops salt.
+data Trail { places: List<Vec2>, wide_size: Size = 0, is_out: Bool = false }
+
+// The ways along the rim from this place to its notch's mouths, with the shortest first. A crack
+// that has no mouth is followed as far as it has wide parts, so one that's nowhere wide has no
+// ways.
+pub fn ways_out(start: Vec2, rim: [Stroke], depth: fn(Vec2) -> F32) -> List<List<Vec2>> {
+  if distance_to_strokes(rim, start) > 0.01 { return [[start]] }
+  var unwalked = rim.flat_map(stroke => {
+    if stroke.distance_to(start) > 0.01 { return List.filled(1, stroke) }
+    [Stroke { from: start, to: stroke.from }, Stroke { from: start, to: stroke.to }]
+  })
+
+  var trails: List<Trail> = [Trail { places: [start] }], ended = List<Trail>()
+  while not trails.is_empty() {
+    trail = trails.remove(0)
+    end = trail.places[trail.places.size - 1]
+    onward = if trail.is_out { [] } else { unwalked.filter_map(stroke => far_end(stroke, end)) }
+    if onward.is_empty() {
+      ended.push(trail)
+    } else {
+      unwalked.retain(stroke => far_end(stroke, end) is none)
+      trails.extend(onward.map(stroke => trail.followed(stroke, depth)))
+    }
+  }
+
+  if ended.any(trail => trail.is_out) { ended.retain(trail => trail.is_out) }
+  ended
+    .filter(trail => trail.wide_size > 0)
+    .sorted_by(trail => trail.wide_size)
+    .map(trail => trail.places[..trail.wide_size].list())
+}
+
+// The stroke as it leads away from this place, if it has an end there.
+fn far_end(stroke: Stroke, place: Vec2) -> Stroke? {
+  if (stroke.from - place).length() < touching { return stroke }
+  if (stroke.to - place).length() < touching {
+    Stroke { from: stroke.to, to: stroke.from }
+  } else {
+    none
+  }
+}
+
+// A cut or the sheet's side is a mouth too.
+fn Trail.followed(self, stroke: Stroke, depth: fn(Vec2) -> F32) -> Trail {
+  var trail = self
+  steps = (stroke.to - stroke.from).length().to_int_clamped(0, 100_000) + 1
+  for step in 1..=steps {
+    place = stroke.at(F32(step) / F32(steps))
+    trail.places.push(place)
+    trail.is_out = depth(place) < -tight_width / 2 or is_as_wide(mouth_width, stroke, place, depth)
+    if trail.is_out or is_as_wide(tight_width, stroke, place, depth) {
+      trail.wide_size = trail.places.size
+    }
+
+    if trail.is_out { break }
+  }
+
+  trail
+}
+
+// Whether a disk this wide fits beside a place on the rim, clear of the gel but for its very edge.
+fn is_as_wide(width: F32, stroke: Stroke, place: Vec2, depth: fn(Vec2) -> F32) -> Bool {
+  clearance(stroke, place, width / 2, depth) > width * 0.49
+}
+
+// How far it is to the gel, from this far outside a place on the rim.
+fn clearance(stroke: Stroke, place: Vec2, outside: F32, depth: fn(Vec2) -> F32) -> F32 {
+  span = stroke.to - stroke.from
+  aside = vec2(-span.y, span.x).normalize_or_zero() * outside
+  -min(depth(place + aside), depth(place - aside))
+}
+
+// Most notches are wide a few units from their tips, and one straight piece of wire gets there.
+pub fn straight_way_out(place: Vec2, rim: [Stroke], depth: fn(Vec2) -> F32) -> Vec2? {
+  if distance_to_strokes(rim, place) > 0.01 { return none }
+  wide = rim.filter(stroke => stroke.distance_to(place) < longest_straight).flat_map(stroke => {
+    stroke.parts_where(at => {
+      min(
+        clearance(stroke, at, 1, depth) - least_clearance,
+        longest_straight - (at - place).length(),
+      )
+    })
+  })
+
+  way_out = try wide.map(part => part.nearest_to(place)).min_by(at => (at - place).length())
+  if (way_out - place).length() > 0.1 { way_out } else { none }
+}
+
+// The first part of a way out, up to where closed cells carry on to its end. It's empty if they do
+// so all along. They're found as the GPU finds them, so a join that's tight gets no more wire.
+pub fn leaky_part(way: [Vec2], wires: [Stroke], depth: fn(Vec2) -> F32) -> List<Vec2> {
+  var wall = Set<Int>(), seen = Set<Int>(), waiting = beside(cell_at(way[way.size - 1]))
+  while waiting.pop() is some(k) {
+    if seen.has(k) { continue }
+    seen.add(k)
+    place = place_of(CellIndex.of(k) else continue)
+    if distance_to_path(way, place) > 2 { continue }
+    if sampled(place, depth) < -slack
+        or sampled(place, at => distance_to_strokes(wires, at)) < wire_radius - slack {
+      wall.add(k)
+      waiting.extend(beside(k))
+    }
+  }
+
+  last = way.find_where(place => wall.has(cell_at(place))) else way.size - 1
+  if last == 0 { [] } else { way[..=last] }
+}
+
+fn beside(k: Int) -> List<Int> { [k - 1, k + 1, k - row, k + row, k - row - 1, k + row + 1] }
