@@ -114,3 +114,13 @@ test "two wires that join the ends of a crack with wide parts make one wall with
   sides = placed([vec2(-20, 40), vec2(-20, 0)], seed)
   expect not can_seep(dish, sides[0], sides[1])
 }
+
+test "a join at a notch doesn't run across the tongue of gel beside it" {
+  set_time_limit(10m)
+  var dish = blank_gel()
+  drag(edit dish, :outline, overshot_circle(380, 110))
+  drag(edit dish, :wire, [vec2(-200, 0), vec2(0, 0), vec2(96, 4)])
+  expect dish.form.at(vec2(105, 4)).is_open()
+  expect not can_seep(dish, vec2(-20, 30), vec2(-20, -30))
+  expect can_seep(dish, vec2(104, 14), vec2(-20, -30))
+}
