@@ -124,3 +124,29 @@ test "a join at a notch doesn't run across the tongue of gel beside it" {
   expect not can_seep(dish, vec2(-20, 30), vec2(-20, -30))
   expect can_seep(dish, vec2(104, 14), vec2(-20, -30))
 }
+
+// A tongue of gel lies between the crack and the edge above it.
+test "once a join has reached its notch, it only follows that, whatever other edge is near" {
+  set_time_limit(20m)
+  (profile, seed) = (Profile.all[each(0..3)], each(0..12) * 10)
+  tongue = 5 + random(seed + 6) * 7
+  above = trace_curve(40, t => along_crack(1 - t, seed) - vec2(0, tongue))
+  corners: List<Vec2> = [vec2(-40, -tongue), vec2(-40, 50), vec2(above[0].x, 50)]
+  crack = sides_of_crack(seed, t => width_at(profile, t, seed))
+  var dish = Dish(placed(above + corners + crack, seed), 1)
+  t = random(seed + 5) * 0.85
+  path = placed(wire_to(along_crack(t, seed) + vec2(0, width_at(profile, t, seed) / 2 + 3.5)), seed)
+  drag(edit dish, :wire, path)
+
+  // The join's first piece is the last one that leads from the wire's end.
+  pieces = middles_of(dish.form)
+  first = pieces.find_last_where(piece => piece.from == path[2]) else panic("it should be joined")
+  for piece in pieces[first + 1..] {
+    for place in trace_curve(10, along => piece.at(along)) {
+      expect shapes.distance_to_path(placed(crack, seed), place) < 2
+    }
+  }
+
+  sides = placed([vec2(-20, 40), vec2(-20, 10)], seed)
+  expect not can_seep(dish, sides[0], sides[1])
+}
