@@ -90,9 +90,8 @@ pub fn Form.join_from(self, end: Vec2, tail: Label) -> List<Vec2>? {
     }
 
     var path: List<Vec2> = [end, target]
-    if notches.straight_way_out(target, @rim, place => @depth_at(place)) is some(place) {
-      path.push(place)
-    }
+    straight = notches.straight_way_out(target, @rim, place => @depth_at(place))
+    if straight is some(to) and notches.keeps_to(Stroke { from: target, to }, ways) { path.push(to) }
 
     return if is_on_wire { path } else { @sealed(path, ways) }
   }

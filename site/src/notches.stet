@@ -16,6 +16,9 @@ const mouth_width: F32 = 12
 const least_clearance: F32 = 0.7
 const longest_straight: F32 = 12
 
+// A way runs along one side of its notch, and this takes in all of a narrow one.
+const way_radius: F32 = 2
+
 // Strokes of the rim meet if their ends are this near.
 const touching: F32 = 0.1
 
@@ -112,6 +115,13 @@ pub fn straight_way_out(place: Vec2, rim: [Stroke], depth: fn(Vec2) -> F32) -> V
   if (way_out - place).length() > 0.1 { way_out } else { none }
 }
 
+// Whether a straight piece stays in the notch that these ways follow. The nearest wide part of the
+// rim may be round a bend, or on another edge.
+pub fn keeps_to(piece: Stroke, ways: [List<Vec2>]) -> Bool {
+  followed = ways.flat_map(way => strokes_of(way))
+  piece.parts_where(place => distance_to_strokes(followed, place) - way_radius).is_empty()
+}
+
 // The first part of a way out, up to where closed cells carry on to its end. It's empty if they do
 // so all along. They're found as the GPU finds them, so a join that's tight gets no more wire.
 pub fn leaky_part(way: [Vec2], wires: [Stroke], depth: fn(Vec2) -> F32) -> List<Vec2> {
@@ -120,7 +130,7 @@ pub fn leaky_part(way: [Vec2], wires: [Stroke], depth: fn(Vec2) -> F32) -> List<
     if seen.has(k) { continue }
     seen.add(k)
     place = place_of(CellIndex.of(k) else continue)
-    if distance_to_path(way, place) > 2 { continue }
+    if distance_to_path(way, place) > way_radius { continue }
     if sampled(place, depth) < -slack
         or sampled(place, at => distance_to_strokes(wires, at)) < wire_radius - slack {
       wall.add(k)
