@@ -1,7 +1,7 @@
 // What the tweezers do to wires. A gate has to look as open as it is.
 import math { tau }
 import shading { Vec2, direction, random, vec2 }
-import ./barriers { blank_gel, can_seep, drag }
+import ./barriers { blank_gel, can_seep, drag, whole_sheet }
 import ./cell { Cell }
 import ./dish { Dish }
 import ./lattice { place_of }
@@ -186,5 +186,39 @@ test "two wires that touch look like one, so a touch near either takes both, or 
     } else {
       expect distance > 7 and brass_across(dish, vec2(0, 1)) == brass_across(wired, vec2(0, 1))
     }
+  }
+}
+
+// Whether a way leads from one place to the other through gel that's well clear of all brass.
+fn is_plainly_open(dish: Dish, from: Vec2, to: Vec2) -> Bool {
+  as_it_looks =
+    List.filled_by(lattice.cell_count, k => Cell { is_open: shows_gel(dish, place_of(k), 0.4) })
+  pieces(as_it_looks, lattice.row, cell => cell.is_open)
+    .any(piece => piece.has(lattice.cell_at(from)) and piece.has(lattice.cell_at(to)))
+}
+
+test "a touch opens a gate that shows, where a wire meets the rim at 20 degrees" {
+  var dish = blank_gel()
+  drag(edit dish, :wire, [vec2(-260, 90), vec2(0, 185)])
+  drag(edit dish, :tweezers, [vec2(-1, 184)])
+  expect is_plainly_open(dish, vec2(-100, 170), Vec2.zero())
+  expect has_brass(dish, vec2(-30, 174))
+}
+
+test "a wire that runs beside the rim is opened, and rubbing it out leaves no studs" {
+  set_time_limit(10m)
+  var dish = blank_gel()
+  drag(edit dish, :wire, [vec2(-200, 180), vec2(200, 180)])
+  var touched = copy dish
+  drag(edit touched, :tweezers, [vec2(0, 180)])
+  for side in [F32(-1), 1] {
+    expect can_seep(touched, vec2(side * 60, 183), Vec2.zero())
+    expect has_brass(touched, vec2(side * 15, 180))
+  }
+
+  drag(edit dish, :tweezers, trace_curve(20, t => vec2(t * 80 - 40, 173)))
+  drag(edit dish, :outline, whole_sheet)
+  for x in -40..=40 {
+    for y in 170..196 { expect not has_brass(dish, vec2(F32(x), F32(y))) }
   }
 }
