@@ -4,6 +4,7 @@ import shading { Vec2, direction, random, vec2 }
 import ./barriers { blank_gel, can_seep, drag, whole_sheet }
 import ./cell { Cell }
 import ./dish { Dish }
+import ./form { Form, middles_of }
 import ./lattice { place_of }
 import ./seepage { pieces }
 import ./shapes { trace_curve }
@@ -220,5 +221,98 @@ test "a wire that runs beside the rim is opened, and rubbing it out leaves no st
   drag(edit dish, :outline, whole_sheet)
   for x in -40..=40 {
     for y in 170..196 { expect not has_brass(dish, vec2(F32(x), F32(y))) }
+  }
+}
+
+type Edge = rim | bank | sheets_side
+
+// The gel lies to the left of the place that's returned, and its edge runs straight up from there.
+fn gel_with(edge: Edge) -> (Dish, Vec2) {
+  var dish = Dish(
+    if edge == :rim { whole_sheet.map(corner => corner - vec2(860, 0)) } else { whole_sheet },
+    1,
+  )
+  if edge == :bank { dish.apply(:line(:cut, [vec2(50, -200), vec2(50, 200)])) }
+  (
+    dish,
+    vec2(
+      match edge {
+        :rim => 40
+        :bank => 46.5
+        :sheets_side => 256
+      },
+      0,
+    ),
+  )
+}
+
+fn length_of(dish: Dish) -> F32 {
+  var length: F32 = 0
+  for piece in middles_of(dish.form) { length += (piece.to - piece.from).length() }
+  length
+}
+
+// Half of the wires are in short pieces, as a hand lays them, and half run on past the edge.
+test "a straight wire that meets an edge at 10 degrees or more always opens, and loses 40 more at most" {
+  set_time_limit(30m)
+  (edge, degrees): (Int, F32) = (each(0..3), each(10, 15, 20, 30, 45))
+  (bare, foot) = gel_with(Edge.all[edge])
+  along = direction((degrees + 90) * tau / 360)
+  for draw in 0..8 {
+    seed = edge * 10_000 + degrees.to_int_clamped(0, 90) * 100 + draw * 10
+    (from, to) = (foot + along * 450, foot - along * F32(draw / 2 % 2 * 90))
+    var wired = copy bare
+    wired.apply(
+      :line(:wire, trace_curve(if draw % 2 == 0 { 1 } else { 130 }, t => from.mix(to, t)))
+    )
+
+    // The first touch only just grips the wire. The last few are farther along it.
+    middle = foot + along * (if draw < 5 { 0 } else { between(0, 50, seed) })
+    place = middle + (if draw == 0 { -along } else { direction(random(seed + 1) * tau) }) * 7
+    var dish = copy wired
+    dish.apply(:line(:lift_wire, [place]))
+    expect is_plainly_open(dish, foot + vec2(-8, 150), foot + vec2(-30, -30))
+
+    // In open gel, a touch takes 10 units each way at most.
+    expect length_of(wired) - length_of(dish) < 20.2 + 40
+  }
+}
+
+test "where 40 more wouldn't do, a wire loses just what it would in open gel" {
+  set_time_limit(10m)
+  (bare, foot) = gel_with(Edge.all[each(0..3)])
+  (depth, degrees): (F32, F32) = each((0.5, 0), (2, 0), (3.5, 0), (4.9, 0), (1, 2), (1, 4))
+  (middle, along) = (foot - vec2(depth, 0), direction((degrees + 90) * tau / 360))
+  left = [bare.form, Form()].map(start => {
+    var form = copy start
+    form.draw(:wire, trace_curve(40, t => middle + along * (t * 300 - 150)))
+    form.draw(:lift_wire, [middle - vec2(3, 0)])
+    middles_of(form)
+  })
+
+  expect left[0] == left[1]
+}
+
+test "however wires lie along an edge, tweezers lay no brass but a pinch between two of them" {
+  set_time_limit(20m)
+  seed = each(0..24) * 1000
+  var (dish, foot) = gel_with(Edge.all[seed / 1000 % 3])
+  for k in 0..=seed / 3000 % 4 {
+    points = List.filled_by(3, n => {
+      foot + vec2(between(-12, 5, seed + k * 10 + n), F32(n - 1) * between(20, 60, seed + 50 + k))
+    })
+
+    dish.apply(:line(:wire, by_hand(points, seed + k)))
+  }
+
+  for touch in 0..6 {
+    before = middles_of(dish.form)
+    place = foot + vec2(between(-12, 5, seed + 100 + touch), between(-40, 40, seed + 200 + touch))
+    dish.apply(:line(:lift_wire, [place]))
+    for piece in middles_of(dish.form) {
+      expect [piece.from, piece.to].all(end => distance_to_strokes(before, end) < 0.01)
+      is_new = distance_to_strokes(before, piece.at(0.5)) > 0.01
+      expect not is_new or (piece.from.x < foot.x) == (piece.to.x < foot.x)
+    }
   }
 }
