@@ -316,3 +316,28 @@ test "however wires lie along an edge, tweezers lay no brass but a pinch between
     }
   }
 }
+
+test "a wire is taken back from the edge without opening another that crosses it, or lies near" {
+  set_time_limit(10m)
+  var (dish, foot) = gel_with(:bank)
+  dish.apply(:line(:wire, [foot, foot + direction(100 * tau / 360) * 450]))
+  other = each([vec2(-300, 22), vec2(50, 22)], [vec2(-300, 15), vec2(39, 15)])
+  dish.apply(:line(:wire, other))
+  drag(edit dish, :tweezers, [foot])
+  expect middles_of(dish.form).has(Stroke { from: other[0], to: other[1] })
+}
+
+test "a wire that cuts across a round dish's edge opens, though it's never far from that" {
+  set_time_limit(10m)
+  (radius, degrees): (F32, F32) = each((50, 25), (100, 16), (100, 19), (185, 12), (185, 14))
+  foot = direction((90 - degrees) * tau / 360) * radius
+  var wired = Dish(trace_curve(160, t => direction(t * tau) * radius), 1)
+  wired.apply(:line(:wire, trace_curve(100, t => vec2(t * 500 - 250, foot.y))))
+  behind = vec2(0, radius - 1.2)
+  expect not can_seep(wired, behind, Vec2.zero())
+  for place in trace_curve(4, t => foot + direction(t * tau) * 7)[1..] {
+    var dish = copy wired
+    drag(edit dish, :tweezers, [place])
+    expect can_seep(dish, behind, Vec2.zero())
+  }
+}
