@@ -138,7 +138,8 @@ pub fn leaky_part(way: [Vec2], wires: [Stroke], depth: fn(Vec2) -> F32) -> List<
     }
   }
 
-  last = way.find_where(place => wall.has(cell_at(place))) else way.size - 1
+  // A wire always closes the cell that's at its end.
+  last = way.find_where(place => beside(cell_at(place)).any(k => wall.has(k))) else way.size - 1
   if last == 0 { [] } else { way[..=last] }
 }
 

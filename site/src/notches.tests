@@ -23,6 +23,9 @@ test "no dye gets past a join at the thin notch that an overshot outline leaves"
   expect not can_seep(dish, vec2(-20, 30), vec2(-20, -30))
   expect can_seep(dish, vec2(106, 20), vec2(-20, -30))
 
+  // The notch is 2 units wide by here, and needs no brass.
+  expect middles_of(dish.form).all(piece => piece.to.y < 22)
+
   // No salt can ever leave the piece of gel that it's dropped on.
   drag(edit dish, :dropper, [vec2(84, -10)])
   for k, cell in dish.cells.items() {
