@@ -48,7 +48,7 @@ pub fn is_red(seen: TestColor) -> Bool { seen.r > seen.g + 80 and seen.g < seen.
 
 pub fn is_gold(seen: TestColor) -> Bool { seen.r > seen.g > seen.b + 60 }
 
-fn is_white(seen: TestColor) -> Bool { min(seen.r, min(seen.g, seen.b)) > 135 }
+pub fn is_white(seen: TestColor) -> Bool { min(seen.r, min(seen.g, seen.b)) > 135 }
 
 pub fn is_mat(seen: TestColor) -> Bool { 8 < seen.g < 50 and seen.g - seen.r < 8 }
 

@@ -2,13 +2,16 @@
 import shading { vec2 }
 import test_tabs { BrowserTab, css, wait }
 import ./app {
-  color, drag, hold_along, hold_key, is_brass, is_gel, open_studio, point, redraw, saved_picture,
+  color, drag, hold_along, hold_key, is_brass, is_gel, is_white, open_studio, point, redraw,
+  saved_picture,
 }
 import ./barriers { can_seep }
 import ./dish { Dish }
 import ./files { open_dish, saved_dish }
 import ./journal
 import ./moves
+import ./notches { overshot_circle }
+import ./outlines { on_page }
 import ./timeline { go_to_hour, settle }
 import ./undo { redo, undo_at_once }
 
@@ -161,4 +164,42 @@ test "a join is found in the dish as it is when its move plays, and a file keeps
   open_dish(tab, file)
   settle(tab)
   expect saved_picture(tab) == picture
+}
+
+test "a join follows the notch of an overshot outline, and leaves the gel beside that open" {
+  set_time_limit(10m)
+  (outline, end, tongue) = each(
+    (overshot_circle(390, 116), (96.0, 6.0), (F32(106), F32(20))),
+    (overshot_circle(380, 110), (96.0, 4.0), (F32(104), F32(14))),
+  )
+  tab = open_studio("Blank gel")
+  drag(tab, "Outline", on_page(outline))
+  drag(tab, "Wire", [(-200.0, 0.0), (0.0, 0.0), end])
+  look(tab)
+  expect is_brass(color(tab, 99.0, 9.0)) and not is_brass(color(tab, 105.0, 4.0))
+  expect are_parted(tab, (-20, 30), (-20, -30)) and not are_parted(tab, tongue, (-20, -30))
+}
+
+// The second wire is taken back much farther than the tweezers' ring reaches.
+test "a gate at a shallow slant to the rim or a bank shows, on the bench and lit" {
+  set_time_limit(10m)
+  tab = open_studio("Blank gel")
+  drag(tab, "Wire", [(-260.0, 90.0), (0.0, 185.0)])
+  drag(tab, "Tweezers", [(-1.0, 184.0)])
+  expect not are_parted(tab, (-100, 170), (0, 0))
+  drag(tab, "Knife", [(50.0, -200.0), (50.0, 200.0)])
+  drag(tab, "Wire", [(11.2, -200.0), (46.5, 0.0)])
+  drag(tab, "Tweezers", [(47.5, 6.5)])
+  expect not are_parted(tab, (40, -150), (0, 0))
+
+  // The gates' narrowest parts are in the wires' shadows on the bench, so those are only read lit.
+  gates: List<(F64, F64)> = [(-12.0, 180.0), (-6.0, 181.0), (41.0, -28.0), (42.0, -20.0)]
+  look(tab)
+  expect is_brass(color(tab, -30.0, 174.0)) and is_brass(color(tab, 39.0, -40.0))
+  for (x, y) in gates { expect is_gel(color(tab, x, y)) }
+  tab.click("Polish and light it")
+  point(tab, 0.0, 75.0)
+  wait(2s)
+  redraw(tab)
+  for (x, y) in gates + [(-17.0, 181.0), (42.0, -35.0)] { expect is_white(color(tab, x, y)) }
 }
