@@ -246,7 +246,7 @@ fn gel_with(edge: Edge) -> (Dish, Vec2) {
   )
 }
 
-fn length_of(dish: Dish) -> F32 {
+pub fn length_of(dish: Dish) -> F32 {
   var length: F32 = 0
   for piece in middles_of(dish.form) { length += (piece.to - piece.from).length() }
   length
