@@ -1,4 +1,5 @@
 # Reviews
+Of the six bugs below, only the large file's is still open. The owner has settled the questions, and README.md gives the rules as they now stand.
 
 ## 2027-01-08, at 41edfeb
 Three bugs, and three things for the owner to decide. Each was seen on the page, in Chromium. Each case starts paused, with Blank gel, and places are in units from the middle.

@@ -91,7 +91,9 @@ pub fn Form.join_from(self, end: Vec2, tail: Label) -> List<Vec2>? {
 
     var path: List<Vec2> = [end, target]
     straight = notches.straight_way_out(target, @rim, place => @depth_at(place))
-    if straight is some(to) and notches.keeps_to(Stroke { from: target, to }, ways) { path.push(to) }
+    if straight is some(to) and notches.keeps_to(Stroke { from: target, to }, ways) {
+      path.push(to)
+    }
 
     return if is_on_wire { path } else { @sealed(path, ways) }
   }

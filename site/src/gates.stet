@@ -35,6 +35,7 @@ pub fn wires_left(wires: [Wire], path: [Vec2], depth: fn(Vec2) -> F32) -> List<W
     wire.middle.parts_where(place => grip_radius - distance_to_path(path, place))
   })
 
+  // This comes first even where it takes a little too much, so that saved dishes stay the same.
   var (left, ends) = widened(wires, gripped, depth)
 
   // If the edge still hides a gate, each end loses what it would in open gel, and then what it

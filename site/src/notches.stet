@@ -43,11 +43,16 @@ pub fn ways_out(start: Vec2, rim: [Stroke], depth: fn(Vec2) -> F32) -> List<List
   while not trails.is_empty() {
     trail = trails.remove(0)
     end = trail.places[trail.places.size - 1]
-    onward = if trail.is_out { [] } else { unwalked.filter_map(stroke => far_end(stroke, end)) }
+    onward = if trail.is_out {
+      []
+    } else {
+      unwalked.filter_map(stroke => leading_from(stroke, end))
+    }
+
     if onward.is_empty() {
       ended.push(trail)
     } else {
-      unwalked.retain(stroke => far_end(stroke, end) is none)
+      unwalked.retain(stroke => leading_from(stroke, end) is none)
       trails.extend(onward.map(stroke => trail.followed(stroke, depth)))
     }
   }
@@ -60,7 +65,7 @@ pub fn ways_out(start: Vec2, rim: [Stroke], depth: fn(Vec2) -> F32) -> List<List
 }
 
 // The stroke as it leads away from this place, if it has an end there.
-fn far_end(stroke: Stroke, place: Vec2) -> Stroke? {
+fn leading_from(stroke: Stroke, place: Vec2) -> Stroke? {
   if (stroke.from - place).length() < touching { return stroke }
   if (stroke.to - place).length() < touching {
     Stroke { from: stroke.to, to: stroke.from }
@@ -100,6 +105,7 @@ fn clearance(stroke: Stroke, place: Vec2, outside: F32, depth: fn(Vec2) -> F32) 
 }
 
 // Most notches are wide a few units from their tips, and one straight piece of wire gets there.
+// Saved dishes have this piece even where they'd be tight without it.
 pub fn straight_way_out(place: Vec2, rim: [Stroke], depth: fn(Vec2) -> F32) -> Vec2? {
   if distance_to_strokes(rim, place) > 0.01 { return none }
   wide = rim.filter(stroke => stroke.distance_to(place) < longest_straight).flat_map(stroke => {
