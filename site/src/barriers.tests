@@ -4,35 +4,12 @@ import math { tau }
 import shading { Vec2, direction, random, sin, smoothstep, vec2 }
 import ./cell { Cell }
 import ./dish { Dish }
-import ./form { Line, next_move }
-import ./hand { Tool, grip_of, marks_along }
+import ./form { Line }
+import ./hand { Tool }
 import ./lattice { place_of }
-import ./patterns { Pattern }
-import ./seepage { pieces }
 import ./shapes { trace_curve }
-
-pub const whole_sheet = [vec2(-900, -900), vec2(900, -900), vec2(900, 900), vec2(-900, 900)]
-
-const down_the_middle = [vec2(0, -200), vec2(0, 200)]
-
-pub fn blank_gel() -> Dish { Dish(Pattern.blank.design(1).outline, 1) }
-
-fn cell_of(dish: Dish, place: Vec2) -> Cell { dish.cells.items()[lattice.cell_at(place)] }
-
-pub fn drag(edit dish: Dish, tool: Tool, path: [Vec2]) {
-  for mark in marks_along(grip_of(tool), path, move: next_move(dish.form)) { dish.apply(mark) }
-}
-
-pub fn can_seep(dish: Dish, from: Vec2, to: Vec2) -> Bool {
-  (start, end) = (lattice.cell_at(from), lattice.cell_at(to))
-  expect dish.cells.items()[start].is_open and dish.cells.items()[end].is_open
-  pieces(dish.cells.items(), lattice.row, cell => cell.is_open)
-    .any(piece => piece.has(start) and piece.has(end))
-}
-
-pub fn somewhere(seed: Int) -> Vec2 {
-  (vec2(random(seed), random(seed + 1000)) - 0.5) * vec2(440, 320)
-}
+import ./helpers/dishes { blank_gel, can_seep, cell_of, pieces, use_tool }
+import ./helpers/figures { circle, down_the_middle, somewhere, whole_sheet }
 
 // A lumpy loop, drawn by a shaky hand whose moves are shorter than a tool's stride.
 fn shaky_loop(center: Vec2, seed: Int) -> List<Vec2> {
@@ -48,9 +25,9 @@ test "a curved wire or cut that's made by hand has no gaps, anywhere on the shee
   var dish = Dish(whole_sheet, 1)
   (center, outside) = (somewhere(seed), somewhere(seed) + vec2(32, 0))
   path = shaky_loop(center, seed)
-  drag(edit dish, tool, path[..50])
+  use_tool(edit dish, tool, path[..50])
   expect can_seep(dish, center, outside)
-  drag(edit dish, tool, path[49..])
+  use_tool(edit dish, tool, path[49..])
   expect not can_seep(dish, center, outside)
 }
 
@@ -61,16 +38,16 @@ test "a gate lets salt through until it's wired shut again, at any slant" {
   across = vec2(-along.y, along.x)
   (left, right) = (gate + across * 20, gate - across * 20)
   var dish = Dish(whole_sheet, 1)
-  drag(edit dish, :wire, [gate - along * 700, gate + along * 700])
+  use_tool(edit dish, :wire, [gate - along * 700, gate + along * 700])
   expect not can_seep(dish, left, right)
-  drag(edit dish, :tweezers, [gate])
+  use_tool(edit dish, :tweezers, [gate])
   expect can_seep(dish, left, right)
 
   // The new wire only just reaches the old one's ends, and is a little askew. It needs no join.
   mend = [gate - along * 9 + across, gate + along * 9 - across]
   var unjoined = copy dish
   unjoined.apply(:line(:wire, mend))
-  drag(edit dish, :wire, mend)
+  use_tool(edit dish, :wire, mend)
   expect not can_seep(dish, left, right) and not can_seep(unjoined, left, right)
 }
 
@@ -80,8 +57,8 @@ test "a cut right across the gel parts it, and the tweezers don't mend it" {
   (middle, along) = (somewhere(seed), direction(F32(seed) * tau / 24))
   across = vec2(-along.y, along.x) * 6
   var dish = Dish(whole_sheet, 1)
-  drag(edit dish, :knife, [middle - along * 700, middle + along * 700])
-  drag(edit dish, :tweezers, [middle])
+  use_tool(edit dish, :knife, [middle - along * 700, middle + along * 700])
+  use_tool(edit dish, :tweezers, [middle])
   expect not can_seep(dish, middle + across, middle - across)
 }
 
@@ -89,7 +66,7 @@ test "a cut right across the gel parts it, and the tweezers don't mend it" {
 test "every open cell's neighbors are really beside it, all round the sheet's edge" {
   var dish = Dish(whole_sheet, 1)
   corners = [vec2(-260, -200), vec2(260, -200), vec2(260, 200), vec2(-260, 200), vec2(-260, -200)]
-  if each(false, true) { drag(edit dish, :tweezers, corners) }
+  if each(false, true) { use_tool(edit dish, :tweezers, corners) }
   expect dish.cells.items().count(cell => cell.is_open) > 230_000
   for k, cell in dish.cells.items() {
     if not cell.is_open { continue }
@@ -114,9 +91,9 @@ test "a drop beside a wire or a cut wets its own side as if that weren't there, 
   (tool, distance): (Tool, F32) = (each(Tool.wire, :knife), each(5, 12))
   var dish = blank_gel()
   var unbarred = copy dish
-  drag(edit dish, tool, down_the_middle)
-  drag(edit dish, :dropper, [vec2(-distance, 0)])
-  drag(edit unbarred, :dropper, [vec2(-distance, 0)])
+  use_tool(edit dish, tool, down_the_middle)
+  use_tool(edit dish, :dropper, [vec2(-distance, 0)])
+  use_tool(edit unbarred, :dropper, [vec2(-distance, 0)])
   (left, right) = rubine_to_each_side(dish)
   expect left > 0 and right == 0
   for k, cell in dish.cells.items() {
@@ -134,8 +111,8 @@ test "a drop goes round a wire's end, but only inside its own circle" {
     (vec2(-4, -40), vec2(4, -40), false),
   )
   var dish = blank_gel()
-  drag(edit dish, :wire, [vec2(0, -200), vec2(0, 0)])
-  drag(edit dish, :dropper, [center])
+  use_tool(edit dish, :wire, [vec2(0, -200), vec2(0, 0)])
+  use_tool(edit dish, :dropper, [center])
   expect cell_of(dish, center).held(:rubine) > 0
   expect (cell_of(dish, beyond).held(:rubine) > 0) == is_wet
 }
@@ -143,13 +120,13 @@ test "a drop goes round a wire's end, but only inside its own circle" {
 test "a drop right on a wire wets one side, and one in a cut wets the nearer bank" {
   var wired = blank_gel()
   var cut = copy wired
-  drag(edit wired, :wire, down_the_middle)
-  drag(edit wired, :dropper, [vec2(0, 0)])
+  use_tool(edit wired, :wire, down_the_middle)
+  use_tool(edit wired, :dropper, [vec2(0, 0)])
   (left, right) = rubine_to_each_side(wired)
   expect (left > 0) != (right > 0)
 
-  drag(edit cut, :knife, down_the_middle)
-  drag(edit cut, :dropper, [vec2(2, 0)])
+  use_tool(edit cut, :knife, down_the_middle)
+  use_tool(edit cut, :dropper, [vec2(2, 0)])
   expect rubine_to_each_side(cut).0 == 0 and rubine_to_each_side(cut).1 > 0
 }
 
@@ -192,7 +169,7 @@ test "among any barriers, a drop wets all that it can reach in its circle, and n
   for k in 100..108 {
     center = spot + somewhere(seed + k) / 10
     var dish = copy barred
-    drag(edit dish, :dropper, [center])
+    use_tool(edit dish, :dropper, [center])
     starts = nearest_pieces(barred, center)
     if starts.is_empty() {
       expect dish.cells.items() == barred.cells.items()
@@ -210,24 +187,22 @@ fn overshot_loop(turns: F32) -> List<Vec2> {
 test "a loop that overlaps itself leaves no edge inside the gel for a dip to wet" {
   var dish = Dish(whole_sheet, 1)
   path = overshot_loop(1.2)
-  drag(edit dish, :outline, path)
+  use_tool(edit dish, :outline, path)
   dish.apply(:dip(:rubine, 10))
   (at_rim, at_end) = (lattice.cell_at(path[10] * 0.98), lattice.cell_at(path[85]))
   expect dish.cells.items()[at_rim].held(:rubine) > 0
   expect dish.cells.items()[at_end].is_open and dish.cells.items()[at_end].held(:rubine) == 0
 }
 
-fn circle(radius: F32) -> List<Vec2> { trace_curve(40, t => direction(t * tau) * radius) }
-
 test "a cut outlasts a smaller outline, and then a wider one" {
   set_time_limit(5m)
   var dish = blank_gel()
-  drag(edit dish, :knife, down_the_middle)
-  drag(edit dish, :outline, circle(120))
+  use_tool(edit dish, :knife, down_the_middle)
+  use_tool(edit dish, :outline, circle(120, sides: 40))
   expect not can_seep(dish, vec2(-20, 0), vec2(20, 0))
   expect not cell_of(dish, vec2(-150, 0)).is_open
 
-  drag(edit dish, :outline, circle(170))
+  use_tool(edit dish, :outline, circle(170, sides: 40))
   expect can_seep(dish, vec2(-20, 0), vec2(-150, 0))
   expect not can_seep(dish, vec2(-20, 0), vec2(20, 0))
 

@@ -1,9 +1,6 @@
-import math
-import ./shapes
+import ./helpers/dishes { cell_of, round_dish }
 
 const triangle = [vec2(-200, -100), vec2(200, -100), vec2(0, 150)]
-
-fn Dish.at(self, x: F32, y: F32) -> Cell { @cells.items()[lattice.cell_at(vec2(x, y))] }
 
 fn Dish.totals(self) -> List<Int> {
   Salt.all.map(salt => @cells.items().sum(cell => cell.held(salt)))
@@ -11,28 +8,28 @@ fn Dish.totals(self) -> List<Int> {
 
 test "the gel is open inside its outline, and nowhere else" {
   dish = Dish(triangle, 1)
-  expect dish.at(150, -90).is_open and dish.at(0, 140).is_open
-  expect not dish.at(150, 90).is_open and not dish.at(0, -103).is_open
+  expect cell_of(dish, vec2(150, -90)).is_open and cell_of(dish, vec2(0, 140)).is_open
+  expect not cell_of(dish, vec2(150, 90)).is_open and not cell_of(dish, vec2(0, -103)).is_open
 }
 
 // In the list of cells, the end of one row is beside the start of the next.
 test "an outline that's too large leaves the sheet's edges closed, so nothing seeps round" {
   dish = Dish(triangle.map(corner => corner * 50), 1)
-  expect dish.at(250, 0).is_open
-  expect not dish.at(259, 0).is_open and not dish.at(-259, 0).is_open
+  expect cell_of(dish, vec2(250, 0)).is_open
+  expect not cell_of(dish, vec2(259, 0)).is_open and not cell_of(dish, vec2(-259, 0)).is_open
 }
 
 test "a drop lands where it's placed, if there's gel there, and its salt is all kept" {
   var dish = Dish(triangle, 1)
   dish.place_drop(:aurel, vec2(50, -20), 100)
   dish.place_drop(:cerule, vec2(150, 90), 100)
-  expect dish.at(50, -20).puddle == [0, 100 * measure, 0, 0, 0]
-  expect dish.at(50, 20).held(:aurel) == 0
+  expect cell_of(dish, vec2(50, -20)).puddle == [0, 100 * measure, 0, 0, 0]
+  expect cell_of(dish, vec2(50, 20)).held(:aurel) == 0
 
   before = dish.totals()
   expect before[Int(Salt.cerule)] == 0
   for _ in 0..3 { dish.step() }
-  expect dish.at(50, -20).puddle[Int(Salt.aurel)] < 100 * measure
+  expect cell_of(dish, vec2(50, -20)).puddle[Int(Salt.aurel)] < 100 * measure
   expect dish.totals() == before
 }
 
@@ -40,9 +37,10 @@ test "a dip reaches the edge of the gel, and the edges of a cut, but not the mid
   var dish = Dish(triangle, 1)
   dish.apply(:line(:cut, [vec2(-50, 0), vec2(50, 0)]))
   dish.apply(:dip(:rubine, 10))
-  expect not dish.at(0, 0).is_open and dish.at(0, 0).held(:rubine) == 0
-  expect dish.at(0, -98).held(:rubine) > measure and dish.at(0, 6).held(:rubine) > measure
-  expect dish.at(0, -50).held(:rubine) == 0
+  expect not cell_of(dish, vec2(0, 0)).is_open and cell_of(dish, vec2(0, 0)).held(:rubine) == 0
+  expect cell_of(dish, vec2(0, -98)).held(:rubine) > measure
+    and cell_of(dish, vec2(0, 6)).held(:rubine) > measure
+  expect cell_of(dish, vec2(0, -50)).held(:rubine) == 0
 }
 
 test "a wire leaves no gap for salt to seep through, at any slant" {
@@ -63,19 +61,19 @@ test "tweezers open a gate in a wire" {
   var dish = Dish(triangle, 1)
   dish.apply(:line(:wire, [vec2(-50, 0), vec2(50, 0)]))
   dish.apply(:line(:lift_wire, [vec2(20, 3)]))
-  expect dish.at(20, 0).is_open and not dish.at(0, 0).is_open
+  expect cell_of(dish, vec2(20, 0)).is_open and not cell_of(dish, vec2(0, 0)).is_open
 }
 
 test "no line that's drawn through a band takes any salt or solid away" {
   var dish = Dish(triangle, 1)
   dish.apply(:drop(:cerule, vec2(0, 0), 100))
   dish.step()
-  (totals, solid) = (dish.totals(), dish.at(0, 0).solid(:tidespar))
+  (totals, solid) = (dish.totals(), cell_of(dish, vec2(0, 0)).solid(:tidespar))
   expect solid > 0
 
   for kind in Line.all {
     dish.apply(:line(kind, [vec2(-50, 0), vec2(50, 0), vec2(0, 50)]))
-    expect dish.totals() == totals and dish.at(0, 0).solid(:tidespar) == solid
+    expect dish.totals() == totals and cell_of(dish, vec2(0, 0)).solid(:tidespar) == solid
   }
 }
 
@@ -102,10 +100,6 @@ test "a wider outline or the tweezers bring closed gel back just as it was, unle
 
   dish.apply(if kind == :wire { :line(:lift_wire, path) } else { :line(:outline, triangle) })
   expect dish.cells.items() == if kind == :cut { closed } else { before }
-}
-
-pub fn round_dish(radius: F32, seed: Int = 1) -> Dish {
-  Dish(shapes.trace_curve(24, t => shading.direction(t * math.tau) * radius), seed)
 }
 
 // Rings take thousands of steps, which is too many for a test to give the whole sheet. So this

@@ -38,7 +38,7 @@ pub type Form {
   outline: List<Vec2> = [],
   rim: List<Stroke> = [],
   cuts: List<Stroke> = [],
-  wires: List<Wire> = [],
+  pub readonly wires: List<Wire> = [],
 }
 
 pub fn Form.new() -> Form {

@@ -1,13 +1,8 @@
 import math { pi }
 import shading { random }
-import ./shapes
+import ./helpers/figures { depth_in, somewhere }
 
-// A number that none of the wires has for its move.
-pub fn next_move(form: Form) -> Int {
-  (form.wires.filter_map(wire => wire.label?.move).max() else 0) + 1
-}
-
-pub fn middles_of(form: Form) -> List<Stroke> { form.wires.map(wire => wire.middle) }
+const square = vec2(200, 200)
 
 // Adds up the angle that the outline turns through, as it's seen from the place.
 fn is_wound_round(outline: [Vec2], place: Vec2) -> Bool {
@@ -35,19 +30,20 @@ fn places_beside(outline: [Vec2]) -> List<Vec2> {
   found
 }
 
-fn somewhere(seed: Int) -> Vec2 { (vec2(random(seed), random(seed + 100_000)) - 0.5) * 200 }
-
 // Dips, rims and shadows all go by the depth. On a coarse grid, strokes often run along each other
 // and meet at their ends.
 test "however a loop crosses or retraces itself, a place's depth is how far it is to the gel's edge" {
   set_time_limit(5m)
   (seed, grid): (Int, F32) = (each(0..20), each(1, 70))
-  outline = List.filled_by(9, k => (somewhere(seed * 100 + k) / grid).map(shading.round) * grid)
+  outline = List.filled_by(
+    9,
+    k => (somewhere(seed * 100 + k, within: square) / grid).map(shading.round) * grid,
+  )
   var form = Form()
   form.draw(:outline, outline)
   beside = places_beside(outline).map(place => (place, is_wound_round(outline, place)))
   for k in 10..40 {
-    place = somewhere(seed * 100 + k)
+    place = somewhere(seed * 100 + k, within: square)
     is_inside = is_wound_round(outline, place)
     var to_edge = far
     for (other, is_other_inside) in beside {
@@ -64,13 +60,13 @@ test "after lines of any kinds, the gel is all that's in the last outline and cl
   var form = Form(), outline = List<Vec2>(), cuts = List<List<Vec2>>()
   for turn in 0..12 {
     kind = Line.all[(random(seed + turn) * 4).to_int_clamped(0, 3)]
-    path = List.filled_by(3, k => somewhere(seed + 100 + turn * 3 + k) * 1.5)
+    path = List.filled_by(3, k => somewhere(seed + 100 + turn * 3 + k, within: square) * 1.5)
     form.draw(kind, path)
     if kind == :outline { outline = path }
     if kind == :cut { cuts.push(path) }
     for k in 500..800 {
-      place = somewhere(seed + k)
-      var depth = shapes.depth(outline, place)
+      place = somewhere(seed + k, within: square)
+      var depth = depth_in(outline, place)
       for cut in cuts { depth = min(depth, distance_to_path(cut, place) - 3.5) }
       expect (form.at(place).depth - depth).abs() < 0.75
     }

@@ -1,18 +1,15 @@
 // What the tweezers do to wires. A gate has to look as open as it is.
 import math { tau }
 import shading { Vec2, direction, random, vec2 }
-import ./barriers { blank_gel, can_seep, drag, whole_sheet }
 import ./cell { Cell }
 import ./dish { Dish }
-import ./form { Form, middles_of }
+import ./form { Form }
 import ./lattice { place_of }
-import ./seepage { pieces }
 import ./shapes { trace_curve }
-
-// The picture has brass this far to each side of a wire's middle.
-const brass: F32 = 1.6
-
-fn has_brass(dish: Dish, place: Vec2) -> Bool { dish.form.at(place).to_wire < brass }
+import ./helpers/dishes {
+  blank_gel, brass, can_seep, has_brass, length_of_wire, middles_of, pieces, use_tool,
+}
+import ./helpers/figures { circle, whole_sheet }
 
 // Rows of places right across a wire that runs through the middle, a quarter of a unit apart.
 fn brass_across(dish: Dish, along: Vec2) -> List<List<Bool>> {
@@ -29,14 +26,14 @@ test "tweezers beside a wire either open a gate that shows, or leave it as wide 
   (along, is_dragged) = (each(vec2(0, 1), direction(0.7)), each(false, true))
   left = vec2(-along.y, along.x)
   var wired = blank_gel()
-  drag(edit wired, :wire, [along * -200 / along.y, along * 200 / along.y])
+  use_tool(edit wired, :wire, [along * -200 / along.y, along * 200 / along.y])
   before = brass_across(wired, along)
   for halves in 0..=24 {
     distance = F32(halves) / 2
     var dish = copy wired
     path =
       List.filled_by(if is_dragged { 5 } else { 1 }, k => left * distance + along * (F32(k) * 4))
-    drag(edit dish, :tweezers, path)
+    use_tool(edit dish, :tweezers, path)
     is_open = can_seep(dish, left * 20, left * -20)
     expect (is_open or distance > 7) and (not is_open or distance < 12)
 
@@ -168,7 +165,7 @@ test "a touch 7 units from a corner, or from where a wire meets an edge, opens a
   expect not can_seep(wired, inside, outside)
   for place in trace_curve(12, t => direction(t * tau) * 7) {
     var dish = copy wired
-    drag(edit dish, :tweezers, [place])
+    use_tool(edit dish, :tweezers, [place])
     expect can_seep(dish, inside, outside) and not has_hidden_leak(wired, dish)
   }
 }
@@ -177,11 +174,11 @@ test "two wires that touch look like one, so a touch near either takes both, or 
   set_time_limit(10m)
   apart: F32 = each(0, 1, 2, 3)
   var wired = blank_gel()
-  for x in [0, apart] { drag(edit wired, :wire, [vec2(x, -200), vec2(x, 200)]) }
+  for x in [0, apart] { use_tool(edit wired, :wire, [vec2(x, -200), vec2(x, 200)]) }
 
   for distance in [F32(0), 7, 7.3, 8] {
     var dish = copy wired
-    drag(edit dish, :tweezers, [vec2(-distance, 0)])
+    use_tool(edit dish, :tweezers, [vec2(-distance, 0)])
     if can_seep(dish, vec2(-20, 0), vec2(20, 0)) {
       expect not has_hidden_leak(wired, dish)
     } else {
@@ -200,8 +197,8 @@ fn is_plainly_open(dish: Dish, from: Vec2, to: Vec2) -> Bool {
 
 test "a touch opens a gate that shows, where a wire meets the rim at 20 degrees" {
   var dish = blank_gel()
-  drag(edit dish, :wire, [vec2(-260, 90), vec2(0, 185)])
-  drag(edit dish, :tweezers, [vec2(-1, 184)])
+  use_tool(edit dish, :wire, [vec2(-260, 90), vec2(0, 185)])
+  use_tool(edit dish, :tweezers, [vec2(-1, 184)])
   expect is_plainly_open(dish, vec2(-100, 170), Vec2.zero())
   expect has_brass(dish, vec2(-30, 174))
 }
@@ -209,16 +206,16 @@ test "a touch opens a gate that shows, where a wire meets the rim at 20 degrees"
 test "a wire that runs beside the rim is opened, and rubbing it out leaves no studs" {
   set_time_limit(10m)
   var dish = blank_gel()
-  drag(edit dish, :wire, [vec2(-200, 180), vec2(200, 180)])
+  use_tool(edit dish, :wire, [vec2(-200, 180), vec2(200, 180)])
   var touched = copy dish
-  drag(edit touched, :tweezers, [vec2(0, 180)])
+  use_tool(edit touched, :tweezers, [vec2(0, 180)])
   for side in [F32(-1), 1] {
     expect can_seep(touched, vec2(side * 60, 183), Vec2.zero())
     expect has_brass(touched, vec2(side * 15, 180))
   }
 
-  drag(edit dish, :tweezers, trace_curve(20, t => vec2(t * 80 - 40, 173)))
-  drag(edit dish, :outline, whole_sheet)
+  use_tool(edit dish, :tweezers, trace_curve(20, t => vec2(t * 80 - 40, 173)))
+  use_tool(edit dish, :outline, whole_sheet)
   for x in -40..=40 {
     for y in 170..196 { expect not has_brass(dish, vec2(F32(x), F32(y))) }
   }
@@ -246,12 +243,6 @@ fn gel_with(edge: Edge) -> (Dish, Vec2) {
   )
 }
 
-pub fn length_of(dish: Dish) -> F32 {
-  var length: F32 = 0
-  for piece in middles_of(dish.form) { length += (piece.to - piece.from).length() }
-  length
-}
-
 // Half of the wires are in short pieces, as a hand lays them, and half run on past the edge.
 test "a straight wire that meets an edge at 10 degrees or more always opens, and loses 40 more at most" {
   set_time_limit(30m)
@@ -274,7 +265,7 @@ test "a straight wire that meets an edge at 10 degrees or more always opens, and
     expect is_plainly_open(dish, foot + vec2(-8, 150), foot + vec2(-30, -30))
 
     // In open gel, a touch takes 10 units each way at most.
-    expect length_of(wired) - length_of(dish) < 20.2 + 40
+    expect length_of_wire(wired) - length_of_wire(dish) < 20.2 + 40
   }
 }
 
@@ -323,7 +314,7 @@ test "a wire is taken back from the edge without opening another that crosses it
   dish.apply(:line(:wire, [foot, foot + direction(100 * tau / 360) * 450]))
   other = each([vec2(-300, 22), vec2(50, 22)], [vec2(-300, 15), vec2(39, 15)])
   dish.apply(:line(:wire, other))
-  drag(edit dish, :tweezers, [foot])
+  use_tool(edit dish, :tweezers, [foot])
   expect middles_of(dish.form).has(Stroke { from: other[0], to: other[1] })
 }
 
@@ -331,13 +322,13 @@ test "a wire that cuts across a round dish's edge opens, though it's never far f
   set_time_limit(10m)
   (radius, degrees): (F32, F32) = each((50, 25), (100, 16), (100, 19), (185, 12), (185, 14))
   foot = direction((90 - degrees) * tau / 360) * radius
-  var wired = Dish(trace_curve(160, t => direction(t * tau) * radius), 1)
+  var wired = Dish(circle(radius, sides: 160), 1)
   wired.apply(:line(:wire, trace_curve(100, t => vec2(t * 500 - 250, foot.y))))
   behind = vec2(0, radius - 1.2)
   expect not can_seep(wired, behind, Vec2.zero())
   for place in trace_curve(4, t => foot + direction(t * tau) * 7)[1..] {
     var dish = copy wired
-    drag(edit dish, :tweezers, [place])
+    use_tool(edit dish, :tweezers, [place])
     expect can_seep(dish, behind, Vec2.zero())
   }
 }

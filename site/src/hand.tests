@@ -1,38 +1,20 @@
 import math
 import shading { vec2 }
 import ./dish { Mark }
-import ./shapes { depth }
+import ./shapes
+import ./helpers/drags { drag_along, grip_of, marks_along }
+import ./helpers/figures { depth_in, rectangle }
 
-// The move that a drag along this path comes to, if any. It reaches a place each minute.
-pub fn drag_along(grip: Grip, path: [Vec2]) -> Drag? {
-  var hand = Hand()
-  _ = hand.press(path[0], grip, 0)
-  for k in 1..path.size { _ = hand.move(path[k], grip, k) }
-  made = hand.release(grip, path.size)
-
-  // Once it's lifted, the hand does nothing more.
-  expect hand.move(vec2(999, 999), grip, 0) is none and hand.release(grip, 0) is none
-  made
-}
-
-pub fn marks_along(grip: Grip, path: [Vec2], move: Int = 0) -> List<Mark> {
-  (drag_along(grip, path) else return []).cues(move).map(cue => cue.mark)
-}
-
-pub fn grip_of(tool: Tool) -> Grip {
-  Grip { tool, portion: Portion { salt: :rubine, strength: 3 } }
-}
-
-fn drag(tool: Tool, path: [Vec2]) -> List<Mark> { marks_along(grip_of(tool), path) }
+fn marks_of(tool: Tool, path: [Vec2]) -> List<Mark> { marks_along(grip_of(tool), path) }
 
 test "a dragged dropper spaces its drops" {
-  marks = drag(:dropper, [vec2(0, 0), vec2(30, 0), vec2(50, 0), vec2(80, 0)])
+  marks = marks_of(:dropper, [vec2(0, 0), vec2(30, 0), vec2(50, 0), vec2(80, 0)])
   expect marks == [:drop(:rubine, vec2(0, 0), 1600), :drop(:rubine, vec2(50, 0), 1600)]
 }
 
 test "a wire runs without a break from the press to the release, and joins at each" {
   (start, middle, end) = (vec2(0, 0), vec2(90, 0), vec2(91, 0))
-  expect drag(:wire, [start, vec2(1, 0), middle, end]) == [
+  expect marks_of(:wire, [start, vec2(1, 0), middle, end]) == [
     :lay([start, start], Label { move: 0, touch: 0 }),
     :join(start, Label { move: 0, touch: 0 }),
     :lay([start, middle], Label { move: 0, touch: 1 }),
@@ -42,24 +24,24 @@ test "a wire runs without a break from the press to the release, and joins at ea
 }
 
 test "an outline is cut when it's let go" {
-  marks = drag(:outline, [vec2(0, 0), vec2(80, 0), vec2(80, 80), vec2(0, 80)])
+  marks = marks_of(:outline, [vec2(0, 0), vec2(80, 0), vec2(80, 80), vec2(0, 80)])
   [:line(:outline, outline)] = marks else panic("there should be one outline")
-  expect depth(outline, vec2(40, 40)) > 30 and depth(outline, vec2(90, 40)) < 0
+  expect depth_in(outline, vec2(40, 40)) > 30 and depth_in(outline, vec2(90, 40)) < 0
 }
 
 test "a click or a straight line isn't an outline, so a slip doesn't clear the dish" {
-  expect drag(:outline, [vec2(5, 5)]).is_empty()
-  expect drag(:outline, [vec2(0, 0), vec2(100, 108), vec2(200, 200)]).is_empty()
+  expect marks_of(:outline, [vec2(5, 5)]).is_empty()
+  expect marks_of(:outline, [vec2(0, 0), vec2(100, 108), vec2(200, 200)]).is_empty()
 }
 
 test "a long strip is an outline, even if it's begun at its tip" {
   strip = shapes.trace_curve(100, t => shading.direction(t * math.tau) * vec2(200, 22))
-  expect drag(:outline, strip).size == 1
+  expect marks_of(:outline, strip).size == 1
 }
 
 test "a bent line that's retraced, or a loop beside the sheet, doesn't clear the dish" {
-  expect drag(:outline, [vec2(0, 0), vec2(100, 0), vec2(100, 100), vec2(100, 0)]).is_empty()
-  expect drag(:outline, [vec2(262, 0), vec2(305, 0), vec2(305, 80), vec2(262, 80)]).is_empty()
+  expect marks_of(:outline, [vec2(0, 0), vec2(100, 0), vec2(100, 100), vec2(100, 0)]).is_empty()
+  expect marks_of(:outline, [vec2(262, 0), vec2(305, 0), vec2(305, 80), vec2(262, 80)]).is_empty()
 }
 
 test "a loop 30 wide is an outline and one 20 wide is a slip, however it lies and wherever it's begun" (
@@ -75,7 +57,7 @@ test "a loop 30 wide is an outline and one 20 wide is a slip, however it lies an
     )
   })
 
-  expect drag(:outline, path).size == if is_wide { 1 } else { 0 }
+  expect marks_of(:outline, path).size == if is_wide { 1 } else { 0 }
 }
 
 test "whatever is drawn, on the sheet or off it, an outline leaves some gel" {
@@ -86,7 +68,7 @@ test "whatever is drawn, on the sheet or off it, an outline leaves some gel" {
       + shading.direction(F32(seed)) * vec2(300, 240)
   })
 
-  for mark in drag(
+  for mark in marks_of(
     :outline,
     if each(true, false) { corners } else { corners + corners.reversed() },
   ) {
@@ -123,17 +105,11 @@ test "an outline is no move while it's drawn, or if it's abandoned" {
   expect hand.abandon(0) is none and not hand.is_down()
 }
 
-// It runs through the corners and the middles of the sides.
-pub fn rectangle(length: F32, width: F32, degrees: F32 = 0) -> List<Vec2> {
-  halves: List<(F32, F32)> = [(0, 0), (1, 0), (2, 0), (2, 1), (2, 2), (1, 2), (0, 2), (0, 1)]
-  turn = shading.direction(degrees * math.tau / 360)
-  halves.map(((x, y)) => (vec2(x * length, y * width) / 2).rotate(turn))
-}
-
 test "a rectangle is an outline only if its shorter side is at least 25, however it's turned" {
   (length, width): (F32, F32) =
     each((60, 14), (60, 24), (20, 20), (24, 24), (25, 25), (60, 25), (26, 26), (60, 26))
-  expect drag(:outline, rectangle(length, width, degrees: each(0, 30))).is_empty() == (width < 25)
+  expect marks_of(:outline, rectangle(length, width, degrees: each(0, 30))).is_empty()
+    == (width < 25)
 }
 
 // The slow way: tries a pair of parallel lines at each twentieth of a degree.
@@ -158,6 +134,6 @@ test "a loop of any shape is an outline just if no two parallel lines under 25 a
 
   for width in [F32(24.9), 25.1] {
     path = shape.map(place => place * (width / least_span(shape)))
-    expect drag(:outline, path + [path[0]]).is_empty() == (width < 25)
+    expect marks_of(:outline, path + [path[0]]).is_empty() == (width < 25)
   }
 }

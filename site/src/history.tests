@@ -1,6 +1,7 @@
 import shading { vec2 }
-import ./hand { Portion, drag_along, grip_of }
+import ./hand { Portion }
 import ./moves { Dip }
+import ./helpers/drags { drag_along, grip_of }
 
 fn dip_at(minute: Size) -> Move {
   :dip(Dip { minute, portion: Portion { salt: :aurel, strength: 3 } })

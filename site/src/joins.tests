@@ -1,13 +1,14 @@
 import math { tau }
 import shading { direction, random, vec2 }
-import ./barriers { blank_gel, can_seep, drag, somewhere, whole_sheet }
 import ./cell { Cell }
 import ./dish { Dish }
-import ./form { middles_of, next_move }
-import ./hand { Tool, grip_of, marks_along }
+import ./hand { Tool }
 import ./lattice
-import ./shapes { distance_to_path, distance_to_strokes, strokes_of }
 import ./patterns { Pattern }
+import ./shapes { distance_to_strokes, strokes_of }
+import ./helpers/dishes { blank_gel, can_seep, has_brass, middles_of, next_move, use_tool }
+import ./helpers/drags { grip_of, marks_along }
+import ./helpers/figures { depth_in, placed, somewhere, whole_sheet }
 
 const label = Label { move: 0, touch: 0 }
 
@@ -137,24 +138,22 @@ test "after any use of the tools, each end joins the nearest place that counts, 
 
 fn depth_of(place: Vec2, outline: [Vec2], cuts: [Stroke]) -> F32 {
   in_sheet = min(256 - place.x.abs(), 196 - place.y.abs())
-  min(min(shapes.depth(outline, place), in_sheet), distance_to_strokes(cuts, place) - 3.5)
+  min(min(depth_in(outline, place), in_sheet), distance_to_strokes(cuts, place) - 3.5)
 }
-
-fn has_brass(dish: Dish, x: F32, y: F32) -> Bool { dish.form.at(vec2(x, y)).to_wire < 1 }
 
 test "a hook joins its own wire only if it has been more than 12 units away since" {
   (length, is_joined): (F32, Bool) = each((10, false), (11, true))
   var dish = blank_gel()
-  drag(edit dish, :wire, [vec2(-90, 0), vec2(length, 0), vec2(length, 5), vec2(0, 5)])
-  expect has_brass(dish, 0, 2.5) == is_joined
+  use_tool(edit dish, :wire, [vec2(-90, 0), vec2(length, 0), vec2(length, 5), vec2(0, 5)])
+  expect has_brass(dish, vec2(0, 2.5), within: 1) == is_joined
 }
 
 test "an older wire under a wire's tail still counts, so an end that's on it joins nothing else" {
   var dish = blank_gel()
-  drag(edit dish, :wire, [vec2(-90, 0), vec2(0, 0)])
+  use_tool(edit dish, :wire, [vec2(-90, 0), vec2(0, 0)])
   dish.apply(:line(:wire, [vec2(5, -50), vec2(5, 50)]))
-  drag(edit dish, :wire, [vec2(-90, 0), vec2(0, 0)])
-  expect not has_brass(dish, 2.5, 0)
+  use_tool(edit dish, :wire, [vec2(-90, 0), vec2(0, 0)])
+  expect not has_brass(dish, vec2(2.5, 0), within: 1)
 }
 
 // A move that's made in the past can fall in the middle of a slow drag.
@@ -166,7 +165,7 @@ test "a wire's tail doesn't count even if the tweezers have been at it before it
     dish.apply(mark)
   }
 
-  expect has_brass(dish, 2.5, 0) and not has_brass(dish, -14, 0)
+  expect has_brass(dish, vec2(2.5, 0), within: 1) and not has_brass(dish, vec2(-14, 0), within: 1)
 }
 
 // The notch opens to the right, until it's moved and turned. A hand's outline is rounded a little.
@@ -177,15 +176,11 @@ test "a join to a sharp notch in the edge is tight too, at its tip or its side" 
   half: List<Vec2> = [side * 5.1, side * 60, vec2(-60, 90)]
   outline = placed(half + half.reversed().map(at => vec2(at.x, -at.y)) + [Vec2.zero()], seed)
   var dish = Dish(outline, 1)
-  if seed % 20 == 0 { drag(edit dish, :outline, outline) }
+  if seed % 20 == 0 { use_tool(edit dish, :outline, outline) }
 
-  drag(edit dish, :wire, placed([vec2(-200, 10), vec2(random(seed + 2) * 7 - 3, 3.5)], seed))
+  use_tool(edit dish, :wire, placed([vec2(-200, 10), vec2(random(seed + 2) * 7 - 3, 3.5)], seed))
   sides = placed([vec2(-15, 25), vec2(-15, -25)], seed)
   expect not can_seep(dish, sides[0], sides[1])
-}
-
-pub fn placed(places: [Vec2], seed: Int) -> List<Vec2> {
-  places.map(place => place.rotate(direction(random(seed) * tau)) + somewhere(seed + 1) / 10)
 }
 
 test "a wire down the moth's body parts its wings, from anywhere near the notch between them" {
@@ -193,6 +188,6 @@ test "a wire down the moth's body parts its wings, from anywhere near the notch 
   outline = Pattern.moth.design(1).outline
   var dish = Dish(outline, 1)
   end = outline[110] + direction(F32(each(0..=8)) * tau / -16) * 5.5
-  drag(edit dish, :wire, [vec2(0, -52), end])
+  use_tool(edit dish, :wire, [vec2(0, -52), end])
   expect not can_seep(dish, vec2(-30, 0), vec2(30, 0))
 }

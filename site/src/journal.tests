@@ -1,7 +1,8 @@
 import shading { vec2 }
-import ./hand { Grip, Hand, Portion, Tool, grip_of }
+import ./hand { Grip, Hand, Portion, Tool }
 import ./history { History }
 import ./moves { Dip, Stop }
+import ./helpers/drags { grip_of }
 
 const example = """
   \{"format":"rings_in_the_gel_1","pattern":"moth","seed":1,"minute":120,"oldest":240,"moves":[

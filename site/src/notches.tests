@@ -1,25 +1,17 @@
 // Joins at thin notches and cracks in the gel's edge.
 import math { tau }
-import shading { Vec2, direction, random, round, sin, smoothstep, vec2 }
-import ./barriers { blank_gel, can_seep, drag }
+import shading { Vec2, random, sin, smoothstep, vec2 }
 import ./dish { Dish }
-import ./form { middles_of }
-import ./joins { placed }
 import ./lattice
 import ./shapes { trace_curve }
-
-// A freehand circle that runs past its start and misses it, which leaves a notch near (100, 5).
-pub fn overshot_circle(degrees: Size, last_radius: F32) -> List<Vec2> {
-  trace_curve(degrees / 5, t => {
-    (direction(t * F32(degrees) * tau / 360) * shading.mix(100, last_radius, t)).map(round)
-  })
-}
+import ./helpers/dishes { blank_gel, can_seep, middles_of, pieces, use_tool }
+import ./helpers/figures { overshot_circle, placed }
 
 test "no dye gets past a join at the thin notch that an overshot outline leaves" {
   set_time_limit(10m)
   var dish = blank_gel()
-  drag(edit dish, :outline, overshot_circle(390, 116))
-  drag(edit dish, :wire, [vec2(-200, 0), vec2(0, 0), vec2(96, 6)])
+  use_tool(edit dish, :outline, overshot_circle(390, 116))
+  use_tool(edit dish, :wire, [vec2(-200, 0), vec2(0, 0), vec2(96, 6)])
   expect not can_seep(dish, vec2(-20, 30), vec2(-20, -30))
   expect can_seep(dish, vec2(106, 20), vec2(-20, -30))
 
@@ -27,7 +19,7 @@ test "no dye gets past a join at the thin notch that an overshot outline leaves"
   expect middles_of(dish.form).all(piece => piece.to.y < 22)
 
   // No salt can ever leave the piece of gel that it's dropped on.
-  drag(edit dish, :dropper, [vec2(84, -10)])
+  use_tool(edit dish, :dropper, [vec2(84, -10)])
   for k, cell in dish.cells.items() {
     place = lattice.place_of(k)
     if place.x < 99 and place.y > 6 { expect cell.held(:rubine) == 0 }
@@ -76,7 +68,7 @@ test "a join to a notch is tight however thin, long or winding that is, and wher
   var dish = Dish(placed(notched_gel(profile, seed), seed), 1)
   t = shading.mix(if profile == :keyhole { 0.3 } else { 0 }, 0.85, random(seed + 5))
   end = along_crack(t, seed) + vec2(0, width_at(profile, t, seed) / 2 + 3.5)
-  drag(edit dish, :wire, placed(wire_to(end), seed))
+  use_tool(edit dish, :wire, placed(wire_to(end), seed))
   sides = placed([vec2(-20, 40), vec2(-20, 0)], seed)
   expect not can_seep(dish, sides[0], sides[1])
 }
@@ -99,12 +91,12 @@ test "nothing joins a crack that's nowhere wide enough to stop salt, so the next
   end = along_crack(random(seed + 5), seed) + vec2(0, 3)
   path = placed(wire_to(end), seed)
   var alone = copy dish
-  drag(edit alone, :wire, path)
+  use_tool(edit alone, :wire, path)
   expect last_brass(alone) == path[2]
 
   other = placed([end + vec2(5, -20), end + vec2(5, 20)], seed)
   dish.apply(:line(:wire, other))
-  drag(edit dish, :wire, path)
+  use_tool(edit dish, :wire, path)
   expect (last_brass(dish) - other[0].mix(other[1], 0.5)).length() < 0.01
 }
 
@@ -112,8 +104,8 @@ test "two wires that join the ends of a crack with wide parts make one wall with
   set_time_limit(10m)
   seed = each(0..12) * 10
   var dish = Dish(cracked_gel(seed, t => width_at(:waists, t, seed)), 1)
-  drag(edit dish, :wire, placed(wire_to(vec2(0, 4)), seed))
-  drag(edit dish, :wire, placed([vec2(200, 0), along_crack(1, seed) + vec2(4, 0)], seed))
+  use_tool(edit dish, :wire, placed(wire_to(vec2(0, 4)), seed))
+  use_tool(edit dish, :wire, placed([vec2(200, 0), along_crack(1, seed) + vec2(4, 0)], seed))
   sides = placed([vec2(-20, 40), vec2(-20, 0)], seed)
   expect not can_seep(dish, sides[0], sides[1])
 }
@@ -121,8 +113,8 @@ test "two wires that join the ends of a crack with wide parts make one wall with
 test "a join at a notch doesn't run across the tongue of gel beside it" {
   set_time_limit(10m)
   var dish = blank_gel()
-  drag(edit dish, :outline, overshot_circle(380, 110))
-  drag(edit dish, :wire, [vec2(-200, 0), vec2(0, 0), vec2(96, 4)])
+  use_tool(edit dish, :outline, overshot_circle(380, 110))
+  use_tool(edit dish, :wire, [vec2(-200, 0), vec2(0, 0), vec2(96, 4)])
   expect dish.form.at(vec2(105, 4)).is_open()
   expect not can_seep(dish, vec2(-20, 30), vec2(-20, -30))
   expect can_seep(dish, vec2(104, 14), vec2(-20, -30))
@@ -139,7 +131,7 @@ test "once a join has reached its notch, it only follows that, whatever other ed
   var dish = Dish(placed(above + corners + crack, seed), 1)
   t = random(seed + 5) * 0.85
   path = placed(wire_to(along_crack(t, seed) + vec2(0, width_at(profile, t, seed) / 2 + 3.5)), seed)
-  drag(edit dish, :wire, path)
+  use_tool(edit dish, :wire, path)
 
   // The join's first piece is the last one that leads from the wire's end.
   pieces = middles_of(dish.form)

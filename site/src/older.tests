@@ -1,16 +1,15 @@
 // A saved dish grows again from its moves, so joins and tweezers have to go on doing what they did.
 // The lengths here were measured before notches were followed, or ends taken back from the edge.
 import shading { Vec2, vec2 }
-import ./barriers { drag }
 import ./dish { Dish }
-import ./gates { length_of }
+import ./helpers/dishes { length_of_wire, use_tool }
 
 // The notch runs to the right from (0, 0). It's `near` wide after 3 units, and `far` at its mouth.
 fn joined_to_notch(near: F32, far: F32, end: Vec2) -> F32 {
   half: List<Vec2> = [vec2(3, near / 2), vec2(60, far / 2), vec2(60, 50), vec2(-60, 50)]
   var dish = Dish(half + half.reversed().map(at => vec2(at.x, -at.y)) + [Vec2.zero()], 1)
-  drag(edit dish, :wire, [vec2(end.x, 30), end])
-  length_of(dish)
+  use_tool(edit dish, :wire, [vec2(end.x, 30), end])
+  length_of_wire(dish)
 }
 
 test "a join that was tight, and kept to its notch, is as it was" {
@@ -27,8 +26,8 @@ test "a join that was tight, and kept to its notch, is as it was" {
 fn left_by_touch(from: Vec2, to: Vec2, place: Vec2) -> F32 {
   var dish = Dish([vec2(-200, 0), vec2(200, 0), vec2(200, 150), vec2(-200, 150)], 1)
   dish.apply(:line(:wire, [from, to]))
-  drag(edit dish, :tweezers, [place])
-  length_of(dish)
+  use_tool(edit dish, :tweezers, [place])
+  length_of_wire(dish)
 }
 
 test "a touch whose gate showed beside the edge takes just what it did" {

@@ -6,7 +6,8 @@ import ./app {
   circle, color, drag, hold_along, is_gel, is_mat, open_studio, point, redraw, saved_picture,
 }
 import ./files { open_dish, saved_dish }
-import ./hand { Tool, rectangle }
+import ./hand { Tool }
+import ./helpers/figures { rectangle }
 import ./journal
 import ./timeline { age, go_to_hour, is_hurrying, minute, settle }
 import ./undo { redo, undo, undo_at_once }

@@ -2,6 +2,7 @@ import ./dish { Dish }
 import ./form
 import ./lattice
 import ./wetting { drop_radius }
+import ./helpers/figures { depth_in }
 
 test "every design fits the sheet, and its drops land on gel before it's finished" (
   pattern: Pattern,
@@ -11,7 +12,7 @@ test "every design fits the sheet, and its drops land on gel before it's finishe
   expect design.outline.all(corner => form.depth_in_sheet(corner) > 0)
   for cue in design.cues {
     expect 0 <= cue.step < design.steps
-    if cue.mark is :drop(_, center, _) { expect shapes.depth(design.outline, center) > drop_radius }
+    if cue.mark is :drop(_, center, _) { expect depth_in(design.outline, center) > drop_radius }
   }
 }
 

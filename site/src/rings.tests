@@ -1,11 +1,12 @@
 // What grows in a real dish, from a drop that the dropper places in its middle.
 import math { tau }
 import shading { Vec2, direction, vec2 }
-import ./dish { Dish, hurry, round_dish }
-import ./hand { Grip, Portion, Strength, marks_along }
+import ./dish { Dish, hurry }
+import ./hand { Grip, Portion, Strength }
 import ./lattice
 import ./salts { Salt }
-import ./seepage { has_solid, pieces }
+import ./helpers/dishes { has_solid, pieces, round_dish }
+import ./helpers/drags { marks_along }
 
 // The dropper's weakest, usual and strongest notches.
 const weak = 1

@@ -1,4 +1,5 @@
 import ./salts { measure }
+import ./helpers/dishes { has_solid, pieces }
 
 fn run(take cells: List<Cell>, row: Row, steps: Int) -> List<Cell> {
   var next = copy cells
@@ -29,27 +30,6 @@ fn bands(cells: [Cell], solid: Solid) -> List<Int> {
 
   peaks
 }
-
-// The cells that pass a test, in groups that touch one another and no other group.
-pub fn pieces(cells: [Cell], row: Row, belongs: fn(Cell) -> Bool) -> List<List<Size>> {
-  var is_left = cells.map(cell => belongs(cell)), found = List<List<Size>>()
-  for first in 0..cells.size {
-    if not is_left[first] { continue }
-    var piece = List<Size>(), waiting: List<Int> = [first]
-    while waiting.pop() is some(k) {
-      if is_left.get(k) != true { continue }
-      is_left[k] = false
-      piece.push(k)
-      waiting.extend([k - 1, k + 1, k - row, k + row, k - row - 1, k + row + 1])
-    }
-
-    found.push(piece)
-  }
-
-  found
-}
-
-pub fn has_solid(cell: Cell) -> Bool { cell.solids != [0, 0, 0, 0] }
 
 test "a salt seeps equally into six neighbors" {
   var cells = List.filled(30, Cell { is_open: true })

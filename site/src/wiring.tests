@@ -5,12 +5,12 @@ import ./app {
   color, drag, hold_along, hold_key, is_brass, is_gel, is_white, open_studio, point, redraw,
   saved_picture,
 }
-import ./barriers { can_seep }
+import ./helpers/dishes { can_seep }
 import ./dish { Dish }
 import ./files { open_dish, saved_dish }
 import ./journal
 import ./moves
-import ./notches { overshot_circle }
+import ./helpers/figures { overshot_circle }
 import ./outlines { on_page }
 import ./timeline { go_to_hour, settle }
 import ./undo { redo, undo_at_once }
