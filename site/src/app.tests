@@ -1,66 +1,16 @@
-import math
 import random
-import test_tabs { BrowserTab, TestColor, becomes_true, css, open_blank_tab, open_tab, wait }
+import test_tabs { BrowserTab, TestColor, becomes_true, css, open_tab, wait }
+import ./helpers/figures { circle, down_the_middle }
+import ./helpers/page {
+  age, chosen_pace, chosen_pattern, drag, hold_along, hold_key, on_page, open_studio, point,
+  question, switch, touch_the_gel,
+}
+import ./helpers/pictures {
+  brightness, color, is_blue, is_brass, is_gel, is_gold, is_green, is_mat, is_red, is_white, redraw,
+  saved_picture,
+}
 
 with test_tabs
-
-// The GPU is drawn in software, so the dish is paused, and there are few frames. The canvas has one
-// pixel for each of the dish's units.
-pub fn open_studio(pattern: Str) -> BrowserTab {
-  tab = open_blank_tab()
-  tab.add_gpu()
-  tab.resize(536 + 320, 416)
-  tab.set_frame_rate(10)
-  tab.visit("/")
-  tab.set_gpu_drawing(false)
-  tab.click("Pause")
-  tab.click(pattern)
-  tab
-}
-
-pub fn redraw(tab: BrowserTab) {
-  wait(100ms)
-  tab.set_gpu_drawing(true)
-  wait(200ms)
-  tab.set_gpu_drawing(false)
-}
-
-pub fn color(tab: BrowserTab, x: F64, y: F64) -> TestColor {
-  tab.color_at(css("canvas"), 268.0 + x, 208.0 + y)
-}
-
-pub fn point(tab: BrowserTab, x: F64, y: F64) { tab.point_at(css("canvas"), 268.0 + x, 208.0 + y) }
-
-pub fn hold_along(tab: BrowserTab, path: [(F64, F64)]) {
-  for k, (x, y) in path {
-    point(tab, x, y)
-    if k == 0 { tab.pointer_down() }
-  }
-}
-
-pub fn drag(tab: BrowserTab, button: Str, path: [(F64, F64)]) {
-  tab.click(button)
-  hold_along(tab, path)
-  tab.pointer_up()
-}
-
-pub fn is_red(seen: TestColor) -> Bool { seen.r > seen.g + 80 and seen.g < seen.b + 30 }
-
-pub fn is_gold(seen: TestColor) -> Bool { seen.r > seen.g > seen.b + 60 }
-
-pub fn is_white(seen: TestColor) -> Bool { min(seen.r, min(seen.g, seen.b)) > 135 }
-
-pub fn is_mat(seen: TestColor) -> Bool { 8 < seen.g < 50 and seen.g - seen.r < 8 }
-
-pub fn is_gel(seen: TestColor) -> Bool {
-  60 < seen.g < 120 and seen.r + 15 < seen.g < seen.b < seen.g + 20
-}
-
-pub fn is_brass(seen: TestColor) -> Bool { seen.r > seen.g > seen.b + 20 }
-
-pub fn is_blue(seen: TestColor) -> Bool { seen.b > seen.g + 25 and seen.b > seen.r + 60 }
-
-fn is_green(seen: TestColor) -> Bool { seen.g > seen.b + 20 and seen.g > seen.r + 40 }
 
 test "the moth has wings of gel on the mat, with wires between them and drops on them" {
   set_time_limit(5m)
@@ -125,7 +75,7 @@ test "each touch near a wire shows as a gap or not at all, on the bench and lit"
   set_time_limit(10m)
   tab = open_studio("Blank gel")
   touches = [0.0, 4.0, 6.5, 7.0, 7.5, 8.0, 8.5, 9.0, 12.0]
-  drag(tab, "Wire", [(0.0, -200.0), (0.0, 200.0)])
+  drag(tab, "Wire", on_page(down_the_middle))
   redraw(tab)
   before = List.filled_by(touches.size, k => colors_across(tab, 0.0, F64(k) * 35.0 - 140.0))
   for k, distance in touches { drag(tab, "Tweezers", [(-distance, F64(k) * 35.0 - 140.0)]) }
@@ -151,7 +101,7 @@ test "each touch near a wire shows as a gap or not at all, on the bench and lit"
 test "a drop beside a wire or a cut shows no bead beyond it" {
   set_time_limit(5m)
   tab = open_studio("Blank gel")
-  drag(tab, each("Wire", "Knife"), [(0.0, -200.0), (0.0, 200.0)])
+  drag(tab, each("Wire", "Knife"), on_page(down_the_middle))
   point(tab, 0.0, 100.0)
   redraw(tab)
   beyond = List.filled_by(8, k => color(tab, 2.0 + F64(k), 0.0))
@@ -175,22 +125,15 @@ test "an outline shows while it's drawn, and the gel is cut to it when it's let 
   expect is_gel(color(tab, -100.0, -20.0)) and is_mat(color(tab, 60.0, 0.0))
 }
 
-pub fn circle(radius: F64) -> List<(F64, F64)> {
-  List.filled_by(24, k => {
-    angle = F64(k) * math.tau / 24.0
-    (angle.cos() * radius, angle.sin() * radius)
-  })
-}
-
 test "the mat still shows through a cut after a smaller outline, and then a wider one" {
   set_time_limit(5m)
   tab = open_studio("Blank gel")
-  drag(tab, "Knife", [(0.0, -200.0), (0.0, 200.0)])
-  drag(tab, "Outline", circle(120.0))
+  drag(tab, "Knife", on_page(down_the_middle))
+  drag(tab, "Outline", on_page(circle(120)))
   redraw(tab)
   expect is_mat(color(tab, 0.0, 0.0)) and is_mat(color(tab, -140.0, 0.0))
 
-  drag(tab, "Outline", circle(170.0))
+  drag(tab, "Outline", on_page(circle(170)))
   redraw(tab)
   expect is_gel(color(tab, -150.0, 0.0))
   expect is_mat(color(tab, 0.0, 0.0)) and is_mat(color(tab, 0.0, 150.0))
@@ -204,8 +147,6 @@ test "the panel explains the tool and the salt, and choosing a salt picks up the
   expect tab.texts(css(".hint")) == ["Touch the gel to place a drop."]
   expect tab.texts(css(".recipe")) == ["2 aurel + 3 limpid → honeyglass"]
 }
-
-fn brightness(seen: TestColor) -> Int { seen.r + seen.g + seen.b }
 
 test "a polished dish shines in the dark, under a lamp that follows the pointer" {
   set_time_limit(5m)
@@ -222,7 +163,7 @@ test "a polished dish shines in the dark, under a lamp that follows the pointer"
   // Light spills past the edge of the wing that the lamp is behind.
   expect brightness(color(tab, -255.0, -110.0)) > brightness(color(tab, 0.0, -200.0)) + 60
   expect tab.texts(css(".hint")) == ["Point at the dish to move the lamp."]
-  expect tab.texts(css(".age")) == ["Day 1, hour 0"]
+  expect age(tab) == "Day 1, hour 0"
 
   drag(tab, "Pause", [(190.0, -110.0)])
   wait(1s)
@@ -234,12 +175,6 @@ test "a polished dish shines in the dark, under a lamp that follows the pointer"
   wait(1s)
   redraw(tab)
   expect is_gel(color(tab, 190.0, -110.0))
-}
-
-pub const switch = "Finish each dish and go on"
-
-pub fn chosen_pattern(tab: BrowserTab) -> List<Text> {
-  tab.texts(css(".patterns [aria-pressed=true]"))
 }
 
 test "a polished dish is shown for a while, and then the book goes on, and round" {
@@ -259,12 +194,6 @@ test "a dish that the person has worked on is never taken away" {
   tab.click("Polish and light it")
   wait(1m)
   expect chosen_pattern(tab) == ["Agate"] and tab.is_visible("Back to the bench")
-}
-
-pub fn touch_the_gel(tab: BrowserTab) {
-  point(tab, 0.0, 0.0)
-  tab.pointer_down()
-  tab.pointer_up()
 }
 
 test "touching a polished dish keeps it, and leaves it polished" {
@@ -333,8 +262,6 @@ test "after any use of the controls, only the person turns on a switch that they
     expect not (is_refused and tab.is_checked(switch))
   }
 }
-
-pub const question = "Throw this dish away?"
 
 test "a pattern's button asks before it throws away the person's work" {
   tab = open_tab("/")
@@ -406,7 +333,7 @@ test "a design goes on making its moves after the person has taken over" {
   wait(600ms)
   tab.click("Pause")
   redraw(tab)
-  expect tab.texts(css(".age")) == ["Day 1, hour 2"]
+  expect age(tab) == "Day 1, hour 2"
   expect is_gold(color(tab, -139.0, 62.0)) and is_blue(color(tab, 110.0, -60.0))
 }
 
@@ -444,7 +371,7 @@ test "rings grow round drops and in from a dipped edge, and keep their places wh
   wait(2s)
   tab.click("Pause")
   redraw(tab)
-  expect tab.texts(css(".age")) == ["Day 1, hour 8"]
+  expect age(tab) == "Day 1, hour 8"
   expect has_a_ring_of_each_solid(tab)
   expect is_green(color(tab, 0.0, -173.0)) and is_gel(color(tab, 0.0, -130.0))
 
@@ -485,7 +412,7 @@ test "the person's drop is still there when a lost GPU comes back" {
 test "a drop right on a wire wets one side, and the same one when a lost GPU comes back" {
   set_time_limit(5m)
   tab = open_studio("Blank gel")
-  drag(tab, "Wire", [(0.0, -200.0), (0.0, 200.0)])
+  drag(tab, "Wire", on_page(down_the_middle))
   drag(tab, "Rubine", [(0.0, 0.0)])
   redraw(tab)
   are_wet = [-6.0, 5.0].map(x => is_red(color(tab, x, 2.0)))
@@ -495,18 +422,6 @@ test "a drop right on a wire wets one side, and the same one when a lost GPU com
   wait(8s)
   redraw(tab)
   expect [-6.0, 5.0].map(x => is_red(color(tab, x, 2.0))) == are_wet
-}
-
-// The pointer and the focus leave the dish first, or the tool's ring would be in the picture.
-pub fn saved_picture(tab: BrowserTab) -> List<u8> {
-  tab.hover("Save picture")
-  tab.focus("Save picture")
-  tab.set_gpu_drawing(true)
-  wait(200ms)
-  tab.click("Save picture")
-  wait(200ms)
-  tab.set_gpu_drawing(false)
-  (tab.downloads().last() else panic("there should be a download")).body
 }
 
 fn grow_a_little(tab: BrowserTab) {
@@ -528,11 +443,11 @@ test "whatever was done to a dish and when, it's the same to the pixel after eac
   for _ in 0..2 {
     tab.click("Dip the edge")
     grow_a_little(tab)
-    (age, picture) = (tab.texts(css(".age")), saved_picture(tab))
-    expect age != ["Day 1, hour 0"] and picture.size > 50_000
+    (old_age, picture) = (age(tab), saved_picture(tab))
+    expect old_age != "Day 1, hour 0" and picture.size > 50_000
     tab.lose_gpu()
     wait(8s)
-    expect tab.texts(css(".age")) == age
+    expect age(tab) == old_age
     expect saved_picture(tab) == picture
   }
 }
@@ -542,7 +457,7 @@ test "a paused dish is the same to the pixel after it's been polished, lit and s
   tab = open_studio("Blank gel")
   drag(tab, "Rubine", [(0.0, 0.0)])
   tab.click("Fast")
-  expect becomes_true(2s, () => tab.texts(css(".age")) == ["Day 1, hour 1"])
+  expect becomes_true(2s, () => age(tab) == "Day 1, hour 1")
   tab.click("Pause")
   paused = saved_picture(tab)
 
@@ -561,14 +476,14 @@ test "the page says that a dish is growing again, and choosing a pace ends the h
   tab.click("Fast")
   wait(600ms)
   tab.click("Polish and light it")
-  expect tab.texts(css(".age")) == ["Day 1, hour 2"]
+  expect age(tab) == "Day 1, hour 2"
 
   tab.lose_gpu()
   notice = "The browser took its GPU away, so the dish is growing again."
   expect becomes_true(10s, () => tab.is_visible(notice))
   tab.click("Pause")
   wait(1s)
-  expect not tab.is_visible(notice) and tab.texts(css(".age")) == ["Day 1, hour 0"]
+  expect not tab.is_visible(notice) and age(tab) == "Day 1, hour 0"
 }
 
 test "a second finger doesn't take the wire from the first" {
@@ -630,10 +545,6 @@ test "keys choose tools and salts, pause and polish, and a sheet lists them" {
   expect tab.is_visible("Pause, or go on")
 }
 
-pub fn chosen_pace(tab: BrowserTab) -> List<Text> {
-  tab.texts(css(".segmented [aria-pressed=true]"))
-}
-
 test "P goes on at the last pace, whether P or the button paused it" {
   tab = open_tab("/")
   for _ in 0..2 { tab.press("p") }
@@ -673,12 +584,6 @@ test "after any use of the controls, the dish is paused or at the pace that was 
 
     expect chosen_pace(tab) == [if is_paused { "Pause" } else { chosen }]
   }
-}
-
-pub fn hold_key(tab: BrowserTab, key: Str, repeats: Int) {
-  tab.key_down(key)
-  for _ in 0..repeats { tab.key_repeat(key) }
-  tab.key_up(key)
 }
 
 test "holding E down dips the edge just once" {

@@ -1,27 +1,12 @@
-import test_tabs { BrowserTab, css, open_tab, role, wait }
-import ./app {
-  chosen_pace, chosen_pattern, circle, drag, open_studio, question, saved_picture, switch,
+import test_tabs { BrowserTab, css, open_tab, wait }
+import ./helpers/figures { circle }
+import ./helpers/page {
+  chosen_pace, chosen_pattern, count_moves, drag, expect_paused_at, go_to_hour, last_minute, minute,
+  on_page, open_dish, open_studio, question, redo, saved_dish, settle, switch, undo,
 }
-import ./timeline { expect_paused_at, go_to_hour, last_minute, minute, settle }
-import ./undo { undo }
+import ./helpers/pictures { saved_picture }
 
 with test_tabs
-
-pub fn saved_dish(tab: BrowserTab) -> Text {
-  tab.click("Save dish")
-  wait(200ms)
-  file = tab.downloads().last() else panic("there should be a download")
-  expect file.name == "rings-in-the-gel.dish"
-  file.text()
-}
-
-pub fn open_dish(tab: BrowserTab, file: [u8]) {
-  tab.add_file("chosen.dish", "application/octet-stream", file)
-  tab.type(css("input[type=file]"), "chosen.dish")
-  wait(100ms)
-}
-
-fn count_moves(tab: BrowserTab) -> Int { tab.count(css(".marks .move")) }
 
 // The pictures at the hour that it's at, at hour 4, and after each Undo.
 fn pictures_to_the_start(tab: BrowserTab) -> List<List<u8>> {
@@ -43,7 +28,7 @@ test "a saved dish opens in another tab, the same to the pixel at each hour and 
   drag(tab, "Wire", [(-130.0, -60.0), (-70.0, -60.0)])
   go_to_hour(tab, 1)
   drag(tab, "Tweezers", [(-100.0, -60.0)])
-  drag(tab, "Outline", circle(170.0))
+  drag(tab, "Outline", on_page(circle(170)))
   go_to_hour(tab, 4)
   tab.click("Dip the edge")
   go_to_hour(tab, 0)

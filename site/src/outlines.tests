@@ -1,20 +1,15 @@
 // Drawing outlines on the page.
 import random
-import shading { Vec2 }
 import test_tabs { BrowserTab, TestColor, becomes_true, css, open_tab, wait }
-import ./app {
-  circle, color, drag, hold_along, is_gel, is_mat, open_studio, point, redraw, saved_picture,
-}
-import ./files { open_dish, saved_dish }
 import ./hand { Tool }
-import ./helpers/figures { rectangle }
-import ./journal
-import ./timeline { age, go_to_hour, is_hurrying, minute, settle }
-import ./undo { redo, undo, undo_at_once }
+import ./helpers/figures { circle, rectangle }
+import ./helpers/page {
+  age, count_moves, drag, go_to_hour, hold_along, is_hurrying, minute, on_page, open_dish,
+  open_studio, point, redo, saved_dish, saved_journal, settle, undo, undo_at_once,
+}
+import ./helpers/pictures { color, is_gel, is_mat, redraw, saved_picture }
 
 with test_tabs
-
-pub fn on_page(path: [Vec2]) -> List<(F64, F64)> { path.map(place => (F64(place.x), F64(place.y))) }
 
 test "a rectangle that's under 25 wide leaves nothing to undo, and one of 26 cuts the gel" {
   set_time_limit(10m)
@@ -47,7 +42,7 @@ test "a file whose outline is 14 wide shows that strip, and opens when it's save
     settle(tab)
     redraw(tab)
     expect is_gel(color(tab, 30.0, 7.0)) and is_mat(color(tab, 35.0, 20.0))
-    expect tab.count(css(".marks .move")) == 1
+    expect count_moves(tab) == 1
     file = saved_dish(tab)
     tab.click("Blank gel")
   }
@@ -55,8 +50,7 @@ test "a file whose outline is 14 wide shows that strip, and opens when it's save
 
 // The tools of the drags in the page's file, and its other moves, in their order.
 fn saved_moves(tab: BrowserTab) -> List<Text> {
-  saved = journal.read(saved_dish(tab)) else panic("the page's file should open")
-  saved.moves.map(move => match move {
+  saved_journal(tab).moves.map(move => match move {
     :drag(made) => made.tool.title
     :dip(_) => "Dip the edge"
     :stop(_) => "Stop the design"
@@ -68,13 +62,13 @@ fn is_dyed(seen: TestColor) -> Bool { seen.r > seen.g + 10 }
 
 fn dip_halfway_round(tab: BrowserTab) {
   tab.click("Outline")
-  hold_along(tab, circle(100.0)[..12])
+  hold_along(tab, on_page(circle(100)[..12]))
   tab.press("e")
   wait(200ms)
 }
 
 fn finish_circle(tab: BrowserTab) {
-  for (x, y) in circle(100.0)[12..] { point(tab, x, y) }
+  for (x, y) in on_page(circle(100)[12..]) { point(tab, x, y) }
   tab.pointer_up()
 }
 

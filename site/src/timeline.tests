@@ -1,44 +1,10 @@
-import test_tabs { BrowserTab, becomes_true, css, open_tab, role, wait }
-import ./app {
-  chosen_pace, color, drag, is_blue, is_brass, is_gel, open_studio, point, redraw, saved_picture,
-  switch,
+import test_tabs { BrowserTab, becomes_true, css, open_tab, wait }
+import ./helpers/page {
+  chosen_pace, count_moves, drag, expect_paused_at, minute, open_studio, settle, switch,
 }
+import ./helpers/pictures { color, is_blue, is_brass, is_gel, redraw, saved_picture }
 
 with test_tabs
-
-pub fn age(tab: BrowserTab) -> Text { tab.texts(css(".age")).join("") }
-
-pub fn minute(tab: BrowserTab) -> Int {
-  tab.value("Timeline").to_int() else panic("the timeline should be at a minute")
-}
-
-pub fn last_minute(tab: BrowserTab) -> Int {
-  tab.attribute("Timeline", "max")?.to_int() else panic("the timeline should have an end")
-}
-
-pub fn is_hurrying(tab: BrowserTab) -> Bool { tab.count(css(".notice[role=status]")) > 0 }
-
-pub fn settle(tab: BrowserTab) {
-  wait(200ms)
-  expect becomes_true(10s, () => not is_hurrying(tab))
-}
-
-// Grows past the hour first, if the timeline doesn't reach it.
-pub fn go_to_hour(tab: BrowserTab, hour: Int) {
-  if last_minute(tab) < hour * 60 {
-    tab.click("Fast")
-    expect becomes_true(10s, () => last_minute(tab) > hour * 60)
-  }
-
-  tab.type("Timeline", "{hour * 60}")
-  settle(tab)
-  expect_paused_at(tab, hour)
-}
-
-pub fn expect_paused_at(tab: BrowserTab, hour: Int) {
-  expect age(tab) == "Day 1, hour {hour}" and minute(tab) == hour * 60
-  expect chosen_pace(tab) == ["Pause"]
-}
 
 test "the keys and the buttons choose any whole hour or either end, and pause and stop the book" {
   tab = open_tab("/")
@@ -87,10 +53,10 @@ test "the timeline marks the design's drops and dips by salt, and each of the pe
   tab.click("Ammonite")
   counts =
     ["rubine", "aurel", "cerule", "viridine"].map(salt => tab.count(css(".pour.bead-{salt}")))
-  expect counts == [6, 6, 5, 5] and tab.count(css(".move")) == 0
+  expect counts == [6, 6, 5, 5] and count_moves(tab) == 0
   tab.click("Dip the edge")
   drag(tab, "Wire", [(0.0, 0.0), (50.0, 0.0), (50.0, 50.0)])
-  expect tab.count(css(".move")) == 2
+  expect count_moves(tab) == 2
 }
 
 test "a dish hurries to a chosen hour without blaming the GPU, and is the same from either side" {

@@ -1,30 +1,12 @@
-import test_tabs { BrowserTab, becomes_true, css, open_blank_tab, open_tab, wait }
-import ./app {
-  chosen_pace, circle, color, drag, hold_along, is_blue, is_brass, is_gel, is_red, open_studio,
-  point, redraw, saved_picture, switch,
+import test_tabs { BrowserTab, becomes_true, css, open_tab, wait }
+import ./helpers/figures { circle, down_the_middle }
+import ./helpers/page {
+  chosen_pace, count_moves, drag, expect_paused_at, go_to_hour, hold_along, is_hurrying,
+  last_minute, minute, on_page, open_studio, point, redo, settle, switch, undo, undo_at_once,
 }
-import ./timeline { age, expect_paused_at, go_to_hour, is_hurrying, last_minute, minute, settle }
+import ./helpers/pictures { color, is_blue, is_brass, is_gel, is_red, redraw, saved_picture }
 
 with test_tabs
-
-pub fn undo(tab: BrowserTab) {
-  tab.click("Undo")
-  settle(tab)
-}
-
-pub fn redo(tab: BrowserTab) {
-  tab.click("Redo")
-  settle(tab)
-}
-
-// A hurry from the start would show an earlier hour in one of the first frames.
-pub fn undo_at_once(tab: BrowserTab, hour: Int) {
-  tab.click("Undo")
-  for _ in 0..3 {
-    wait(100ms)
-    expect age(tab) == "Day 1, hour {hour}" and not is_hurrying(tab)
-  }
-}
 
 test "Undo shows the dish as it was before the last drop, and Redo brings the drop back" {
   set_time_limit(20m)
@@ -110,7 +92,7 @@ test "a wire that's laid in the past holds back a later drop, and is the first t
   reached = color(tab, 5.0, 0.0)
 
   go_to_hour(tab, 0)
-  drag(tab, "Wire", [(0.0, -200.0), (0.0, 200.0)])
+  drag(tab, "Wire", on_page(down_the_middle))
   tab.click("Fast")
   expect becomes_true(1s, () => minute(tab) >= 36)
   tab.click("Pause")
@@ -161,7 +143,7 @@ test "Undo goes at once to an outline's press, even after a slip, and so does a 
   tab = open_studio("Blank gel")
   go_to_hour(tab, 2)
   for button in ["Outline", "Slow"] { tab.click(button) }
-  hold_along(tab, circle(100.0))
+  hold_along(tab, on_page(circle(100)))
   wait(500ms)
   tab.pointer_up()
   lifted = minute(tab)
@@ -279,7 +261,7 @@ test "stopping the design cancels what's to come, and is a move that can be undo
   go_to_hour(tab, 1)
   tab.click("Stop the design")
   expect coming(tab) == "The design has no more to pour." and tab.is_disabled("Stop the design")
-  expect tab.count(css(".marks .pour")) == 1 and tab.count(css(".marks .move")) == 1
+  expect tab.count(css(".marks .pour")) == 1 and count_moves(tab) == 1
   go_to_hour(tab, 3)
   redraw(tab)
   expect is_gel(color(tab, 110.0, -60.0))

@@ -1,34 +1,13 @@
 // Joining wires on the page.
-import shading { vec2 }
 import test_tabs { BrowserTab, css, wait }
-import ./app {
-  color, drag, hold_along, hold_key, is_brass, is_gel, is_white, open_studio, point, redraw,
-  saved_picture,
+import ./helpers/figures { down_the_middle, overshot_circle }
+import ./helpers/page {
+  are_parted, drag, go_to_hour, hold_along, hold_key, on_page, open_dish, open_studio, point, redo,
+  saved_dish, settle, undo_at_once,
 }
-import ./helpers/dishes { can_seep }
-import ./dish { Dish }
-import ./files { open_dish, saved_dish }
-import ./journal
-import ./moves
-import ./helpers/figures { overshot_circle }
-import ./outlines { on_page }
-import ./timeline { go_to_hour, settle }
-import ./undo { redo, undo_at_once }
+import ./helpers/pictures { color, is_brass, is_gel, is_white, redraw, saved_picture }
 
 with test_tabs
-
-// A test can't read the page's cells, so this makes the lines in the page's file on a dish of its
-// own.
-fn are_parted(tab: BrowserTab, one: (F32, F32), other: (F32, F32)) -> Bool {
-  saved = journal.read(saved_dish(tab)) else panic("the page's file should open")
-  design = moves.added_to(saved.pattern.design(saved.seed), saved.moves)
-  var dish = Dish(design.outline, saved.seed)
-  for cue in design.cues.sorted_by(cue => cue.step) {
-    if cue.step <= saved.minute { dish.apply(cue.mark) }
-  }
-
-  not can_seep(dish, vec2(one.0, one.1), vec2(other.0, other.1))
-}
 
 // The tool's ring is moved out of the way first.
 fn look(tab: BrowserTab) {
@@ -36,12 +15,10 @@ fn look(tab: BrowserTab) {
   redraw(tab)
 }
 
-const down_the_middle = [(0.0, -200.0), (0.0, 200.0)]
-
 test "a wire that stops 5 short of another runs on to it in one move, and one 7 short doesn't" {
   set_time_limit(10m)
   tab = open_studio("Blank gel")
-  drag(tab, "Wire", down_the_middle)
+  drag(tab, "Wire", on_page(down_the_middle))
   first_alone = saved_picture(tab)
   drag(tab, "Wire", [(-260.0, 0.0), (-5.0, 0.0)])
   joined = saved_picture(tab)
@@ -62,7 +39,7 @@ test "a wire that stops 5 short of another runs on to it in one move, and one 7 
 test "a wire's first end is joined while the tool is still down, and tweezers open the join" {
   set_time_limit(10m)
   tab = open_studio("Blank gel")
-  drag(tab, "Wire", down_the_middle)
+  drag(tab, "Wire", on_page(down_the_middle))
   hold_along(tab, [(-5.0, 0.0)])
 
   // This is too small a move to lay any wire, but it takes the tool's ring off the join.
@@ -150,7 +127,7 @@ test "a join is found in the dish as it is when its move plays, and a file keeps
   go_to_hour(tab, 1)
   drag(tab, "Wire", [(-260.0, 0.0), (-5.0, 0.0)])
   go_to_hour(tab, 0)
-  drag(tab, "Wire", down_the_middle)
+  drag(tab, "Wire", on_page(down_the_middle))
   go_to_hour(tab, 1)
   (picture, file) = (saved_picture(tab), saved_dish(tab))
   expect is_brass(color(tab, -3.0, 0.0)) and are_parted(tab, (-30, -30), (-30, 30))
