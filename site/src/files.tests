@@ -65,6 +65,17 @@ test "a file keeps the minute that's hurried to and the timeline's end, but no u
   expect saved_dish(tab) == older
 }
 
+test "the browser asks before a reload loses the person's work" {
+  tab = open_tab("/")
+  tab.click("Moth")
+  tab.reload()
+  expect tab.browser_messages().is_empty()
+
+  tab.click("Dip the edge")
+  tab.reload()
+  expect tab.browser_messages() == ["Leave site?"]
+}
+
 type Change = drop | save | undo | redo
 
 test "a reload asks only if the moves differ from those last saved" {
