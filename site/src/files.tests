@@ -187,3 +187,39 @@ test "a file with the largest numbers opens, and its timeline answers" {
   settle(tab)
   expect_paused_at(tab, 0)
 }
+
+fn file_with_cut_to(x: Int) -> Text {
+  """
+    \{"format":"rings_in_the_gel_1","pattern":"blank","seed":1,"minute":0,"oldest":0,"moves":[
+      \{"move":"drag","tool":"knife","lifted":0,"touches":[
+        \{"minute":0,"x":0,"y":0},\{"minute":0,"x":{x},"y":0}]}]}
+    """
+}
+
+test "a file's drag may go 10,000 units either way, and no farther" {
+  (x, opens) = each((10_000, true), (-10_000, true), (10_001, false), (-10_001, false))
+  tab = open_tab("/")
+  for button in ["Pause", "Blank gel"] { tab.click(button) }
+  open_dish(tab, file_with_cut_to(x))
+  expect count_moves(tab) == if opens { 1 } else { 0 }
+  expect tab.is_visible("That isn't a whole dish that these tools could make.") == not opens
+}
+
+const file_in_readme = """
+  \{"format":"rings_in_the_gel_1","pattern":"moth","seed":1,"minute":120,"oldest":240,"moves":[
+    \{"move":"drag","tool":"dropper","lifted":61,"touches":[
+      \{"minute":60,"x":-60,"y":0,"drop":\{"salt":"rubine","strength":3}}]},
+    \{"move":"drag","tool":"wire","lifted":8,"joins":"both","touches":[
+      \{"minute":7,"x":0,"y":-200},\{"minute":8,"x":0,"y":200}]},
+    \{"move":"dip","minute":200,"portion":\{"salt":"aurel","strength":1}},
+    \{"move":"stop","minute":100}]}
+  """
+
+test "the file that README.md shows opens as a Moth with four moves, paused at hour 2" {
+  set_time_limit(10m)
+  tab = open_studio("Blank gel")
+  open_dish(tab, file_in_readme)
+  settle(tab)
+  expect chosen_pattern(tab) == ["Moth"] and count_moves(tab) == 4
+  expect_paused_at(tab, 2)
+}

@@ -1,11 +1,11 @@
 // Drawing outlines on the page.
 import random
-import test_tabs { BrowserTab, TestColor, becomes_true, css, open_tab, wait }
+import test_tabs { BrowserTab, TestColor, becomes_true, css, wait }
 import ./hand { Tool }
 import ./helpers/figures { circle, rectangle }
 import ./helpers/page {
   age, count_moves, drag, go_to_hour, hold_along, is_hurrying, minute, on_page, open_dish,
-  open_studio, point, redo, saved_dish, saved_journal, settle, undo, undo_at_once,
+  open_studio, open_without_gpu, point, redo, saved_dish, saved_journal, settle, undo, undo_at_once,
 }
 import ./helpers/pictures { color, is_gel, is_mat, redraw, saved_picture }
 
@@ -120,9 +120,7 @@ test "a dip stays if the outline that it was made in is too thin to count" {
 
 test "with any tool, and however its drag ends, the moves are in the order that they began" {
   set_time_limit(10m)
-  tab = open_tab("/")
-  tab.resize(536 + 320, 416)
-  for button in ["Pause", "Geode"] { tab.click(button) }
+  tab = open_without_gpu("Geode")
   var rng = random.new(each(0..2)), expected = List<Text>()
   for turn in 0..15 {
     tool = if turn % 2 == 0 { Tool.outline } else { Tool.all[turn / 2 % Tool.all.size] }

@@ -1,8 +1,9 @@
 import test_tabs { BrowserTab, becomes_true, css, open_tab, wait }
 import ./helpers/page {
-  chosen_pace, count_moves, drag, expect_paused_at, minute, open_studio, settle, switch,
+  age, chosen_pace, count_moves, drag, expect_paused_at, is_hurrying, minute, open_studio, point,
+  saved_journal, settle, switch,
 }
-import ./helpers/pictures { color, is_blue, is_brass, is_gel, redraw, saved_picture }
+import ./helpers/pictures { color, is_blue, is_brass, is_gel, is_gold, redraw, saved_picture }
 
 with test_tabs
 
@@ -82,6 +83,26 @@ test "a dish hurries to a chosen hour without blaming the GPU, and is the same f
   settle(tab)
   expect_paused_at(tab, 2)
   expect saved_picture(tab) == picture
+}
+
+test "a drop that's placed during a hurry has the minute that's on show, and the hurry goes on" {
+  set_time_limit(15m)
+  tab = open_studio("Ammonite")
+  tab.click("Aurel")
+  point(tab, -140.0, 60.0)
+  tab.type("Timeline", "360")
+  expect becomes_true(10s, () => age(tab) == "Day 1, hour 1")
+  tab.pointer_down()
+  tab.pointer_up()
+  hour_after = age(tab)
+  expect is_hurrying(tab)
+  settle(tab)
+  expect_paused_at(tab, 6)
+
+  [drop] = saved_journal(tab).moves else panic("there should be one move")
+  expect 60 <= drop.began() < 360 and hours.label(drop.began()) <= hour_after
+  redraw(tab)
+  expect is_gold(color(tab, -139.0, 62.0))
 }
 
 test "choosing a time lifts a tool that's down" {

@@ -1,7 +1,11 @@
 // Using each tool on the page.
+import shading { vec2 }
 import test_tabs { BrowserTab, TestColor, css, open_tab, wait }
+import ./helpers/dishes { cell_of }
 import ./helpers/figures { circle, down_the_middle }
-import ./helpers/page { drag, hold_along, on_page, open_studio, point }
+import ./helpers/page {
+  drag, hold_along, marked_dish, on_page, open_studio, open_without_gpu, point,
+}
 import ./helpers/pictures {
   color, is_blue, is_brass, is_gel, is_gold, is_green, is_mat, is_red, is_white, redraw,
 }
@@ -33,6 +37,21 @@ test "a stronger drop makes a wider bead" {
   redraw(tab)
   expect is_red(color(tab, -50.0, 2.0)) and not is_red(color(tab, -50.0, 10.0))
   expect is_red(color(tab, 50.0, 10.0))
+}
+
+test "each drop adds to a cell's puddle by its salt and its strength, until that's full" {
+  set_time_limit(10m)
+  (salt, strength, millions) = each(
+    (Salt.rubine, 5, [64, 100, 100]),
+    (Salt.limpid, 5, [16, 32, 48]),
+    (Salt.limpid, 1, [1, 2, 3]),
+  )
+  tab = open_without_gpu("Blank gel")
+  tab.type("Strength", "{strength}")
+  for expected in millions {
+    drag(tab, salt.title, [(0.0, 0.0)])
+    expect cell_of(marked_dish(tab), vec2(0, 0)).puddle[Int(salt)] == expected * 1_000_000
+  }
 }
 
 test "a wire is laid, tweezers open it, and the knife cuts down to the mat" {

@@ -1,9 +1,11 @@
-// Joining wires on the page.
+// Joining wires, and opening gates in them, on the page.
+import shading { vec2 }
 import test_tabs { BrowserTab, css, wait }
+import ./helpers/dishes { has_brass }
 import ./helpers/figures { down_the_middle, overshot_circle }
 import ./helpers/page {
-  are_parted, drag, go_to_hour, hold_along, hold_key, on_page, open_dish, open_studio, point, redo,
-  saved_dish, settle, undo_at_once,
+  are_parted, drag, go_to_hour, hold_along, hold_key, marked_dish, on_page, open_dish, open_studio,
+  open_without_gpu, point, redo, saved_dish, settle, undo, undo_at_once,
 }
 import ./helpers/pictures { color, is_brass, is_gel, is_white, redraw, saved_picture }
 
@@ -102,6 +104,27 @@ test "a loop closes when it's let go, by pointer or keyboard, but not when it's 
   expect are_parted(tab, (0, 0), (90, 0)) == (ending is :pointer_up | :space)
 }
 
+test "Escape doesn't break off a loop that's drawn with the mouse" {
+  set_time_limit(10m)
+  tab = open_without_gpu("Blank gel")
+  tab.click("Wire")
+  hold_along(tab, [(-40.0, -40.0), (40.0, -40.0), (40.0, 40.0), (-40.0, 40.0), (-40.0, -35.0)])
+  expect tab.is_focused(css("canvas"))
+  tab.press("escape")
+  tab.pointer_up()
+  expect are_parted(tab, (0, 0), (90, 0)) and saved_dish(tab).contains(`"joins":"both"`)
+}
+
+test "a wire that's drawn over another to lengthen it joins back to that, if that's the nearest" {
+  set_time_limit(10m)
+  (end, is_parted) = each((-3.6, false), (-3.0, true))
+  tab = open_without_gpu("Blank gel")
+  drag(tab, "Wire", on_page(down_the_middle))
+  drag(tab, "Wire", [(-260.0, 0.0), (-7.0, 0.0)])
+  drag(tab, "Wire", [(-30.0, 0.0), (end, 0.0)])
+  expect are_parted(tab, (-30, -30), (-30, 30)) == is_parted
+}
+
 test "each end between two wires joins the nearer one alone" {
   set_time_limit(10m)
   tab = open_studio("Blank gel")
@@ -143,6 +166,24 @@ test "a join is found in the dish as it is when its move plays, and a file keeps
   expect saved_picture(tab) == picture
 }
 
+test "a move in the past can change what a later wire joins, until it's undone" {
+  set_time_limit(20m)
+  tab = open_studio("Blank gel")
+  drag(tab, "Wire", on_page(down_the_middle))
+  go_to_hour(tab, 1)
+  drag(tab, "Wire", [(-260.0, 0.0), (-5.0, 0.0)])
+  expect are_parted(tab, (-30, -30), (-30, 30))
+
+  go_to_hour(tab, 0)
+  drag(tab, "Wire", [(-7.0, 3.0), (-20.0, 16.0)])
+  go_to_hour(tab, 1)
+  expect not are_parted(tab, (-30, -30), (-30, 30))
+
+  undo(tab)
+  go_to_hour(tab, 1)
+  expect are_parted(tab, (-30, -30), (-30, 30))
+}
+
 test "a join follows the notch of an overshot outline, and leaves the gel beside that open" {
   set_time_limit(10m)
   (outline, end, tongue) = each(
@@ -179,4 +220,30 @@ test "a gate at a shallow slant to the rim or a bank shows, on the bench and lit
   wait(2s)
   redraw(tab)
   for (x, y) in gates + [(-17.0, 181.0), (42.0, -35.0)] { expect is_white(color(tab, x, y)) }
+}
+
+test "a wire is taken back from a bank at 8 degrees, and at 5 loses only what it would in open gel" {
+  set_time_limit(10m)
+  (start, taken, left, must_open) = each(
+    (18.4, vec2(41.6, -35), vec2(39.5, -50), true),
+    (29.0, vec2(46.1, -5), vec2(45.2, -15), false),
+  )
+  tab = open_without_gpu("Blank gel")
+  drag(tab, "Knife", [(50.0, -200.0), (50.0, 200.0)])
+  drag(tab, "Wire", [(start, -200.0), (46.5, 0.0)])
+  expect has_brass(marked_dish(tab), taken)
+  drag(tab, "Tweezers", [(46.5, 0.0)])
+  dish = marked_dish(tab)
+  expect not has_brass(dish, taken) and has_brass(dish, left)
+  if must_open { expect not are_parted(tab, (40, -150), (0, 0)) }
+}
+
+test "a touch takes a hairpin's tip, and pinches it shut unless it's wide" {
+  set_time_limit(10m)
+  (spread, is_pinched) = each((26.0, true), (90.0, false))
+  tab = open_without_gpu("Blank gel")
+  drag(tab, "Wire", [(-260.0, -spread), (0.0, 0.0), (-260.0, spread)])
+  drag(tab, "Tweezers", [(0.0, 0.0)])
+  expect not has_brass(marked_dish(tab), vec2(0, 0))
+  expect are_parted(tab, (-200, 0), (30, 0)) == is_pinched
 }

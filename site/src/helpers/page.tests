@@ -1,6 +1,6 @@
 // Working the page as a person does, and reading back what it says.
 import shading { Vec2, vec2 }
-import test_tabs { BrowserTab, becomes_true, css, open_blank_tab, wait }
+import test_tabs { BrowserTab, becomes_true, css, open_blank_tab, open_tab, wait }
 import ../dish { Dish }
 import ../journal { Journal }
 import ../moves
@@ -17,6 +17,14 @@ pub fn open_studio(pattern: Str) -> BrowserTab {
   tab.set_gpu_drawing(false)
   tab.click("Pause")
   tab.click(pattern)
+  tab
+}
+
+// This is much quicker, but nothing is drawn and no time passes.
+pub fn open_without_gpu(pattern: Str) -> BrowserTab {
+  tab = open_tab("/")
+  tab.resize(536 + 320, 416)
+  for button in ["Pause", pattern] { tab.click(button) }
   tab
 }
 
