@@ -86,7 +86,7 @@ task play {
 }
 
 fn report(world: World) {
-  studio.report(world.steps(), world.is_behind(), world.is_finished())
+  studio.report(world.minute(), world.is_behind(), world.is_finished())
 }
 
 action save_picture() {

@@ -58,7 +58,7 @@ test "a touch stops the book, with any tool in hand, on the bench or on the ligh
 }
 
 // The Ammonite's second drop is due at hour 2.
-test "a design goes on making its moves after the person has taken over" {
+test "a design goes on placing its drops after the person has taken over" {
   set_time_limit(10m)
   tab = open_studio("Ammonite")
   drag(tab, "Aurel", [(-140.0, 60.0)])

@@ -2,10 +2,19 @@
 import gpu
 import graphics { RenderPass }
 import shading { Quad, abs, rgb, smoothstep }
+import ./form { knife_radius, tweezers_radius }
 import ./hand { Hand, Tool }
 import ./shapes { Stroke }
+import ./wetting { drop_radius }
 
 const chalk = rgb(1, 0.95, 0.85)
+
+table ring_radius(tool: Tool) -> F32 {
+  :dropper          => drop_radius
+  :tweezers         => tweezers_radius
+  :knife            => knife_radius
+  :wire or :outline => 2
+}
 
 // A thin line that runs round a stroke, at this distance from it.
 data Guide { stroke: Stroke, radius: F32, opacity: F32 }
@@ -13,7 +22,7 @@ data Guide { stroke: Stroke, radius: F32, opacity: F32 }
 fn guides(hand: Hand, tool: Tool) -> List<Guide> {
   place = hand.place else return []
   var all: List<Guide> = [
-    Guide { stroke: Stroke { from: place, to: place }, radius: tool.reach, opacity: 0.6 },
+    Guide { stroke: Stroke { from: place, to: place }, radius: ring_radius(tool), opacity: 0.6 },
   ]
   if tool != :outline { return all }
   trail = (hand.drag else return all).trail()

@@ -28,12 +28,13 @@ pub spec fn pours(mark: Mark, salt: Salt) -> Bool {
   }
 }
 
-// Each step works out the new cells from the old, so `cells` and `spare` take turns.
+// Each step takes a minute, and works out the new cells from the old, so `cells` and `spare` take
+// turns.
 pub type Dish {
   pub readonly cells: gpu.Buffer<Cell>,
   spare: gpu.Buffer<Cell>,
   pub readonly form: Form,
-  pub readonly steps: Int = 0,
+  pub readonly minute: Int = 0,
 }
   claim @cells.size == cell_count and @spare.size == cell_count
   // Nothing that's done to a dish moves a solid, including whatever is added here later.
@@ -100,11 +101,11 @@ pub fn Dish.step(edit self) {
     }
   }
 
-  claim @steps == old @steps + 1
+  claim @minute == old @minute + 1
 
   @spare.edit_items((edit next) => seepage.step(@cells.items(), edit next, lattice.row))
   swap(edit @cells, edit @spare)
-  @steps += 1
+  @minute += 1
 }
 
 pub fn Dish.apply(edit self, mark: Mark) {
@@ -120,7 +121,7 @@ pub fn Dish.apply(edit self, mark: Mark) {
 
   // A drop puts no salt beyond an unbroken wire or cut.
   claim if mark is :drop(_, _, _) { wetting.crosses_no_wall(old @cells.items(), @cells.items()) }
-  claim @steps == old @steps
+  claim @minute == old @minute
 
   match mark {
     :drop(salt, center, measures) => @place_drop(salt, center, measures)
@@ -136,7 +137,7 @@ pub fn Dish.apply(edit self, mark: Mark) {
 fn Dish.place_drop(edit self, salt: Salt, center: Vec2, measures: F32) {
   claim is_only_poured_on(old @cells.items(), @cells.items(), salt)
   claim wetting.crosses_no_wall(old @cells.items(), @cells.items())
-  claim @steps == old @steps
+  claim @minute == old @minute
 
   var doses = gpu.Buffer.filled_by(cell_count, k => {
     dose(measures, cover: smoothstep(drop_radius, drop_radius / 2, (place_of(k) - center).length()))

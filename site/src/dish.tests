@@ -104,7 +104,8 @@ test "a wider outline or the tweezers bring closed gel back just as it was, unle
 
 // Rings take thousands of steps, which is too many for a test to give the whole sheet. So this
 // copies out a patch from the middle, which has to hold all of the open gel, and steps just that.
-pub fn hurry(edit dish: Dish, steps: Int, reach: Int = 72) {
+// It's here because only this module can write a dish's cells.
+pub fn step_middle(edit dish: Dish, steps: Int, reach: Int = 72) {
   (side, middle) = (2 * reach + 1, lattice.cell_at(Vec2.zero()))
   sources =
     List.filled_by(side * side, k => middle + (k % side - reach) + (k / side - reach) * lattice.row)
@@ -122,14 +123,14 @@ pub fn hurry(edit dish: Dish, steps: Int, reach: Int = 72) {
   })
 }
 
-test "hurrying a dish gives the same cells as stepping it" {
-  var hurried = round_dish(60), stepped = round_dish(60)
+test "stepping just the middle of a small dish gives the same cells as stepping all of it" {
+  var patched = round_dish(60), stepped = round_dish(60)
   for mark in [Mark.dip(:aurel, 50), :drop(:rubine, vec2(30, -20), 400)] {
-    hurried.apply(mark)
+    patched.apply(mark)
     stepped.apply(mark)
   }
 
-  hurry(edit hurried, 5)
+  step_middle(edit patched, 5)
   for _ in 0..5 { stepped.step() }
-  expect hurried.cells.items() == stepped.cells.items()
+  expect patched.cells.items() == stepped.cells.items()
 }

@@ -9,25 +9,25 @@ pub type Growth { pub readonly dish: Dish, pub readonly had: List<Cue> = [] }
   claim every method { identical(self, old self) or @progress() != old @progress() }
 
 // How far a dish has got: its age, and how many cues it has had.
-pub data Progress { steps: Int, cues: Int }
+pub data Progress { minute: Int, cues: Int }
 
 pub fn Growth.new(outline: [Vec2], seed: Int) -> Growth {
-  claim result.dish.steps == 0 and result.had.is_empty()
+  claim result.dish.minute == 0 and result.had.is_empty()
 
   Growth { dish: Dish(outline, seed) }
 }
 
-pub fn Growth.progress(self) -> Progress { Progress { steps: @dish.steps, cues: @had.size } }
+pub fn Growth.progress(self) -> Progress { Progress { minute: @dish.minute, cues: @had.size } }
 
 pub fn Growth.step(edit self) {
-  claim @dish.steps == old @dish.steps + 1 and identical(@had, old @had)
+  claim @dish.minute == old @dish.minute + 1 and identical(@had, old @had)
 
   @dish.step()
 }
 
 pub fn Growth.apply(edit self, cue: Cue) {
-  proved require cue.step == @dish.steps
-  claim @dish.steps == old @dish.steps and identical(@had, old @had + [cue])
+  proved require cue.minute == @dish.minute
+  claim @dish.minute == old @dish.minute and identical(@had, old @had + [cue])
 
   @dish.apply(cue.mark)
   @had.push(cue)
@@ -39,7 +39,7 @@ pub fn Growth.is_on_course(self, cues: [Cue]) -> Bool {
 
   @had.size <= cues.size
     and @had == cues[..@had.size]
-    and cues[@had.size..].all(cue => cue.step >= @dish.steps)
+    and cues[@had.size..].all(cue => cue.minute >= @dish.minute)
 }
 
 // It has had the first of these cues and no others, and its time hasn't passed any of the rest.
@@ -48,7 +48,7 @@ pub spec fn has_followed(growth: Growth, cues: [Cue]) -> Bool {
     if k < growth.had.size {
       growth.had[k] == cues[k] or identical(growth.had[k], cues[k])
     } else {
-      cues[k].step >= growth.dish.steps
+      cues[k].minute >= growth.dish.minute
     }
   }
 }

@@ -2,24 +2,20 @@
 import shading { Vec2, vec2 }
 import ./design { Cue }
 import ./dish { Mark }
-import ./form { knife_radius, tweezers_radius }
+import ./form
+import ./hours { Minute }
 import ./joins { Label }
 import ./salts { Salt }
 import ./shapes { hair }
-import ./wetting { drop_radius }
 
-// A dragged tool acts again each time that it has moved `stride`. `reach` is the size of its
-// cursor.
-pub table Tool | title: Str | stride: F32 | reach: F32 {
-  dropper      | "Dropper"  | 45          | drop_radius
-  wire         | "Wire"     | 3           | 2
-  tweezers     | "Tweezers" | 3           | tweezers_radius
-  knife        | "Knife"    | 3           | knife_radius
-  outline      | "Outline"  | 5           | 2
+// A dragged tool acts again each time that it has moved `stride`.
+pub table Tool | title: Str | stride: F32 {
+  dropper      | "Dropper"  | 45
+  wire         | "Wire"     | 3
+  tweezers     | "Tweezers" | 3
+  knife        | "Knife"    | 3
+  outline      | "Outline"  | 5
 }
-
-// A step stands for a minute, since a real dish takes days.
-pub type Minute = Size
 
 pub type Strength = Int where 1 <= it <= 5
 
@@ -60,12 +56,12 @@ pub fn Drag.cues(self, move: Int) -> List<Cue> {
   match @tool {
     :dropper => @touches.filter_map(touch => {
       portion = try touch.drop
-      Cue { step: touch.minute, mark: :drop(portion.salt, touch.place(), 200 * portion.dose()) }
+      Cue { minute: touch.minute, mark: :drop(portion.salt, touch.place(), 200 * portion.dose()) }
     })
     :wire => @wire_cues(move)
     :tweezers => @strokes((path, _) => :line(:lift_wire, path))
     :knife => @strokes((path, _) => :line(:cut, path))
-    :outline => [Cue { step: @lifted, mark: :line(:outline, outline_from(@trail())) }]
+    :outline => [Cue { minute: @lifted, mark: :line(:outline, outline_from(@trail())) }]
   }
 }
 
@@ -73,7 +69,7 @@ pub fn Drag.cues(self, move: Int) -> List<Cue> {
 fn Drag.strokes(self, mark_for: fn(List<Vec2>, Int) -> Mark) -> List<Cue> {
   List.filled_by(@touches.size, k => {
     (from, to) = (@touches[max(k - 1, 0)], @touches[k])
-    Cue { step: to.minute, mark: mark_for([from.place(), to.place()], k) }
+    Cue { minute: to.minute, mark: mark_for([from.place(), to.place()], k) }
   })
 }
 
@@ -87,7 +83,7 @@ fn Drag.wire_cues(self, move: Int) -> List<Cue> {
 fn Drag.join_at(self, touch: Int, move: Int) -> Cue {
   end = @touches[touch]
   tail = Label { move, touch: joins.start_of_tail(@trail()[..touch], end.place()) }
-  Cue { step: end.minute, mark: :join(end.place(), tail) }
+  Cue { minute: end.minute, mark: :join(end.place(), tail) }
 }
 
 // Whether a hand could have made it. An outline may be of any width, since older files hold narrow

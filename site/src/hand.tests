@@ -86,7 +86,7 @@ test "each part of a drag keeps its own minute, and an outline is cut when it's 
   )
   made = drag_along(grip_of(tool), [vec2(0, 0), vec2(1, 0), vec2(80, 0), vec2(80, 80)])
     else panic("it should be a move")
-  expect made.cues(0).map(cue => cue.step) == minutes
+  expect made.cues(0).map(cue => cue.minute) == minutes
   expect made.pressed() == 0 and made.lifted == 4
 }
 
@@ -95,7 +95,7 @@ test "a drag doesn't go back in time if its dish does" {
   _ = hand.press(vec2(0, 0), grip_of(:wire), 600)
   _ = hand.move(vec2(50, 0), grip_of(:wire), 12)
   made = hand.abandon(24) else panic("it should be a move")
-  expect made.cues(0).map(cue => cue.step) == [600, 600, 600] and made.lifted == 600
+  expect made.cues(0).map(cue => cue.minute) == [600, 600, 600] and made.lifted == 600
 }
 
 test "an outline is no move while it's drawn, or if it's abandoned" {

@@ -1,5 +1,6 @@
 // All that the person has done to a dish.
-import ./hand { Drag, Minute }
+import ./hand { Drag }
+import ./hours { Minute }
 import ./moves { Move }
 
 // The moves are in the order begun, whatever their minutes. One is `held` while its tool is down.

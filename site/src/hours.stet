@@ -1,5 +1,7 @@
-// The times that can be chosen on a timeline: any whole hour, and its end.
-import ./hand { Minute }
+// A dish's time, and the times that can be chosen on its timeline: any whole hour, and its end.
+
+// Each step of a dish stands for a minute, since a real one takes days.
+pub type Minute = Size
 
 pub fn label(minute: Minute) -> Text { "Day {day_and_hour(minute)}" }
 

@@ -1,7 +1,7 @@
 // All that it takes to grow a dish again, which is what its file holds. README.md gives the form.
 import json { Json }
 import ./design { next_pour }
-import ./hand { Minute }
+import ./hours { Minute }
 import ./moves { Move, unstopped }
 import ./patterns { Pattern }
 
@@ -43,5 +43,5 @@ fn Journal.is_possible(self) -> Bool {
     if not could_be_made or move.ended() > @oldest { return false }
   }
 
-  @minute <= max(@oldest, design.steps)
+  @minute <= max(@oldest, design.last_minute)
 }

@@ -2,7 +2,8 @@
 import json { Json }
 import ./design { Cue, Design }
 import ./growth { Progress }
-import ./hand { Drag, Minute, Portion }
+import ./hand { Drag, Portion }
+import ./hours { Minute }
 
 pub type Move = drag(Drag) | dip(Dip) | stop(Stop)
 pub Move is Json { tag = :member("move") }
@@ -27,7 +28,7 @@ pub fn Move.ended(self) -> Minute {
 fn Move.cues(self, number: Int) -> List<Cue> {
   match self {
     :drag(drag) => drag.cues(number)
-    :dip(dip) => [Cue { step: dip.minute, mark: :dip(dip.portion.salt, 12 * dip.portion.dose()) }]
+    :dip(dip) => [Cue { minute: dip.minute, mark: :dip(dip.portion.salt, 12 * dip.portion.dose()) }]
     :stop(_) => []
   }
 }
@@ -45,7 +46,7 @@ pub fn unstopped(design: Design, moves: [Move]) -> Design {
   Design { ..design, cues: design.cues.filter(cue => not moves.any(move => move.cancels(cue))) }
 }
 
-fn Move.cancels(self, cue: Cue) -> Bool { self is :stop(stop) and cue.step > stop.minute }
+fn Move.cancels(self, cue: Cue) -> Bool { self is :stop(stop) and cue.minute > stop.minute }
 
 // Within a minute, the design goes first, and then the person's moves in the order made.
 pub fn added_to(design: Design, moves: [Move]) -> Design {
@@ -74,6 +75,6 @@ pub fn bookmarks(cues: [Cue], moves: [Move], drawing: Drag?, reserved: Size?) ->
 }
 
 fn progress_without(later: [Cue], cues: [Cue], minute: Minute) -> Progress {
-  left_out = later.count(cue => cue.step <= minute)
-  Progress { steps: minute, cues: cues.count(cue => cue.step <= minute) - left_out }
+  left_out = later.count(cue => cue.minute <= minute)
+  Progress { minute, cues: cues.count(cue => cue.minute <= minute) - left_out }
 }

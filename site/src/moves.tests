@@ -2,7 +2,7 @@ import ./patterns { Pattern }
 
 fn stop_at(minute: Minute) -> Move { :stop(Stop { minute }) }
 
-fn minutes_of(design: Design) -> List<Int> { design.cues.map(cue => cue.step) }
+fn minutes_of(design: Design) -> List<Int> { design.cues.map(cue => cue.minute) }
 
 test "the earliest stop counts, and spares its own minute and the person's later moves" {
   geode = Pattern.geode.design(1)
@@ -15,6 +15,6 @@ test "the earliest stop counts, and spares its own minute and the person's later
 test "a stop takes none of a design's wires, and leaves its end" (pattern: Pattern, seed: u16) {
   design = pattern.design(seed)
   stopped = added_to(design, [stop_at(0)])
-  expect stopped.steps == design.steps
+  expect stopped.last_minute == design.last_minute
   for cue in design.cues { expect stopped.cues.has(cue) or cue.mark is not :line(_, _) }
 }

@@ -52,7 +52,7 @@ view PatternBook() {
 
 view Timing() {
   <section>
-    <h2>"Time" <span class="age">{hours.label(studio.steps)}</span></h2>
+    <h2>"Time" <span class="age">{hours.label(studio.minute)}</span></h2>
     <div class="segmented" role="group" aria-label="Pace">
       for pace in Pace.all {
         <button aria-pressed={pace == studio.pace} on.click={studio.set_pace(pace)}>

@@ -40,7 +40,7 @@ pub fn Pattern.design(self, seed: Size) -> Design {
     :sluices => sluices(dyes)
     :ammonite => ammonite(dyes)
     :geode => geode(dyes, twist)
-    :blank => Design { outline: tray(), steps: 0 }
+    :blank => Design { outline: tray(), last_minute: 0 }
   }
 }
 
@@ -62,7 +62,7 @@ fn tray() -> List<Vec2> {
 
 // Bands grow in from the rind to meet two eyes.
 fn agate(dyes: Dyes, twist: F32) -> Design {
-  var design = Design { outline: nodule(twist, 0.04), steps: 9000 }
+  var design = Design { outline: nodule(twist, 0.04), last_minute: 9000 }
   (large, small) = (vec2(-52, 8), vec2(100, -18))
   design.dip(0, dyes[0], 105)
   design.place(0, dyes[2], large, 450)
@@ -84,7 +84,7 @@ fn moth(dyes: Dyes) -> Design {
     direction(angle) * reach + vec2(0, 2)
   })
 
-  var design = Design { outline: wing + wing.reversed().map(mirrored), steps: 9000 }
+  var design = Design { outline: wing + wing.reversed().map(mirrored), last_minute: 9000 }
   design.dip(0, dyes[0], 34)
   design.place(0, dyes[1], vec2(0, 0), 1900)
   for side in [vec2(1, 1), vec2(-1, 1)] {
@@ -100,7 +100,7 @@ fn moth(dyes: Dyes) -> Design {
 
 fn rose_window(dyes: Dyes) -> Design {
   outline = trace_curve(240, t => direction(t * tau) * (160 + 34 * abs(cos(t * tau * 4))))
-  var design = Design { outline, steps: 8000 }
+  var design = Design { outline, last_minute: 8000 }
   design.place(0, dyes[2], Vec2.zero(), 300)
   design.place(900, dyes[1], Vec2.zero(), 2600)
   for petal in 0..8 {
@@ -115,7 +115,7 @@ fn rose_window(dyes: Dyes) -> Design {
 
 // Rings squeeze through the gaps in two fences, and fan out again beyond them.
 fn sluices(dyes: Dyes) -> Design {
-  var design = Design { outline: tray(), steps: 12_000 }
+  var design = Design { outline: tray(), last_minute: 12_000 }
   for bank, side in [vec2(1, 1), vec2(-1, -1)] {
     for panel in 0..4 {
       design.wire(trace_curve(12, t => {
@@ -134,7 +134,7 @@ fn sluices(dyes: Dyes) -> Design {
 }
 
 fn ammonite(dyes: Dyes) -> Design {
-  var design = Design { outline: trace_curve(160, t => whorl(-t)), steps: 8000 }
+  var design = Design { outline: trace_curve(160, t => whorl(-t)), last_minute: 8000 }
   design.wire(trace_curve(120, t => whorl(-1 - t * 2.6)))
   for chamber in 0..11 {
     turns = -0.06 - F32(chamber) * (0.105 + F32(chamber) * 0.007)
@@ -153,7 +153,7 @@ fn whorl(turns: F32) -> Vec2 {
 
 // The edge is dipped again and again, so all of the bands follow the rind.
 fn geode(dyes: Dyes, twist: F32) -> Design {
-  var design = Design { outline: nodule(twist, 0.08), steps: 11_000 }
+  var design = Design { outline: nodule(twist, 0.08), last_minute: 11_000 }
   design.dip(0, dyes[0], 40)
   design.dip(900, dyes[1], 30)
   design.dip(1700, dyes[2], 110)

@@ -11,7 +11,7 @@ test "every design fits the sheet, and its drops land on gel before it's finishe
   design = pattern.design(seed)
   expect design.outline.all(corner => form.depth_in_sheet(corner) > 0)
   for cue in design.cues {
-    expect 0 <= cue.step < design.steps
+    expect 0 <= cue.minute < design.last_minute
     if cue.mark is :drop(_, center, _) { expect depth_in(design.outline, center) > drop_radius }
   }
 }

@@ -1,7 +1,7 @@
 // What grows in a real dish, from a drop that the dropper places in its middle.
 import math { tau }
 import shading { Vec2, direction, vec2 }
-import ./dish { Dish, hurry }
+import ./dish { Dish, step_middle }
 import ./hand { Grip, Portion, Strength }
 import ./lattice
 import ./salts { Salt }
@@ -23,7 +23,7 @@ fn drip(edit dish: Dish, salt: Salt, place: Vec2, strength: Strength) {
 fn grown(salt: Salt, strength: Strength, steps: Int = 1500) -> Dish {
   var dish = round_dish(60)
   drip(edit dish, salt, Vec2.zero(), strength)
-  hurry(edit dish, steps)
+  step_middle(edit dish, steps)
   dish
 }
 
@@ -97,7 +97,7 @@ test "a wire or a cut holds the rings back, and they bend round its ends" {
   set_time_limit(10m)
   var dish = grown(:rubine, usual, steps: 0)
   dish.apply(:line(each(:wire, :cut), [vec2(20, -14), vec2(20, 14)]))
-  hurry(edit dish, 1500)
+  step_middle(edit dish, 1500)
 
   // Without it, they would have reached 42 on each side.
   expect rims(dish, east).all(rim => rim < 30) and rims(dish, west).any(rim => rim > 40)
@@ -110,7 +110,7 @@ test "a fresh drop draws the later rings out round itself, and leaves the earlie
   var dish = grown(:rubine, usual, steps: 300)
   earlier = rims_all_round(dish)
   drip(edit dish, :rubine, east * 42, usual)
-  hurry(edit dish, 1200)
+  step_middle(edit dish, 1200)
   for k, found in rims_all_round(dish) { expect found[..2] == earlier[k][..2] }
 
   // The last ring is oval, and runs right out to the dish's edge beside the second drop.
@@ -121,7 +121,7 @@ test "a drop of limpid dents and darkens the rings" {
   set_time_limit(10m)
   var dish = grown(:rubine, usual, steps: 300)
   drip(edit dish, :limpid, east * 42, usual)
-  hurry(edit dish, 1200)
+  step_middle(edit dish, 1200)
   expect rims(dish, west).any(far => rims(dish, east).all(near => near < far - 5))
 
   cells = dish.cells.items()

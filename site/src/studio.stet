@@ -4,15 +4,16 @@ import shading { Vec2 }
 import widgets/dialog
 import ./design { Cue, Design, next_pour }
 import ./growth { Progress }
-import ./hand { Drag, Grip, Hand, Minute, Portion, Strength, Tool }
+import ./hand { Drag, Grip, Hand, Portion, Strength, Tool }
 import ./history { History }
+import ./hours { Minute }
 import ./journal { Journal }
 import ./moves { Dip, Stop }
 import ./patterns { Pattern }
 import ./salts { Salt }
 
-// `steps` is how many the dish takes in a sixtieth of a second.
-pub table Pace | title: Str | steps: Int {
+// A tick is a sixtieth of a second.
+pub table Pace | title: Str | steps_per_tick: Int {
   paused       | "Pause"    | 0
   slow         | "Slow"     | 1
   steady       | "Steady"   | 4
@@ -26,18 +27,18 @@ pub var is_polished = false
 // The pace to go on at after a pause.
 var last_pace = Pace.steady
 
-// How many steps the dish has taken, the step that it's at or is hurrying to, and the most that it
-// has ever had.
-pub var steps: Minute = 0
+// The minute that's on show, the one that the dish is at or is hurrying to, and the oldest that it
+// has been.
+pub var minute: Minute = 0
 pub var goal: Minute = 0
 var oldest: Minute = 0
 
 // Where the timeline ends.
-pub live end: Minute = max(@oldest, @design.steps)
+pub live end: Minute = max(@oldest, @design.last_minute)
 
-// Whether the dish has yet to be given some of this step's marks.
+// Whether the dish has yet to be given some of this minute's marks.
 var is_behind = false
-pub live is_hurrying = @steps < @goal or @is_behind
+pub live is_hurrying = @minute < @goal or @is_behind
 
 // Whether the GPU has been lost since the dish began, and since the person last chose a time.
 pub var has_lost_gpu = false
@@ -46,12 +47,12 @@ pub var has_lost_gpu = false
 pub var edition = 0
 
 // A dish hurries to its goal. Otherwise nothing grows while it's polished.
-pub live steps_per_tick = if @steps < @goal {
-  min(Pace.fast.steps, @goal - @steps)
+pub live steps_per_tick = if @minute < @goal {
+  min(Pace.fast.steps_per_tick, @goal - @minute)
 } else if @is_polished {
   0
 } else {
-  @pace.steps
+  @pace.steps_per_tick
 }
 
 // Each dish has the next number, which is also its seed unless it came from a file.
@@ -60,7 +61,7 @@ pub var seed: Size = 0
 
 live design = @pattern.design(@seed)
 pub live pours = moves.unstopped(@design, @history.moves).pours()
-pub live coming_pour = next_pour(@pours, after: @steps)
+pub live coming_pour = next_pour(@pours, after: @minute)
 
 // Until the person takes over, each dish is polished when it's finished, and the next one follows.
 pub var is_touring = true
@@ -96,9 +97,9 @@ pub fn start_over(chosen: Pattern) {
 
 pub fn open(take saved: Journal) {
   if not await may_replace() { return }
-  minute = saved.minute
+  chosen = saved.minute
   begin(saved)
-  go_to(minute)
+  go_to(chosen)
 }
 
 // Keeping a dish also stops the book, or it would soon ask again.
@@ -120,7 +121,7 @@ pub fn begin(take journal: Journal) {
   (@pattern, @seed) = (journal.pattern, journal.seed)
   @dish_number += 1
   @history = History(saved: journal.moves)
-  (@steps, @goal, @oldest, @is_behind) = (0, 0, journal.oldest, false)
+  (@minute, @goal, @oldest, @is_behind) = (0, 0, journal.oldest, false)
   @is_polished = false
   @has_lost_gpu = false
 }
@@ -152,7 +153,7 @@ fn take_over() {
 pub fn set_pace(chosen: Pace) {
   @pace = chosen
   if chosen != :paused { @last_pace = chosen }
-  @goal = @steps
+  @goal = @minute
 }
 
 pub fn toggle_pause() {
@@ -160,12 +161,12 @@ pub fn toggle_pause() {
 }
 
 // Pauses the dish at this minute, which it may have to hurry to.
-pub fn go_to(minute: Minute) {
+pub fn go_to(chosen: Minute) {
   lift()
   @pace = :paused
   @is_touring = false
   @has_lost_gpu = false
-  (@steps, @goal) = (min(@steps, minute), minute)
+  (@minute, @goal) = (min(@minute, chosen), chosen)
   @edition += 1
 }
 
@@ -177,9 +178,9 @@ pub fn bookmarks(cues: [Cue]) -> List<Progress> {
   moves.bookmarks(cues, @history.moves, drawing: @hand.drag, reserved: @history.reserved)
 }
 
-pub fn report(steps_taken: Minute, has_marks_due: Bool, is_finished: Bool) {
-  (@steps, @is_behind) = (steps_taken, has_marks_due)
-  (@goal, @oldest) = (max(@goal, steps_taken), max(@oldest, steps_taken))
+pub fn report(reached: Minute, has_marks_due: Bool, is_finished: Bool) {
+  (@minute, @is_behind) = (reached, has_marks_due)
+  (@goal, @oldest) = (max(@goal, reached), max(@oldest, reached))
   if is_finished and @is_touring { @is_polished = true }
 }
 
@@ -210,14 +211,14 @@ pub fn fill_dropper(chosen: Salt) {
 pub fn set_strength(notch: Strength) { @strength = notch }
 
 pub fn dip_edge() {
-  @history.add(:dip(Dip { minute: @steps, portion: @portion }))
+  @history.add(:dip(Dip { minute: @minute, portion: @portion }))
   @edition += 1
   take_over()
 }
 
 pub fn stop_design() {
   if @coming_pour is none { return }
-  @history.add(:stop(Stop { minute: @steps }))
+  @history.add(:stop(Stop { minute: @minute }))
   @edition += 1
   @is_touring = false
 }
@@ -230,16 +231,16 @@ pub fn press(place: Vec2) {
     move(place)
   } else {
     @history.reserve()
-    make(@hand.press(place, @grip, @steps))
+    make(@hand.press(place, @grip, @minute))
   }
 
   @edition += 1
 }
 
-pub fn move(place: Vec2) { make(@hand.move(place, @grip, @steps)) }
+pub fn move(place: Vec2) { make(@hand.move(place, @grip, @minute)) }
 
 pub fn release() {
-  make(@hand.release(@grip, @steps))
+  make(@hand.release(@grip, @minute))
   @history.let_go()
 }
 
@@ -259,7 +260,7 @@ pub fn withdraw() {
 }
 
 fn lift() {
-  if @hand.abandon(@steps) is some(drag) { @history.hold(drag) }
+  if @hand.abandon(@minute) is some(drag) { @history.hold(drag) }
   @history.let_go()
 }
 

@@ -1,7 +1,6 @@
 // The dish's life from end to end, on which the person can choose a time.
 import icons { Icon }
-import ./hand { Minute }
-import ./hours
+import ./hours { Minute }
 import ./studio
 
 pub const steering = "On the timeline, arrows go by an hour, and Home and End go to its ends."

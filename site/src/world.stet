@@ -18,7 +18,7 @@ import ./scan { Scan }
 
 const polishing_seconds = 1.8
 
-// Thousands of marks may be due at one step, and the controls have to answer meanwhile.
+// Thousands of marks may be due in one minute, and the controls have to answer meanwhile.
 const cues_at_once = 50
 
 // A copy of the dish is `kept` as it passes each of the
@@ -38,7 +38,7 @@ pub type World {
 }
   // However it got to its age, a dish has followed the design as that now stands.
   claim every later in 0..@design.cues.size {
-    every earlier in 0..later { @design.cues[earlier].step <= @design.cues[later].step }
+    every earlier in 0..later { @design.cues[earlier].minute <= @design.cues[later].minute }
   }
   claim has_followed(@growth, @design.cues)
   claim every growth in @kept { has_followed(growth, @design.cues) }
@@ -54,7 +54,7 @@ pub type World {
   claim every method except [step, follow_design, seek] { identical(@cells(), old @cells()) }
 
 pub fn World.new(take design: Design, seed: Int) -> World {
-  design.cues.sort_by(cue => cue.step)
+  design.cues.sort_by(cue => cue.minute)
   var world = World { growth: Growth(design.outline, seed), design, seed }
   world.follow_design()
   world
@@ -62,11 +62,11 @@ pub fn World.new(take design: Design, seed: Int) -> World {
 
 pub fn World.step(edit self) {
   require not @is_behind()
-  claim @steps() == old @steps() + 1
+  claim @minute() == old @minute() + 1
 
-  // No salt comes or goes, unless the design pours it at this step.
+  // No salt comes or goes, unless the design pours it at this minute.
   claim every salt: Salt {
-    is_due(old @design.cues, @steps(), salt) or has_as_much(old @cells(), @cells(), salt)
+    is_due(old @design.cues, @minute(), salt) or has_as_much(old @cells(), @cells(), salt)
   }
 
   @growth.step()
@@ -75,8 +75,8 @@ pub fn World.step(edit self) {
 
 spec fn World.cells(self) -> [Cell] { @growth.dish.cells.items() }
 
-spec fn is_due(cues: [Cue], step: Int, salt: Salt) -> Bool {
-  any cue in cues { cue.step == step and pours(cue.mark, salt) }
+spec fn is_due(cues: [Cue], minute: Int, salt: Salt) -> Bool {
+  any cue in cues { cue.minute == minute and pours(cue.mark, salt) }
 }
 
 spec fn has_as_much(before: [Cell], after: [Cell], salt: Salt) -> Bool {
@@ -84,13 +84,16 @@ spec fn has_as_much(before: [Cell], after: [Cell], salt: Salt) -> Bool {
 }
 
 // Whether a cue that's due has yet to be made. The dish can't take a step until none is.
-pub fn World.is_behind(self) -> Bool { @design.cues.get(@growth.had.size)?.step == @steps() }
+pub fn World.is_behind(self) -> Bool { @design.cues.get(@growth.had.size)?.minute == @minute() }
 
 pub fn World.follow_design(edit self) {
-  claim @steps() == old @steps()
-  claim if every cue in @design.cues { cue.step != @steps() } { identical(@cells(), old @cells()) }
+  claim @minute() == old @minute()
+  claim if every cue in @design.cues { cue.minute != @minute() } {
+    identical(@cells(), old @cells())
+  }
+
   claim every salt: Salt {
-    is_due(old @design.cues, @steps(), salt) or has_as_much(old @cells(), @cells(), salt)
+    is_due(old @design.cues, @minute(), salt) or has_as_much(old @cells(), @cells(), salt)
   }
 
   @keep_if_bookmarked()
@@ -108,23 +111,23 @@ fn World.keep_if_bookmarked(edit self) {
   }
 }
 
-// Gives the design new cues, and leaves the dish as near to step `goal` as it can be without
-// growing. That may mean starting again. Cues that share a step are made in the order given.
+// Gives the design new cues, and leaves the dish as near to minute `goal` as it can be without
+// growing. That may mean starting again. Cues that share a minute are made in the order given.
 pub fn World.seek(edit self, take cues: List<Cue>, goal: Size, take bookmarks: List<Progress>) {
-  claim is_permutation(@design.cues, old cues) and @steps() <= goal
+  claim is_permutation(@design.cues, old cues) and @minute() <= goal
 
   // It never starts from further back than it has to.
   claim every growth in old @kept + [old @growth] {
-    not (growth.is_on_course(@design.cues) and @steps() < growth.dish.steps <= goal)
+    not (growth.is_on_course(@design.cues) and @minute() < growth.dish.minute <= goal)
   }
 
-  cues.sort_by(cue => cue.step)
+  cues.sort_by(cue => cue.minute)
   @kept.retain(growth => growth.is_on_course(cues))
-  will_do = @steps() <= goal and @growth.is_on_course(cues)
+  will_do = @minute() <= goal and @growth.is_on_course(cues)
   best: read Growth? =
-    @kept.max_by(growth => (growth.dish.steps <= goal, growth.dish.steps, growth.had.size))
-  if best is some(copied) and copied.dish.steps <= goal {
-    if not will_do or copied.dish.steps > @steps() { @growth = copied }
+    @kept.max_by(growth => (growth.dish.minute <= goal, growth.dish.minute, growth.had.size))
+  if best is some(copied) and copied.dish.minute <= goal {
+    if not will_do or copied.dish.minute > @minute() { @growth = copied }
   } else if not will_do {
     @growth = Growth(@design.outline, @seed)
   }
@@ -143,9 +146,9 @@ pub fn World.animate(edit self, seconds: F32, is_polished: Bool, pointer: Vec2?)
   @lamp = goal.mix(@lamp, exp(-6 * seconds))
 }
 
-pub fn World.is_finished(self) -> Bool { @steps() >= @design.steps }
+pub fn World.is_finished(self) -> Bool { @minute() >= @design.last_minute }
 
-pub fn World.steps(self) -> Int { @growth.dish.steps }
+pub fn World.minute(self) -> Int { @growth.dish.minute }
 
 // Shows the whole sheet and a margin, in a picture of this size.
 pub fn camera_for(picture: Vec2) -> Camera2d {

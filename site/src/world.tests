@@ -2,19 +2,19 @@ import random
 import ./dish { Dish, Mark }
 import ./patterns { Pattern }
 
-test "a design's moves are made once each, at their steps, and then it's finished" {
-  var design = Design { outline: [vec2(-50, -50), vec2(50, -50), vec2(0, 50)], steps: 4 }
+test "a design's drops are placed once each, at their minutes, and then it's finished" {
+  var design = Design { outline: [vec2(-50, -50), vec2(50, -50), vec2(0, 50)], last_minute: 4 }
   design.place(0, :rubine, Vec2.zero(), 10)
   design.place(2, :aurel, Vec2.zero(), 10)
   var world = World(design, 1)
   one_drop = total(world, :rubine)
   expect one_drop > 0
 
-  for step in 1..=4 {
+  for minute in 1..=4 {
     world.step()
     expect total(world, :rubine) == one_drop
-    expect total(world, :aurel) == if step < 2 { 0 } else { one_drop }
-    expect world.is_finished() == (step == 4)
+    expect total(world, :aurel) == if minute < 2 { 0 } else { one_drop }
+    expect world.is_finished() == (minute == 4)
   }
 }
 
@@ -42,25 +42,25 @@ test "polishing a dish, moving its lamp and going back to the bench change no ce
 
 const patch = [vec2(-30, -30), vec2(30, -30), vec2(30, 30), vec2(-30, 30)]
 
-fn bare_world() -> World { World(Design { outline: patch, steps: 0 }, 1) }
+fn bare_world() -> World { World(Design { outline: patch, last_minute: 0 }, 1) }
 
 // Returns how many steps that took.
 fn grow_to(edit world: World, goal: Int) -> Int {
-  from = world.steps()
-  while world.is_behind() or world.steps() < goal {
+  from = world.minute()
+  while world.is_behind() or world.minute() < goal {
     if world.is_behind() { world.follow_design() } else { world.step() }
   }
 
   goal - from
 }
 
-// The slow way: a new dish, which is given each step's marks in the order listed.
+// The slow way: a new dish, which is given each minute's marks in the order listed.
 fn grown_afresh(cues: [Cue], goal: Int) -> Dish {
   var dish = Dish(patch, 1)
-  for step in 0..=goal {
-    if step > 0 { dish.step() }
+  for minute in 0..=goal {
+    if minute > 0 { dish.step() }
     for cue in cues {
-      if cue.step == step { dish.apply(cue.mark) }
+      if cue.minute == minute { dish.apply(cue.mark) }
     }
   }
 
@@ -85,13 +85,15 @@ test "however cues are added and taken back, and time is turned, a dish is as if
   for _ in 0..20 {
     goal = rng.below(4)
     if rng.chance(0.5) {
-      cues.push(Cue { step: rng.below(4), mark: any_mark(edit rng) })
+      cues.push(Cue { minute: rng.below(4), mark: any_mark(edit rng) })
     } else if rng.chance(0.5) {
       _ = cues.pop()
     }
 
-    bookmarks =
-      List.filled_by(4, step => Progress { steps: step, cues: cues.count(cue => cue.step <= step) })
+    bookmarks = List.filled_by(4, minute => Progress {
+      minute,
+      cues: cues.count(cue => cue.minute <= minute),
+    })
 
     world.seek(cues, goal, bookmarks)
     world.follow_design()
@@ -103,8 +105,8 @@ test "however cues are added and taken back, and time is turned, a dish is as if
 
 test "a dish goes back or on to a bookmark without growing, and keeps no other copy" {
   set_time_limit(5m)
-  cues = [Cue { step: 3, mark: :drop(:rubine, Vec2.zero(), 1600) }]
-  before_drop = Progress { steps: 3, cues: 0 }
+  cues = [Cue { minute: 3, mark: :drop(:rubine, Vec2.zero(), 1600) }]
+  before_drop = Progress { minute: 3, cues: 0 }
   var world = bare_world()
   world.seek(cues, 6, [before_drop])
   expect grow_to(edit world, 6) == 6 and world.kept.size == 1
@@ -116,10 +118,10 @@ test "a dish goes back or on to a bookmark without growing, and keeps no other c
   expect grow_to(edit world, 3) == 0 and total(world, :rubine) == 0 and world.kept.is_empty()
 }
 
-test "many marks at one step are made a batch at a time, and all before the next step" {
+test "many marks in one minute are made a batch at a time, and all before the next step" {
   set_time_limit(5m)
-  cues = List.filled(cues_at_once + 1, Cue { step: 0, mark: :dip(:aurel, 1) })
-  var world = World(Design { outline: patch, steps: 0, cues }, 1)
+  cues = List.filled(cues_at_once + 1, Cue { minute: 0, mark: :dip(:aurel, 1) })
+  var world = World(Design { outline: patch, last_minute: 0, cues }, 1)
   expect world.is_behind()
   _ = grow_to(edit world, 1)
   expect world.growth.dish.cells.items() == grown_afresh(cues, 1).cells.items()

@@ -160,8 +160,8 @@ pub fn marked_dish(tab: BrowserTab) -> Dish {
   saved = saved_journal(tab)
   design = moves.added_to(saved.pattern.design(saved.seed), saved.moves)
   var dish = Dish(design.outline, saved.seed)
-  for cue in design.cues.sorted_by(cue => cue.step) {
-    if cue.step <= saved.minute { dish.apply(cue.mark) }
+  for cue in design.cues.sorted_by(cue => cue.minute) {
+    if cue.minute <= saved.minute { dish.apply(cue.mark) }
   }
 
   dish
