@@ -13,6 +13,7 @@ import ./seepage { Row }
 const odd_row = 40
 const odd_steps = 25
 const dish_steps = 20
+const bent_path = [vec2(-45, -15), vec2(45, -15), vec2(0, 15)]
 
 // `changed` is how many cells the trial should change, which shows that it tried something.
 data Finding { key trial: Text, changed: Int, wrong: Int, grains: List<Int> }
@@ -89,7 +90,7 @@ fn try_odd_cells() -> Finding {
 // It's small, since the CPU has to keep up.
 fn sample_dish() -> Dish {
   var dish = Dish([vec2(-50, -20), vec2(50, -20), vec2(50, 20), vec2(-50, 20)], 1)
-  dish.apply(:line(:wire, [vec2(-60, 9), vec2(10, 4)]))
+  dish.apply(:line(:wire([vec2(-60, 9), vec2(10, 4)], :design)))
   dish.apply(:dip(:aurel, 50))
   for salt in Salt.all {
     dish.apply(:drop(salt, vec2(F32(Int(salt)) * 18 - 36, 0), 1600))
@@ -106,12 +107,12 @@ fn try_steps(edit dish: Dish) -> Finding {
 }
 
 // Floats decide which cells a line closes, so a GPU has its own say in that, but in nothing else.
-fn try_line(edit dish: Dish, kind: Line) -> Finding {
+fn try_line(edit dish: Dish, name: Str, line: Line) -> Finding {
   before = await dish.cells.read()
-  dish.apply(:line(kind, [vec2(-45, -15), vec2(45, -15), vec2(0, 15)]))
+  dish.apply(:line(line))
   found = await dish.cells.read()
   expected = List.filled_by(before.size, k => Cell { ..before[k], is_open: found[k].is_open })
-  Finding("A line: {kind.name}", before, expected, found)
+  Finding("A line: {name}", before, expected, found)
 }
 
 pub view Assay(has_gpu: Bool) {
@@ -123,9 +124,10 @@ pub view Assay(has_gpu: Bool) {
     var dish = sample_dish()
     var found: List<Finding> = [await try_odd_cells()]
     found.push(await try_steps(edit dish))
-    for kind in [Line.wire, :lift_wire, :cut, :outline] {
-      found.push(await try_line(edit dish, kind))
-    }
+    found.push(await try_line(edit dish, "wire", :wire(bent_path, :design)))
+    found.push(await try_line(edit dish, "tweezers", :tweezers(bent_path)))
+    found.push(await try_line(edit dish, "cut", :cut(bent_path)))
+    found.push(await try_line(edit dish, "outline", :outline(bent_path)))
 
     @findings = found
   }

@@ -4,11 +4,10 @@ import math { tau }
 import shading { Vec2, direction, random, sin, smoothstep, vec2 }
 import ./cell { Cell }
 import ./dish { Dish }
-import ./form { Line }
 import ./hand { Tool }
 import ./lattice { place_of }
 import ./shapes { trace_curve }
-import ./helpers/dishes { blank_gel, can_seep, cell_of, pieces, use_tool }
+import ./helpers/dishes { blank_gel, can_seep, cell_of, line_of, pieces, use_tool }
 import ./helpers/figures { circle, down_the_middle, somewhere, whole_sheet }
 
 // A lumpy loop, drawn by a shaky hand whose moves are shorter than a tool's stride.
@@ -46,7 +45,7 @@ test "a gate lets salt through until it's wired shut again, at any slant" {
   // The new wire only just reaches the old one's ends, and is a little askew. It needs no join.
   mend = [gate - along * 9 + across, gate + along * 9 - across]
   var unjoined = copy dish
-  unjoined.apply(:line(:wire, mend))
+  unjoined.apply(:line(:wire(mend, :design)))
   use_tool(edit dish, :wire, mend)
   expect not can_seep(dish, left, right) and not can_seep(unjoined, left, right)
 }
@@ -161,9 +160,9 @@ test "among any barriers, a drop wets all that it can reach in its circle, and n
   seed = each(0..18) * 1000
   spot = vec2(F32(seed / 1000 % 3 - 1) * 252, F32(seed / 3000 % 3 - 1) * 192)
   var barred = Dish(whole_sheet, 1)
-  for turn, kind in [Line.wire, :cut, :wire, :lift_wire, :wire] {
+  for turn, tool in [Tool.wire, :knife, :wire, :tweezers, :wire] {
     path = List.filled_by(3, k => spot + somewhere(seed + turn * 3 + k) / 6)
-    barred.apply(:line(kind, if kind == :lift_wire { path[..1] } else { path }))
+    barred.apply(:line(line_of(tool, if tool == :tweezers { path[..1] } else { path })))
   }
 
   for k in 100..108 {

@@ -2,9 +2,10 @@
 import shading {
   Rgb, Vec2, Vec3, exp, fract, gray, noise, rgb, saturate, smoothstep, sqrt, vec2, vec3, white,
 }
-import ./form { Form, brass_radius }
+import ./form { Form }
 import ./pigments
 import ./scan { Contents, Scan }
+import ./wires { brass_radius }
 
 const toward_lamp = vec2(-0.6, -0.8)
 const mat = rgb(0.011, 0.014, 0.019)

@@ -17,7 +17,7 @@ pub fn Design.pours(self) -> List<Pour> {
   @cues.filter_map(cue => match cue.mark {
     :drop(salt, _, _) => Pour { minute: cue.minute, salt, is_dip: false }
     :dip(salt, _) => Pour { minute: cue.minute, salt, is_dip: true }
-    :line(_, _) | :lay(_, _) | :join(_, _) => none
+    :line(_) | :join(_, _) => none
   })
 }
 
@@ -34,7 +34,7 @@ pub fn next_pour(pours: [Pour], after: Int) -> Pour? {
 }
 
 pub fn Design.wire(edit self, take path: List<Vec2>) {
-  @cues.push(Cue { minute: 0, mark: :line(:wire, path) })
+  @cues.push(Cue { minute: 0, mark: :line(:wire(path, :design)) })
 }
 
 pub fn Design.place(edit self, minute: Minute, salt: Salt, center: Vec2, measures: F32) {

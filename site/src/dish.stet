@@ -6,25 +6,23 @@ import ./cell { Cell }
 import ./conservation { inflow, total }
 import ./form { Form, Line }
 import ./handling { Dose, is_only_poured_on, is_only_reshaped }
-import ./joins { Label }
 import ./lattice { cell_count, place_of }
 import ./salts { Amount, Salt, Solid, capacity, measure }
 import ./seepage
 import ./wetting { Circle, drop_radius }
+import ./wires { Label }
 
 // Something that's done to a dish. `measures` is how much salt each cell gets where there's most.
-// The person's wires are laid with labels, so that a join can tell a wire's own tail from the rest.
 pub type Mark =
   | drop(salt: Salt, center: Vec2, measures: F32)
   | dip(salt: Salt, measures: F32)
-  | line(kind: Line, path: List<Vec2>)
-  | lay(path: List<Vec2>, label: Label)
+  | line(Line)
   | join(end: Vec2, tail: Label)
 
 pub spec fn pours(mark: Mark, salt: Salt) -> Bool {
   match mark {
     :drop(poured, _, _) | :dip(poured, _) => poured == salt
-    :line(_, _) | :lay(_, _) | :join(_, _) => false
+    :line(_) | :join(_, _) => false
   }
 }
 
@@ -71,7 +69,7 @@ pub fn Dish.new(outline: [Vec2], seed: Int) -> Dish {
   })
 
   var dish = Dish { cells, spare: cells, form: Form() }
-  dish.reshape(:outline, outline)
+  dish.reshape(:outline(outline))
   dish
 }
 
@@ -112,7 +110,7 @@ pub fn Dish.apply(edit self, mark: Mark) {
   // A drop or a dip only adds its own salt, and a line or a join only opens and closes cells.
   claim match mark {
     :drop(salt, _, _) | :dip(salt, _) => is_only_poured_on(old @cells.items(), @cells.items(), salt)
-    :line(_, _) | :lay(_, _) | :join(_, _) => is_only_reshaped(old @cells.items(), @cells.items())
+    :line(_) | :join(_, _) => is_only_reshaped(old @cells.items(), @cells.items())
   }
 
   claim every salt: Salt {
@@ -126,10 +124,9 @@ pub fn Dish.apply(edit self, mark: Mark) {
   match mark {
     :drop(salt, center, measures) => @place_drop(salt, center, measures)
     :dip(salt, measures) => @dip_edge(salt, measures)
-    :line(kind, path) => @reshape(kind, path)
-    :lay(path, label) => @reshape(:wire, path, label: label)
+    :line(line) => @reshape(line)
     :join(end, tail) => if @form.join_from(end, tail) is some(path) {
-      @reshape(:wire, path, label: tail)
+      @reshape(:wire(path, :person(tail)))
     }
   }
 }
@@ -167,8 +164,8 @@ fn Dish.pour(edit self, salt: Salt, doses: gpu.Buffer<Dose>) {
   @cells.edit_items((edit cells) => handling.pour(edit cells, salt, doses.items()))
 }
 
-fn Dish.reshape(edit self, kind: Line, path: [Vec2], label: Label? = none) {
-  @form.draw(kind, path, label: label)
+fn Dish.reshape(edit self, line: Line) {
+  @form.draw(line)
   are_open = gpu.Buffer.filled_by(cell_count, k => @form.at(place_of(k)).is_open())
   @cells.edit_items((edit cells) => handling.set_open(edit cells, are_open.items()))
 }

@@ -1,4 +1,5 @@
-import ./helpers/dishes { cell_of, round_dish }
+import ./hand { Tool }
+import ./helpers/dishes { cell_of, line_of, line_tools, round_dish }
 
 const triangle = [vec2(-200, -100), vec2(200, -100), vec2(0, 150)]
 
@@ -35,7 +36,7 @@ test "a drop lands where it's placed, if there's gel there, and its salt is all 
 
 test "a dip reaches the edge of the gel, and the edges of a cut, but not the middle" {
   var dish = Dish(triangle, 1)
-  dish.apply(:line(:cut, [vec2(-50, 0), vec2(50, 0)]))
+  dish.apply(:line(:cut([vec2(-50, 0), vec2(50, 0)])))
   dish.apply(:dip(:rubine, 10))
   expect not cell_of(dish, vec2(0, 0)).is_open and cell_of(dish, vec2(0, 0)).held(:rubine) == 0
   expect cell_of(dish, vec2(0, -98)).held(:rubine) > measure
@@ -46,7 +47,7 @@ test "a dip reaches the edge of the gel, and the edges of a cut, but not the mid
 test "a wire leaves no gap for salt to seep through, at any slant" {
   along = shading.direction(F32(each(0..12)) * 0.2618)
   var dish = Dish(triangle, 1)
-  dish.apply(:line(:wire, [along * -300, along * 300]))
+  dish.apply(:line(:wire([along * -300, along * 300], :design)))
   cells = dish.cells.items()
   for k, cell in cells {
     if not cell.is_open { continue }
@@ -59,8 +60,8 @@ test "a wire leaves no gap for salt to seep through, at any slant" {
 
 test "tweezers open a gate in a wire" {
   var dish = Dish(triangle, 1)
-  dish.apply(:line(:wire, [vec2(-50, 0), vec2(50, 0)]))
-  dish.apply(:line(:lift_wire, [vec2(20, 3)]))
+  dish.apply(:line(:wire([vec2(-50, 0), vec2(50, 0)], :design)))
+  dish.apply(:line(:tweezers([vec2(20, 3)])))
   expect cell_of(dish, vec2(20, 0)).is_open and not cell_of(dish, vec2(0, 0)).is_open
 }
 
@@ -71,8 +72,8 @@ test "no line that's drawn through a band takes any salt or solid away" {
   (totals, solid) = (dish.totals(), cell_of(dish, vec2(0, 0)).solid(:tidespar))
   expect solid > 0
 
-  for kind in Line.all {
-    dish.apply(:line(kind, [vec2(-50, 0), vec2(50, 0), vec2(0, 50)]))
+  for tool in line_tools {
+    dish.apply(:line(line_of(tool, [vec2(-50, 0), vec2(50, 0), vec2(0, 50)])))
     expect dish.totals() == totals and cell_of(dish, vec2(0, 0)).solid(:tidespar) == solid
   }
 }
@@ -92,14 +93,14 @@ test "a wider outline or the tweezers bring closed gel back just as it was, unle
   dish.step()
   before: List<Cell> = dish.cells.items()
 
-  kind = each(Line.outline, :cut, :wire)
+  tool = each(Tool.outline, :knife, :wire)
   path: List<Vec2> = [vec2(-50, 0), vec2(50, 0), vec2(0, 50)]
-  dish.apply(:line(kind, path))
+  dish.apply(:line(line_of(tool, path)))
   closed: List<Cell> = dish.cells.items()
   expect closed.any(cell => not cell.is_open and cell.solid(:tidespar) > 0)
 
-  dish.apply(if kind == :wire { :line(:lift_wire, path) } else { :line(:outline, triangle) })
-  expect dish.cells.items() == if kind == :cut { closed } else { before }
+  dish.apply(if tool == :wire { :line(:tweezers(path)) } else { :line(:outline(triangle)) })
+  expect dish.cells.items() == if tool == :knife { closed } else { before }
 }
 
 // Rings take thousands of steps, which is too many for a test to give the whole sheet. So this

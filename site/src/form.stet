@@ -4,18 +4,13 @@ import gpu
 import graphics { Grid }
 import shading { Vec2, floor, mix, vec2 }
 import ./gates
-import ./joins { Label, Wire }
+import ./joins
 import ./lattice
 import ./notches
 import ./shapes {
   Stroke, depth_inside, distance_to_path, distance_to_strokes, far, rim_of, strokes_of,
 }
-
-// A wire is well over a cell wide, so that no two neighbors lie on opposite sides of it.
-pub const wire_radius: F32 = 1.2
-
-// It's drawn a little wider than the cells that it closes, to hide their ragged edge.
-pub const brass_radius = wire_radius + 0.4
+import ./wires { Label, Origin, Wire, wire_radius }
 
 // A polished dish has this much brass all along the gel's edge.
 pub const binding_width: F32 = 2.4
@@ -30,7 +25,11 @@ pub Ground is vector
 pub fn Ground.is_open(self) -> Bool { @depth > 0 and @to_wire > wire_radius }
 
 // What a line across the sheet can do. An outline replaces the last one, and leaves the cuts.
-pub type Line = outline | cut | wire | lift_wire
+pub type Line =
+  | outline(corners: List<Vec2>)
+  | cut(path: List<Vec2>)
+  | wire(path: List<Vec2>, origin: Origin)
+  | tweezers(path: List<Vec2>)
 
 // The GPU has the `ground`, and the CPU has the lines that it was worked out from.
 pub type Form {
@@ -45,33 +44,53 @@ pub fn Form.new() -> Form {
   Form { ground: Grid.filled(lattice.width, lattice.height, Ground { depth: -far, to_wire: far }) }
 }
 
-pub fn Form.draw(edit self, kind: Line, path: [Vec2], label: Label? = none) {
-  match kind {
-    :outline => (@outline, @rim) = (path, rim_of(path))
-    :cut => @cuts.extend(strokes_of(path))
-    :wire => @wires.extend(strokes_of(path).map(middle => Wire { middle, label }))
-    :lift_wire => {
-      @wires = gates.wires_left(@wires, path, place => depth_in_gel(@outline, @rim, @cuts, place))
-    }
+pub fn Form.draw(edit self, line: Line) {
+  match line {
+    :outline(corners) => @cut_out(corners)
+    :cut(path) => @cut_along(path)
+    :wire(path, origin) => @lay_wire(path, origin)
+    :tweezers(path) => @open_gate(path)
   }
+}
 
-  points = gpu.Buffer.of(path)
-  rim = gpu.Buffer.of(if kind == :outline { @rim } else { [] })
-  cuts = gpu.Buffer.of(if kind == :outline { @cuts } else { [] })
-  wires = gpu.Buffer.of(if kind == :lift_wire { @wires.map(wire => wire.middle) } else { [] })
+fn Form.cut_out(edit self, outline: [Vec2]) {
+  (@outline, @rim) = (outline, rim_of(outline))
+  (corners, rim, cuts) = (gpu.Buffer.of(outline), gpu.Buffer.of(@rim), gpu.Buffer.of(@cuts))
   @ground.update((x, y, edit ground) => {
-    place = vec2(F32(x), F32(y)) + 0.5 - lattice.size / 2
-    distance = distance_to_path(points.items(), place)
-    match kind {
-      :outline => ground.depth = depth_in_gel(points.items(), rim.items(), cuts.items(), place)
-      :cut => ground.depth = min(ground.depth, distance - knife_radius)
-      :wire => ground.to_wire = min(ground.to_wire, distance)
-      :lift_wire => {
-        if distance < gates.range { ground.to_wire = distance_to_strokes(wires.items(), place) }
-      }
+    ground.depth = depth_in_gel(corners.items(), rim.items(), cuts.items(), middle_of(x, y))
+  })
+}
+
+fn Form.cut_along(edit self, path: [Vec2]) {
+  @cuts.extend(strokes_of(path))
+  points = gpu.Buffer.of(path)
+  @ground.update((x, y, edit ground) => {
+    distance = distance_to_path(points.items(), middle_of(x, y))
+    ground.depth = min(ground.depth, distance - knife_radius)
+  })
+}
+
+fn Form.lay_wire(edit self, path: [Vec2], origin: Origin) {
+  @wires.extend(strokes_of(path).map(middle => Wire { middle, origin }))
+  points = gpu.Buffer.of(path)
+  @ground.update((x, y, edit ground) => {
+    ground.to_wire = min(ground.to_wire, distance_to_path(points.items(), middle_of(x, y)))
+  })
+}
+
+fn Form.open_gate(edit self, path: [Vec2]) {
+  @wires = gates.wires_left(@wires, path, place => @depth_at(place))
+  (points, middles) = (gpu.Buffer.of(path), gpu.Buffer.of(@wires.map(wire => wire.middle)))
+  @ground.update((x, y, edit ground) => {
+    place = middle_of(x, y)
+    if distance_to_path(points.items(), place) < gates.range {
+      ground.to_wire = distance_to_strokes(middles.items(), place)
     }
   })
 }
+
+// The ground has one value for each square unit, which is for the middle of that.
+fn middle_of(x: Int, y: Int) -> Vec2 { vec2(F32(x), F32(y)) + 0.5 - lattice.size / 2 }
 
 // The path of the join from this end of a wire, if it makes one. Its own `tail` doesn't count.
 pub fn Form.join_from(self, end: Vec2, tail: Label) -> List<Vec2>? {

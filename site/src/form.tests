@@ -1,5 +1,6 @@
 import math { pi }
 import shading { random }
+import ./helpers/dishes { line_of, line_tools }
 import ./helpers/figures { depth_in, somewhere }
 
 const square = vec2(200, 200)
@@ -40,7 +41,7 @@ test "however a loop crosses or retraces itself, a place's depth is how far it i
     k => (somewhere(seed * 100 + k, within: square) / grid).map(shading.round) * grid,
   )
   var form = Form()
-  form.draw(:outline, outline)
+  form.draw(:outline(outline))
   beside = places_beside(outline).map(place => (place, is_wound_round(outline, place)))
   for k in 10..40 {
     place = somewhere(seed * 100 + k, within: square)
@@ -59,11 +60,11 @@ test "after lines of any kinds, the gel is all that's in the last outline and cl
   seed = each(0..10) * 1000
   var form = Form(), outline = List<Vec2>(), cuts = List<List<Vec2>>()
   for turn in 0..12 {
-    kind = Line.all[(random(seed + turn) * 4).to_int_clamped(0, 3)]
+    tool = line_tools[(random(seed + turn) * 4).to_int_clamped(0, 3)]
     path = List.filled_by(3, k => somewhere(seed + 100 + turn * 3 + k, within: square) * 1.5)
-    form.draw(kind, path)
-    if kind == :outline { outline = path }
-    if kind == :cut { cuts.push(path) }
+    form.draw(line_of(tool, path))
+    if tool == :outline { outline = path }
+    if tool == :knife { cuts.push(path) }
     for k in 500..800 {
       place = somewhere(seed + k, within: square)
       var depth = depth_in(outline, place)

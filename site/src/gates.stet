@@ -1,9 +1,9 @@
 // What tweezers leave of the wires. They work on the wires' middle lines, so they can shorten a
 // wire or part it, but never thin it.
 import shading { Vec2, vec2 }
-import ./form { binding_width, brass_radius, tweezers_radius }
-import ./joins { Wire }
+import ./form { binding_width, tweezers_radius }
 import ./shapes { Stroke, distance_to_path, distance_to_strokes, far }
+import ./wires { Wire, brass_radius }
 
 // They grip a wire where its whole width is inside their ring.
 const grip_radius = tweezers_radius - brass_radius
@@ -50,7 +50,9 @@ pub fn wires_left(wires: [Wire], path: [Vec2], depth: fn(Vec2) -> F32) -> List<W
   // Wires are pinched shut wherever they look joined, unless that would be brass to the edge.
   for end in ends {
     for middle in slits_at(end, left, least_gate / 2) {
-      if (depth(middle.from) > 0.1) == (depth(middle.to) > 0.1) { left.push(Wire { middle }) }
+      if (depth(middle.from) > 0.1) == (depth(middle.to) > 0.1) {
+        left.push(Wire { middle, origin: :pinch })
+      }
     }
   }
 

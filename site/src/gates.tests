@@ -75,7 +75,7 @@ fn dish_with(spot: Spot, seed: Int) -> Dish {
   (up, down) = (vec2(0, -70), vec2(0, 70))
   gap = vec2(between(0, 7, seed + 2), 0)
   if spot == :bank {
-    dish.apply(:line(:cut, [up, down].map(end => end.rotate(heading))))
+    dish.apply(:line(:cut([up, down].map(end => end.rotate(heading)))))
   }
 
   wires: List<List<Vec2>> = match spot {
@@ -91,7 +91,7 @@ fn dish_with(spot: Spot, seed: Int) -> Dish {
   }
 
   for path in wires {
-    dish.apply(:line(:wire, path.map(place => place.rotate(heading))))
+    dish.apply(:line(:wire(path.map(place => place.rotate(heading)), :design)))
   }
 
   dish
@@ -144,7 +144,7 @@ test "however wires lie and tweezers are used, no wire is thinned, and no leak i
       place = direction(random(draw) * tau) * between(4, 13, draw + 1)
       before = copy dish
       stride = direction(random(draw + 2) * tau) * F32(touch % 2 * 4)
-      dish.apply(:line(:lift_wire, [place, place + stride]))
+      dish.apply(:line(:tweezers([place, place + stride])))
       expect not has_hidden_leak(before, dish) and not has_thin_brass(dish)
     }
   }
@@ -160,7 +160,7 @@ test "a touch 7 units from a corner, or from where a wire meets an edge, opens a
   )
   edge: F32 = if wire.size == 2 { 0 } else { 40 }
   var wired = Dish([vec2(-40, -40), vec2(edge, -40), vec2(edge, 40), vec2(-40, 40)], 1)
-  wired.apply(:line(:wire, wire))
+  wired.apply(:line(:wire(wire, :design)))
   outside = if edge == 0 { vec2(-30, 20) } else { vec2(30, 0) }
   expect not can_seep(wired, inside, outside)
   for place in trace_curve(12, t => direction(t * tau) * 7) {
@@ -229,7 +229,7 @@ fn gel_with(edge: Edge) -> (Dish, Vec2) {
     if edge == :rim { whole_sheet.map(corner => corner - vec2(860, 0)) } else { whole_sheet },
     1,
   )
-  if edge == :bank { dish.apply(:line(:cut, [vec2(50, -200), vec2(50, 200)])) }
+  if edge == :bank { dish.apply(:line(:cut([vec2(50, -200), vec2(50, 200)]))) }
   (
     dish,
     vec2(
@@ -254,14 +254,14 @@ test "a straight wire that meets an edge at 10 degrees or more always opens, and
     (from, to) = (foot + along * 450, foot - along * F32(draw / 2 % 2 * 90))
     var wired = copy bare
     wired.apply(
-      :line(:wire, trace_curve(if draw % 2 == 0 { 1 } else { 130 }, t => from.mix(to, t)))
+      :line(:wire(trace_curve(if draw % 2 == 0 { 1 } else { 130 }, t => from.mix(to, t)), :design))
     )
 
     // The first touch only just grips the wire. The last few are farther along it.
     middle = foot + along * (if draw < 5 { 0 } else { between(0, 50, seed) })
     place = middle + (if draw == 0 { -along } else { direction(random(seed + 1) * tau) }) * 7
     var dish = copy wired
-    dish.apply(:line(:lift_wire, [place]))
+    dish.apply(:line(:tweezers([place])))
     expect is_plainly_open(dish, foot + vec2(-8, 150), foot + vec2(-30, -30))
 
     // In open gel, a touch takes 10 units each way at most.
@@ -276,8 +276,8 @@ test "where 40 more wouldn't do, a wire loses just what it would in open gel" {
   (middle, along) = (foot - vec2(depth, 0), direction((degrees + 90) * tau / 360))
   left = [bare.form, Form()].map(start => {
     var form = copy start
-    form.draw(:wire, trace_curve(40, t => middle + along * (t * 300 - 150)))
-    form.draw(:lift_wire, [middle - vec2(3, 0)])
+    form.draw(:wire(trace_curve(40, t => middle + along * (t * 300 - 150)), :design))
+    form.draw(:tweezers([middle - vec2(3, 0)]))
     middles_of(form)
   })
 
@@ -293,13 +293,13 @@ test "however wires lie along an edge, tweezers lay no brass but a pinch between
       foot + vec2(between(-12, 5, seed + k * 10 + n), F32(n - 1) * between(20, 60, seed + 50 + k))
     })
 
-    dish.apply(:line(:wire, by_hand(points, seed + k)))
+    dish.apply(:line(:wire(by_hand(points, seed + k), :design)))
   }
 
   for touch in 0..6 {
     before = middles_of(dish.form)
     place = foot + vec2(between(-12, 5, seed + 100 + touch), between(-40, 40, seed + 200 + touch))
-    dish.apply(:line(:lift_wire, [place]))
+    dish.apply(:line(:tweezers([place])))
     for piece in middles_of(dish.form) {
       expect [piece.from, piece.to].all(end => distance_to_strokes(before, end) < 0.01)
       is_new = distance_to_strokes(before, piece.at(0.5)) > 0.01
@@ -311,9 +311,9 @@ test "however wires lie along an edge, tweezers lay no brass but a pinch between
 test "a wire is taken back from the edge without opening another that crosses it, or lies near" {
   set_time_limit(10m)
   var (dish, foot) = gel_with(:bank)
-  dish.apply(:line(:wire, [foot, foot + direction(100 * tau / 360) * 450]))
+  dish.apply(:line(:wire([foot, foot + direction(100 * tau / 360) * 450], :design)))
   other = each([vec2(-300, 22), vec2(50, 22)], [vec2(-300, 15), vec2(39, 15)])
-  dish.apply(:line(:wire, other))
+  dish.apply(:line(:wire(other, :design)))
   use_tool(edit dish, :tweezers, [foot])
   expect middles_of(dish.form).has(Stroke { from: other[0], to: other[1] })
 }
@@ -323,7 +323,7 @@ test "a wire that cuts across a round dish's edge opens, though it's never far f
   (radius, degrees): (F32, F32) = each((50, 25), (100, 16), (100, 19), (185, 12), (185, 14))
   foot = direction((90 - degrees) * tau / 360) * radius
   var wired = Dish(circle(radius, sides: 160), 1)
-  wired.apply(:line(:wire, trace_curve(100, t => vec2(t * 500 - 250, foot.y))))
+  wired.apply(:line(:wire(trace_curve(100, t => vec2(t * 500 - 250, foot.y)), :design)))
   behind = vec2(0, radius - 1.2)
   expect not can_seep(wired, behind, Vec2.zero())
   for place in trace_curve(4, t => foot + direction(t * tau) * 7)[1..] {

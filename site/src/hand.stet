@@ -4,9 +4,10 @@ import ./design { Cue }
 import ./dish { Mark }
 import ./form
 import ./hours { Minute }
-import ./joins { Label }
+import ./joins
 import ./salts { Salt }
 import ./shapes { hair }
+import ./wires { Label }
 
 // A dragged tool acts again each time that it has moved `stride`.
 pub table Tool | title: Str | stride: F32 {
@@ -59,9 +60,9 @@ pub fn Drag.cues(self, move: Int) -> List<Cue> {
       Cue { minute: touch.minute, mark: :drop(portion.salt, touch.place(), 200 * portion.dose()) }
     })
     :wire => @wire_cues(move)
-    :tweezers => @strokes((path, _) => :line(:lift_wire, path))
-    :knife => @strokes((path, _) => :line(:cut, path))
-    :outline => [Cue { minute: @lifted, mark: :line(:outline, outline_from(@trail())) }]
+    :tweezers => @strokes((path, _) => :line(:tweezers(path)))
+    :knife => @strokes((path, _) => :line(:cut(path)))
+    :outline => [Cue { minute: @lifted, mark: :line(:outline(outline_from(@trail()))) }]
   }
 }
 
@@ -74,7 +75,7 @@ fn Drag.strokes(self, mark_for: fn(List<Vec2>, Int) -> Mark) -> List<Cue> {
 }
 
 fn Drag.wire_cues(self, move: Int) -> List<Cue> {
-  var cues = @strokes((path, touch) => :lay(path, Label { move, touch }))
+  var cues = @strokes((path, touch) => :line(:wire(path, :person(Label { move, touch }))))
   if @joins is not none { cues.insert(1, @join_at(0, move)) }
   if @joins == :both { cues.push(@join_at(@touches.size - 1, move)) }
   cues

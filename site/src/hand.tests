@@ -15,17 +15,17 @@ test "a dragged dropper spaces its drops" {
 test "a wire runs without a break from the press to the release, and joins at each" {
   (start, middle, end) = (vec2(0, 0), vec2(90, 0), vec2(91, 0))
   expect marks_of(:wire, [start, vec2(1, 0), middle, end]) == [
-    :lay([start, start], Label { move: 0, touch: 0 }),
+    :line(:wire([start, start], :person(Label { move: 0, touch: 0 }))),
     :join(start, Label { move: 0, touch: 0 }),
-    :lay([start, middle], Label { move: 0, touch: 1 }),
-    :lay([middle, end], Label { move: 0, touch: 2 }),
+    :line(:wire([start, middle], :person(Label { move: 0, touch: 1 }))),
+    :line(:wire([middle, end], :person(Label { move: 0, touch: 2 }))),
     :join(end, Label { move: 0, touch: 1 }),
   ]
 }
 
 test "an outline is cut when it's let go" {
   marks = marks_of(:outline, [vec2(0, 0), vec2(80, 0), vec2(80, 80), vec2(0, 80)])
-  [:line(:outline, outline)] = marks else panic("there should be one outline")
+  [:line(:outline(outline))] = marks else panic("there should be one outline")
   expect depth_in(outline, vec2(40, 40)) > 30 and depth_in(outline, vec2(90, 40)) < 0
 }
 
@@ -72,7 +72,7 @@ test "whatever is drawn, on the sheet or off it, an outline leaves some gel" {
     :outline,
     if each(true, false) { corners } else { corners + corners.reversed() },
   ) {
-    :line(:outline, outline) = mark else panic("it should be an outline")
+    :line(:outline(outline)) = mark else panic("it should be an outline")
     expect dish.Dish(outline, 1).cells.items().any(cell => cell.is_open)
   }
 }

@@ -5,7 +5,8 @@ import ./dish { Dish }
 import ./hand { Tool }
 import ./lattice
 import ./patterns { Pattern }
-import ./shapes { distance_to_strokes, strokes_of }
+import ./shapes { Stroke, distance_to_strokes, strokes_of }
+import ./wires { Label }
 import ./helpers/dishes { blank_gel, can_seep, has_brass, middles_of, next_move, use_tool }
 import ./helpers/drags { grip_of, marks_along }
 import ./helpers/figures { depth_in, placed, somewhere, whole_sheet }
@@ -38,19 +39,19 @@ test "no salt gets between a joined end and what it's joined to, at any slant" {
   half_sheet = [along * 700, along * -700, heading * 900].map(corner => spot + corner)
   var dish = Dish(if barrier == :rim { half_sheet } else { whole_sheet }, 1)
   match barrier {
-    :wire => dish.apply(:line(:wire, half_sheet[..2]))
-    :wires_tip => dish.apply(:line(:wire, [spot - heading * 700, spot]))
-    :bank => dish.apply(:line(:cut, half_sheet[..2].map(end => end - heading * 3.5)))
+    :wire => dish.apply(:line(:wire(half_sheet[..2], :design)))
+    :wires_tip => dish.apply(:line(:wire([spot - heading * 700, spot], :design)))
+    :bank => dish.apply(:line(:cut(half_sheet[..2].map(end => end - heading * 3.5))))
     :rim | :sheets_side => {}
   }
 
   end = spot + heading * (3.5 + random(seed + 3) * 2.5)
   (left, right) = (end + along * 20, end - along * 20)
-  dish.apply(:lay([end + heading.rotate(slant) * 700, end], label))
+  dish.apply(:line(:wire([end + heading.rotate(slant) * 700, end], :person(label))))
   expect can_seep(dish, left, right)
   dish.apply(:join(end, label))
   expect not can_seep(dish, left, right)
-  dish.apply(:line(:lift_wire, [end]))
+  dish.apply(:line(:tweezers([end])))
   expect can_seep(dish, left, right)
 }
 
@@ -58,7 +59,7 @@ test "a join through a band only closes cells, and each keeps all that it holds"
   var dish = Dish(whole_sheet, 1)
   dish.apply(:drop(:cerule, Vec2.zero(), 100))
   dish.step()
-  dish.apply(:line(:wire, [vec2(5, -50), vec2(5, 50)]))
+  dish.apply(:line(:wire([vec2(5, -50), vec2(5, 50)], :design)))
   before: List<Cell> = dish.cells.items()
   dish.apply(:join(Vec2.zero(), label))
   for k, cell in dish.cells.items() { expect cell == Cell { ..before[k], is_open: cell.is_open } }
@@ -151,7 +152,7 @@ test "a hook joins its own wire only if it has been more than 12 units away sinc
 test "an older wire under a wire's tail still counts, so an end that's on it joins nothing else" {
   var dish = blank_gel()
   use_tool(edit dish, :wire, [vec2(-90, 0), vec2(0, 0)])
-  dish.apply(:line(:wire, [vec2(5, -50), vec2(5, 50)]))
+  dish.apply(:line(:wire([vec2(5, -50), vec2(5, 50)], :design)))
   use_tool(edit dish, :wire, [vec2(-90, 0), vec2(0, 0)])
   expect not has_brass(dish, vec2(2.5, 0), within: 1)
 }
@@ -159,9 +160,9 @@ test "an older wire under a wire's tail still counts, so an end that's on it joi
 // A move that's made in the past can fall in the middle of a slow drag.
 test "a wire's tail doesn't count even if the tweezers have been at it before it's let go" {
   var dish = blank_gel()
-  dish.apply(:line(:wire, [vec2(5, -50), vec2(5, 50)]))
+  dish.apply(:line(:wire([vec2(5, -50), vec2(5, 50)], :design)))
   for mark in marks_along(grip_of(:wire), [vec2(-90, 0), vec2(0, 0)]) {
-    if mark is :join(_, _) { dish.apply(:line(:lift_wire, [vec2(-14, 0)])) }
+    if mark is :join(_, _) { dish.apply(:line(:tweezers([vec2(-14, 0)]))) }
     dish.apply(mark)
   }
 

@@ -1,8 +1,9 @@
 // The finished dish, polished and lit from behind.
 import shading { Rgb, Vec2, abs, black, exp, floor, fract, gray, noise, rgb, sin, smoothstep, vec2 }
-import ./form { Form, binding_width, brass_radius }
+import ./form { Form, binding_width }
 import ./pigments { brass }
 import ./scan { Contents, Scan }
+import ./wires { brass_radius }
 
 const lamplight = rgb(1, 0.95, 0.88)
 const quartz = rgb(1, 0.9, 0.76)

@@ -16,5 +16,5 @@ test "a stop takes none of a design's wires, and leaves its end" (pattern: Patte
   design = pattern.design(seed)
   stopped = added_to(design, [stop_at(0)])
   expect stopped.last_minute == design.last_minute
-  for cue in design.cues { expect stopped.cues.has(cue) or cue.mark is not :line(_, _) }
+  for cue in design.cues { expect stopped.cues.has(cue) or cue.mark is not :line(_) }
 }

@@ -1,9 +1,10 @@
 // Where a notch in the gel's edge is narrower than a cell, salt crosses it. So a join that meets a
 // notch runs on along it, until no salt can get by. `depth` says how far a place is inside the gel.
 import shading { Vec2, vec2 }
-import ./form { sampled, wire_radius }
+import ./form { sampled }
 import ./lattice { CellIndex, cell_at, place_of, row }
 import ./shapes { Stroke, distance_to_path, distance_to_strokes, strokes_of }
+import ./wires { wire_radius }
 
 // A crack that's this wide stops salt, however it lies among the cells.
 const tight_width: F32 = 1.2

@@ -95,7 +95,7 @@ test "nothing joins a crack that's nowhere wide enough to stop salt, so the next
   expect last_brass(alone) == path[2]
 
   other = placed([end + vec2(5, -20), end + vec2(5, 20)], seed)
-  dish.apply(:line(:wire, other))
+  dish.apply(:line(:wire(other, :design)))
   use_tool(edit dish, :wire, path)
   expect (last_brass(dish) - other[0].mix(other[1], 0.5)).length() < 0.01
 }

@@ -25,7 +25,7 @@ test "a join that was tight, and kept to its notch, is as it was" {
 // The gel's edge runs along y = 0.
 fn left_by_touch(from: Vec2, to: Vec2, place: Vec2) -> F32 {
   var dish = Dish([vec2(-200, 0), vec2(200, 0), vec2(200, 150), vec2(-200, 150)], 1)
-  dish.apply(:line(:wire, [from, to]))
+  dish.apply(:line(:wire([from, to], :design)))
   use_tool(edit dish, :tweezers, [place])
   length_of_wire(dish)
 }

@@ -21,7 +21,9 @@ test "no design's drop overlaps one of its wires" (pattern: Pattern, seed: u16) 
   for cue in cues {
     :drop(_, center, _) = cue.mark else continue
     for other in cues {
-      if other.mark is :line(_, path) { expect shapes.distance_to_path(path, center) > drop_radius }
+      if other.mark is :line(:wire(path, _)) {
+        expect shapes.distance_to_path(path, center) > drop_radius
+      }
     }
   }
 }
@@ -31,7 +33,7 @@ test "no wire or edge keeps a design's drop from any gel in its circle" {
   design = each(Pattern.agate, :moth, :rose_window, :sluices, :ammonite).design(1)
   var wired = Dish(design.outline, 1)
   for cue in design.cues {
-    if cue.mark is :line(_, _) { wired.apply(cue.mark) }
+    if cue.mark is :line(_) { wired.apply(cue.mark) }
   }
 
   for cue in design.cues {

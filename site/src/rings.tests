@@ -5,7 +5,7 @@ import ./dish { Dish, step_middle }
 import ./hand { Grip, Portion, Strength }
 import ./lattice
 import ./salts { Salt }
-import ./helpers/dishes { has_solid, pieces, round_dish }
+import ./helpers/dishes { has_solid, line_of, pieces, round_dish }
 import ./helpers/drags { marks_along }
 
 // The dropper's weakest, usual and strongest notches.
@@ -96,7 +96,7 @@ test "left alone, rings are round and whole and never touch, and a stronger drop
 test "a wire or a cut holds the rings back, and they bend round its ends" {
   set_time_limit(10m)
   var dish = grown(:rubine, usual, steps: 0)
-  dish.apply(:line(each(:wire, :cut), [vec2(20, -14), vec2(20, 14)]))
+  dish.apply(:line(line_of(each(:wire, :knife), [vec2(20, -14), vec2(20, 14)])))
   step_middle(edit dish, 1500)
 
   // Without it, they would have reached 42 on each side.

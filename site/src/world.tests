@@ -72,9 +72,9 @@ fn any_mark(edit rng: random.Rng) -> Mark {
   place = vec2(F32(rng.below(12)), F32(rng.below(12)))
   match rng.below(6) {
     0 => :dip(:aurel, 96)
-    1 => :line(:wire, [vec2(0, -40), place, vec2(0, 40)])
-    2 => :line(:lift_wire, [place])
-    3 => :line(:cut, [place, -place])
+    1 => :line(:wire([vec2(0, -40), place, vec2(0, 40)], :design))
+    2 => :line(:tweezers([place]))
+    3 => :line(:cut([place, -place]))
     else => :drop(:rubine, place, 1600)
   }
 }

@@ -2,7 +2,7 @@
 import shading { Vec2 }
 import ../cell { Cell }
 import ../dish { Dish }
-import ../form { Form }
+import ../form { Form, Line }
 import ../hand { Tool }
 import ../lattice
 import ../patterns { Pattern }
@@ -20,9 +20,23 @@ pub fn use_tool(edit dish: Dish, tool: Tool, path: [Vec2]) {
   for mark in marks_along(grip_of(tool), path, move: next_move(dish.form)) { dish.apply(mark) }
 }
 
+pub const line_tools = [Tool.outline, :knife, :wire, :tweezers]
+
+// A tool's line as it's given, with no join, no stride and no rounding.
+pub fn line_of(tool: Tool, path: [Vec2]) -> Line {
+  match tool {
+    :outline => :outline(path)
+    :knife => :cut(path)
+    :wire => :wire(path, :design)
+    :tweezers => :tweezers(path)
+    :dropper => panic("the dropper draws no line")
+  }
+}
+
 // A number that none of the wires has for its move.
 pub fn next_move(form: Form) -> Int {
-  (form.wires.filter_map(wire => wire.label?.move).max() else 0) + 1
+  moves = form.wires.map(wire => if wire.origin is :person(label) { label.move } else { 0 })
+  (moves.max() else 0) + 1
 }
 
 // ## Cells
