@@ -2,7 +2,8 @@
 import gpu
 import graphics { RenderPass }
 import shading { Quad, abs, rgb, smoothstep }
-import ./form { knife_radius, tweezers_radius }
+import ./gates { tweezers_radius }
+import ./gel { knife_radius }
 import ./hand { Hand, Tool }
 import ./shapes { Stroke }
 import ./wetting { drop_radius }

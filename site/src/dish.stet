@@ -6,6 +6,7 @@ import ./cell { Cell }
 import ./conservation { inflow, total }
 import ./form { Form, Line }
 import ./handling { Dose, is_only_poured_on, is_only_reshaped }
+import ./joins
 import ./lattice { cell_count, place_of }
 import ./salts { Amount, Salt, Solid, capacity, measure }
 import ./seepage
@@ -125,7 +126,7 @@ pub fn Dish.apply(edit self, mark: Mark) {
     :drop(salt, center, measures) => @place_drop(salt, center, measures)
     :dip(salt, measures) => @dip_edge(salt, measures)
     :line(line) => @reshape(line)
-    :join(end, tail) => if @form.join_from(end, tail) is some(path) {
+    :join(end, tail) => if joins.path_from(end, tail, @form.wires, @form.gel) is some(path) {
       @reshape(:wire(path, :person(tail)))
     }
   }

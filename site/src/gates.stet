@@ -1,9 +1,11 @@
 // What tweezers leave of the wires. They work on the wires' middle lines, so they can shorten a
 // wire or part it, but never thin it.
 import shading { Vec2, vec2 }
-import ./form { binding_width, tweezers_radius }
+import ./gel { binding_width }
 import ./shapes { Stroke, distance_to_path, distance_to_strokes, far }
 import ./wires { Wire, brass_radius }
+
+pub const tweezers_radius: F32 = 9
 
 // They grip a wire where its whole width is inside their ring.
 const grip_radius = tweezers_radius - brass_radius

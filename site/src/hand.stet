@@ -2,7 +2,7 @@
 import shading { Vec2, vec2 }
 import ./design { Cue }
 import ./dish { Mark }
-import ./form
+import ./gel
 import ./hours { Minute }
 import ./joins
 import ./salts { Salt }
@@ -108,7 +108,7 @@ pub fn Drag.is_possible(self) -> Bool {
     and (@joins is none or @tool == :wire)
     and (@joins != :both or ends_at_lift)
     and @touches.all(touch => touch.minute <= @lifted)
-    and (@tool != :outline or form.leaves_gel(outline_from(@trail())))
+    and (@tool != :outline or gel.leaves_gel(outline_from(@trail())))
 }
 
 // A drag may leave the sheet, but no screen is this wide. Much farther out, floats are too coarse
@@ -193,7 +193,7 @@ fn unless_outline(take drag: Drag) -> Drag? {
 const least_outline: F32 = 25
 
 fn is_slip(trail: [Vec2]) -> Bool {
-  shapes.width_of(trail) < least_outline - hair or not form.leaves_gel(outline_from(trail))
+  shapes.width_of(trail) < least_outline - hair or not gel.leaves_gel(outline_from(trail))
 }
 
 fn outline_from(trail: [Vec2]) -> List<Vec2> { rounded(rounded(trail)) }

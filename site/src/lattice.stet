@@ -1,6 +1,6 @@
 // Where the cells are. Places are measured from the middle of the sheet of gel, with y running
 // down, and neighboring cells are one unit apart.
-import shading { Vec2, round, vec2 }
+import shading { Vec2, floor, mix, round, vec2 }
 
 pub const width = 520
 pub const height = 400
@@ -31,3 +31,16 @@ pub fn cell_at(place: Vec2) -> CellIndex {
 pub fn uv_of(place: Vec2) -> Vec2 { place / size + 0.5 }
 
 pub fn place_at(uv: Vec2) -> Vec2 { (uv - 0.5) * size }
+
+// A form's ground has one value for each square unit of the sheet, which is for the middle of that.
+pub fn middle_of_square(x: Int, y: Int) -> Vec2 { vec2(F32(x), F32(y)) + 0.5 - size / 2 }
+
+// What `Form.at` makes of a distance, by blending it between the middles of the nearest squares.
+pub fn sampled(place: Vec2, distance: fn(Vec2) -> F32) -> F32 {
+  corner = (place - 0.5).map(floor) + 0.5
+  across = [corner, corner + vec2(0, 1)].map(left => {
+    mix(distance(left), distance(left + vec2(1, 0)), place.x - corner.x)
+  })
+
+  mix(across[0], across[1], place.y - corner.y)
+}

@@ -1,6 +1,7 @@
 // The finished dish, polished and lit from behind.
 import shading { Rgb, Vec2, abs, black, exp, floor, fract, gray, noise, rgb, sin, smoothstep, vec2 }
-import ./form { Form, binding_width }
+import ./form { Form }
+import ./gel { binding_width }
 import ./pigments { brass }
 import ./scan { Contents, Scan }
 import ./wires { brass_radius }

@@ -1,5 +1,5 @@
 import ./dish { Dish }
-import ./form
+import ./gel
 import ./lattice
 import ./wetting { drop_radius }
 import ./helpers/figures { depth_in }
@@ -9,7 +9,7 @@ test "every design fits the sheet, and its drops land on gel before it's finishe
   seed: u16,
 ) {
   design = pattern.design(seed)
-  expect design.outline.all(corner => form.depth_in_sheet(corner) > 0)
+  expect design.outline.all(corner => gel.depth_in_sheet(corner) > 0)
   for cue in design.cues {
     expect 0 <= cue.minute < design.last_minute
     if cue.mark is :drop(_, center, _) { expect depth_in(design.outline, center) > drop_radius }
