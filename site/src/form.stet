@@ -68,7 +68,7 @@ fn Form.lay_wire(edit self, path: [Vec2], origin: Origin) {
 }
 
 fn Form.open_gate(edit self, path: [Vec2]) {
-  @wires = gates.wires_left(@wires, path, place => @gel.depth_at(place))
+  @wires = gates.wires_left(@wires, path, @gel)
   (points, middles) = (gpu.Buffer.of(path), gpu.Buffer.of(@wires.map(wire => wire.middle)))
   @ground.update((x, y, edit ground) => {
     place = middle_of_square(x, y)

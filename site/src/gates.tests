@@ -284,6 +284,19 @@ test "where 40 more wouldn't do, a wire loses just what it would in open gel" {
   expect left[0] == left[1]
 }
 
+// In open gel, a touch at the wire's foot would take 10 units. An end is clear once it's 6 units
+// in.
+test "an end that needs up to 38 units more is taken back, and one that needs over 40 isn't" {
+  set_time_limit(10m)
+  (needed, taken): (F32, F32) = each((30, 30), (37.8, 37.8), (40.2, 0))
+  var (dish, foot) = gel_with(Edge.all[each(0..3)])
+  slope = 6 / (10 + needed)
+  top = foot + vec2(-slope, (1 - slope * slope).sqrt()) * 150
+  dish.apply(:line(:wire(trace_curve(each(1, 50), t => foot.mix(top, t)), :design)))
+  use_tool(edit dish, :tweezers, [foot])
+  expect taken - 0.1 < 140 - length_of_wire(dish) < taken + 1.1
+}
+
 test "however wires lie along an edge, tweezers lay no brass but a pinch between two of them" {
   set_time_limit(20m)
   seed = each(0..24) * 1000

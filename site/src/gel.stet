@@ -34,6 +34,13 @@ pub fn depth_in_gel(outline: [Vec2], rim: [Stroke], cuts: [Stroke], place: Vec2)
   min(uncut, distance_to_strokes(cuts, place) - knife_radius)
 }
 
+// From a place on the gel, the edge lies the way that the depth falls fastest.
+pub fn Gel.edge_nearest_to(self, place: Vec2) -> Vec2 {
+  depth = @depth_at(place)
+  outward = vec2(@depth_at(place - vec2(0.1, 0)), @depth_at(place - vec2(0, 0.1))) - depth
+  place + outward.normalize_or_zero() * depth
+}
+
 pub fn depth_in_sheet(place: Vec2) -> F32 {
   inside = sheet_corner - place.abs()
   min(inside.x, inside.y)
