@@ -78,9 +78,9 @@ task play {
       unspent -= tick_seconds
     }
 
-    world.animate(F32(seconds), studio.is_polished, studio.hand.place)
+    world.animate(F32(seconds), studio.is_polished, studio.place)
     graphics.resize_to_display(canvas, most_pixels: 2_500_000)
-    world.draw(canvas, studio.hand, studio.tool)
+    world.draw(canvas, studio.cursor)
     @is_drawn = true
   }
 }
@@ -114,13 +114,13 @@ view Stage() {
 
   // While the keys have the tool down, a stray move of the mouse mustn't drag it.
   fn has_tool(event: PointerEvent) -> Bool {
-    if @holder is some(id) { id == event.id } else { not studio.hand.is_down() }
+    if @holder is some(id) { id == event.id } else { not studio.is_down }
   }
 
-  fn let_go(event: PointerEvent) {
+  fn leave(event: PointerEvent) {
     if not has_tool(event) { return }
     @holder = none
-    studio.withdraw()
+    studio.put_away()
   }
 
   <div class="stage">
@@ -135,16 +135,16 @@ view Stage() {
         @holder = event.id
         studio.press(place_of(event))
       }
-      on.pointermove={if has_tool(event) { studio.move(place_of(event)) }}
+      on.pointermove={if has_tool(event) { studio.move_to(place_of(event)) }}
       on.pointerup={
         if @holder != event.id { return }
         @holder = none
-        studio.release()
+        studio.let_go()
       }
-      on.pointercancel={let_go(event)}
-      on.pointerleave={let_go(event)}
+      on.pointercancel={leave(event)}
+      on.pointerleave={leave(event)}
       on.keydown={if @holder is none { keys.steer(event) }}
-      on.blur={if @holder is none { studio.withdraw() }}
+      on.blur={if @holder is none { studio.put_away() }}
     ></canvas>
     <p id="steering">{keys.steering}</p>
     if @has_gpu == false {

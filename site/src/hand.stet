@@ -34,17 +34,18 @@ pub data Grip { tool: Tool, portion: Portion }
 // When and where a tool acted. Only the dropper leaves a `drop`.
 pub data Touch { minute: Minute, x: F32, y: F32, drop: Portion? = none }
 
-fn Touch.place(self) -> Vec2 { vec2(@x, @y) }
+pub fn Touch.place(self) -> Vec2 { vec2(@x, @y) }
 
-fn Grip.touch(self, place: Vec2, minute: Minute) -> Touch {
+pub fn Grip.touch(self, pointer: Vec2, minute: Minute) -> Touch {
+  place = within_reach(pointer)
   Touch { minute, x: place.x, y: place.y, drop: if @tool == :dropper { @portion } else { none } }
 }
 
 // The ends of a wire that join what's near: its first, and its last too once it's been let go.
 pub type Ends = first | both
 
-// One use of a tool. Its first touch is the press. Only a wire `joins`, and not one that was saved
-// before wires did.
+// One use of a tool. Its first touch is the press, and it was `lifted` when it was let go or broken
+// off. Only a wire `joins`, and not one that was saved before wires did.
 pub data Drag { tool: Tool, touches: List<Touch>, lifted: Minute, joins: Ends? = none }
   where touches.size > 0
 
@@ -120,74 +121,47 @@ fn within_reach(place: Vec2) -> Vec2 {
   place.max(-limit).min(limit)
 }
 
-// There's a `drag` for as long as the tool is down. Each method returns that as it now stands, if
-// it has changed and counts as a move.
-pub type Hand { pub readonly place: Vec2? = none, pub readonly drag: Drag? = none }
-  // A wire's last end isn't joined while it's still being laid.
-  claim @drag?.joins != :both
+// ## Making a drag
 
-pub fn Hand.new() -> Hand { Hand {} }
-
-pub fn Hand.is_down(self) -> Bool { @drag is not none }
-
-pub fn Hand.press(edit self, pointer: Vec2, grip: Grip, minute: Minute) -> Drag? {
-  place = within_reach(pointer)
-  drag = Drag {
-    tool: grip.tool,
-    touches: [grip.touch(place, minute)],
-    lifted: minute,
-    joins: if grip.tool == :wire { :first } else { none },
-  }
-
-  self = Hand { place, drag }
-  unless_outline(drag)
+// The tool has just been pressed.
+pub fn Drag.new(tool: Tool, touch: Touch) -> Drag {
+  joins: Ends? = if tool == :wire { :first } else { none }
+  Drag { tool, touches: [touch], lifted: touch.minute, joins }
 }
 
-pub fn Hand.move(edit self, pointer: Vec2, grip: Grip, minute: Minute) -> Drag? {
-  place = within_reach(pointer)
-  @place = place
-  var drag = try @drag
-  if not drag.tool.acts_again(drag.touches[drag.touches.size - 1].place(), place) { return none }
-  drag.last_until(minute)
-  drag.touches.push(grip.touch(place, drag.lifted))
-  @drag = drag
-  unless_outline(drag)
+// Returns whether the tool has gone far enough to act again.
+pub fn Drag.move_to(edit self, touch: Touch) -> Bool {
+  if not @tool.acts_again(@touches[@touches.size - 1].place(), touch.place()) { return false }
+  @add(touch)
+  true
 }
 
-// A line runs on to where it's let go, a wire joins its last end, and an outline is cut.
-pub fn Hand.release(edit self, grip: Grip, minute: Minute) -> Drag? {
-  claim if result is some(drag) and drag.tool == :wire { drag.joins == :both }
+// A line runs on to where it's let go, and a wire joins its last end. An outline that was a slip
+// comes to nothing.
+pub fn Drag.let_go(take self, touch: Touch) -> Drag? {
+  claim if @tool == :wire { result?.joins == :both }
 
-  var drag = try @drag.take()
-  drag.last_until(minute)
+  var drag = self
+  drag.last_until(touch.minute)
   match drag.tool {
     :dropper => {}
     :outline => if is_slip(drag.trail()) { return none }
-    else => drag.touches.push(grip.touch(try @place, drag.lifted))
+    :wire | :tweezers | :knife => drag.add(touch)
   }
 
   if drag.tool == :wire { drag.joins = :both }
   drag
 }
 
-// Lifts the tool, which does nothing more.
-pub fn Hand.abandon(edit self, minute: Minute) -> Drag? {
-  claim result?.joins != :both
-
-  var drag = try @drag.take()
-  drag.last_until(minute)
-  unless_outline(drag)
+fn Drag.add(edit self, touch: Touch) {
+  @last_until(touch.minute)
+  @touches.push(Touch { ..touch, minute: @lifted })
 }
 
 // If the GPU is lost during a drag, the dish starts again, but the drag doesn't go back in time.
-fn Drag.last_until(edit self, minute: Minute) { @lifted = max(@lifted, minute) }
+pub fn Drag.last_until(edit self, minute: Minute) { @lifted = max(@lifted, minute) }
 
 fn Tool.acts_again(self, last: Vec2, place: Vec2) -> Bool { (place - last).length() >= @stride }
-
-// An outline is no move until it has been cut.
-fn unless_outline(take drag: Drag) -> Drag? {
-  if drag.tool == :outline { none } else { drag }
-}
 
 // An outline that's narrower than this was a slip, and would leave almost no gel.
 const least_outline: F32 = 25

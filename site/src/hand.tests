@@ -90,21 +90,6 @@ test "each part of a drag keeps its own minute, and an outline is cut when it's 
   expect made.pressed() == 0 and made.lifted == 4
 }
 
-test "a drag doesn't go back in time if its dish does" {
-  var hand = Hand()
-  _ = hand.press(vec2(0, 0), grip_of(:wire), 600)
-  _ = hand.move(vec2(50, 0), grip_of(:wire), 12)
-  made = hand.abandon(24) else panic("it should be a move")
-  expect made.cues(0).map(cue => cue.minute) == [600, 600, 600] and made.lifted == 600
-}
-
-test "an outline is no move while it's drawn, or if it's abandoned" {
-  var hand = Hand()
-  expect hand.press(vec2(0, 0), grip_of(:outline), 0) is none
-  for place in [vec2(80, 0), vec2(80, 80)] { expect hand.move(place, grip_of(:outline), 0) is none }
-  expect hand.abandon(0) is none and not hand.is_down()
-}
-
 test "a rectangle is an outline only if its shorter side is at least 25, however it's turned" {
   (length, width): (F32, F32) =
     each((60, 14), (60, 24), (20, 20), (24, 24), (25, 25), (60, 25), (26, 26), (60, 26))

@@ -1,5 +1,5 @@
 import shading { vec2 }
-import ./hand { Grip, Hand, Portion, Tool }
+import ./hand { Grip, Portion, Tool }
 import ./history { History }
 import ./moves { Dip, Stop }
 import ./helpers/drags { grip_of }
@@ -87,8 +87,8 @@ type Input =
   | press(Tool, Portion, i16, i16)
   | nudge(i8, i8)
   | leap(i32, i32)
-  | release
-  | abandon
+  | let_go
+  | break_off
   | dip(Portion)
   | stop
   | pass_time(u8)
@@ -102,39 +102,34 @@ test "whatever is done to a dish, its file opens as it was saved, even in the mi
   inputs: List<Input>,
 ) {
   set_time_limit(5m)
-  var hand = Hand(), history = History(), journal = Journal(pattern, seed)
+  var history = History(), journal = Journal(pattern, seed)
   var grip = grip_of(:wire), place = vec2(0, 0)
   for input in inputs {
     now = journal.minute
     match input {
       :press(tool, portion, x, y) => {
-        if hand.abandon(now) is some(drag) { history.hold(drag) }
-        history.reserve()
         (grip, place) = (Grip { tool, portion }, vec2(F32(x), F32(y)) / 100)
-        if hand.press(place, grip, now) is some(drag) { history.hold(drag) }
+        _ = history.record(:press(tool, grip.touch(place, now)))
       }
       :nudge(x, y) => place += vec2(F32(x), F32(y)) / 3
       :leap(x, y) => place = vec2(F32(x), F32(y)) / 100
-      :release | :abandon => {
-        made = if input is :release { hand.release(grip, now) } else { hand.abandon(now) }
-        if made is some(drag) { history.hold(drag) }
-        history.let_go()
-      }
-      :dip(portion) => history.add(:dip(Dip { minute: now, portion }))
-      :stop => if next_pour(unstopped(pattern.design(seed), history.moves).pours(), now)
+      :let_go => _ = history.record(:let_go(grip.touch(place, now)))
+      :break_off => _ = history.record(:break_off(now))
+      :dip(portion) => _ = history.record(:add(:dip(Dip { minute: now, portion })))
+      :stop => if next_pour(unstopped(pattern.design(seed), history.moves()).pours(), now)
           is not none {
-        history.add(:stop(Stop { minute: now }))
+        _ = history.record(:add(:stop(Stop { minute: now })))
       }
       :pass_time(minutes) => journal.minute += minutes
       :regrow => journal.minute = 0
-      :undo => if not hand.is_down() { journal.minute = history.undo() else now }
-      :redo => if not hand.is_down() { journal.minute = history.redo() else now }
+      :undo => journal.minute = history.undo() else now
+      :redo => journal.minute = history.redo() else now
     }
 
-    if hand.move(place, grip, journal.minute) is some(drag) { history.hold(drag) }
+    _ = history.record(:move_to(grip.touch(place, journal.minute)))
     journal.oldest = max(journal.oldest, journal.minute)
   }
 
-  journal.moves = history.moves
+  journal.moves = history.moves()
   expect read(journal.write()) == journal
 }

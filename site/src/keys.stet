@@ -62,15 +62,15 @@ pub const steering = "Arrows move the tool, finely with Shift. Space puts it dow
 // Handles a key that's pressed while the dish has the focus.
 pub fn steer(event: KeyEvent) {
   if event.ctrl or event.alt or event.meta { return }
-  @aim = studio.hand.place else @aim
+  @aim = studio.place else @aim
   stride: F32 = if event.shift { 1 } else { 6 }
   match event.key {
     "ArrowLeft" => nudge(vec2(-stride, 0))
     "ArrowRight" => nudge(vec2(stride, 0))
     "ArrowUp" => nudge(vec2(0, -stride))
     "ArrowDown" => nudge(vec2(0, stride))
-    " " | "Enter" => if not event.repeat { studio.press_or_release(@aim) }
-    "Escape" => studio.withdraw()
+    " " | "Enter" => if not event.repeat { studio.press_or_let_go(@aim) }
+    "Escape" => studio.put_away()
     else => return
   }
 
@@ -79,7 +79,7 @@ pub fn steer(event: KeyEvent) {
 
 fn nudge(offset: Vec2) {
   @aim = (@aim + offset).max(lattice.size * -0.5).min(lattice.size * 0.5)
-  studio.move(@aim)
+  studio.move_to(@aim)
 }
 
 pub view KeysButton() {

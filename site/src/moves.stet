@@ -13,6 +13,13 @@ pub data Dip { minute: Minute, portion: Portion }
 // Cancels the design's drops and dips after this minute.
 pub data Stop { minute: Minute }
 
+// A drag whose tool is still down, and its `index` among the moves. That needn't be the last, since
+// a key can dip the edge meanwhile.
+pub data UnderWay { drag: Drag, index: Size }
+
+// Most drags are moves from their press. An outline is none until it's let go.
+pub fn UnderWay.is_move(self) -> Bool { @drag.tool != :outline }
+
 pub fn Move.began(self) -> Minute {
   match self {
     :drag(drag) => drag.pressed()
@@ -56,14 +63,14 @@ pub fn added_to(design: Design, moves: [Move]) -> Design {
 }
 
 // How far the dish had got just before each of the last two moves began, so that Undo can go
-// straight there. `cues` has those of the design and the moves. An outline that's `drawing` may
-// turn out to be a move, at the place that's `reserved` for it, so it counts as one of the two.
-pub fn bookmarks(cues: [Cue], moves: [Move], drawing: Drag?, reserved: Size?) -> List<Progress> {
+// straight there. `cues` has those of the design and the moves. An outline that's `under_way` may
+// turn out to be a move, so it counts as one of the two.
+pub fn bookmarks(cues: [Cue], moves: [Move], under_way: UnderWay?) -> List<Progress> {
   claim result.size <= 2
 
   var found = List<Progress>()
-  if drawing is some(drag) and reserved is some(k) {
-    found.push(progress_without(cues_of(moves, from: k), cues, drag.pressed()))
+  if under_way is some(outline) and not outline.is_move() {
+    found.push(progress_without(cues_of(moves, from: outline.index), cues, outline.drag.pressed()))
   }
 
   for k in reverse 0..moves.size {

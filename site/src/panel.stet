@@ -93,8 +93,8 @@ action open_dish(file: File) {
 
 view Finishing(on.save) {
   <footer>
-    <button disabled={not studio.can_undo} on.click={studio.undo()}>"Undo"</button>
-    <button disabled={not studio.can_redo} on.click={studio.redo()}>"Redo"</button>
+    <button disabled={not studio.history.can_undo()} on.click={studio.undo()}>"Undo"</button>
+    <button disabled={not studio.history.can_redo()} on.click={studio.redo()}>"Redo"</button>
     <button class="primary" on.click={studio.toggle_polish()}>
       if studio.is_polished { "Back to the bench" } else { "Polish and light it" }
     </button>

@@ -2,10 +2,11 @@
 import router
 import shading { Vec2 }
 import widgets/dialog
+import ./cursor { Cursor }
 import ./design { Cue, Design, next_pour }
 import ./growth { Progress }
-import ./hand { Drag, Grip, Hand, Portion, Strength, Tool }
-import ./history { History }
+import ./hand { Grip, Portion, Strength, Tool, Touch }
+import ./history { Deed, History }
 import ./hours { Minute }
 import ./journal { Journal }
 import ./moves { Dip, Stop }
@@ -60,7 +61,7 @@ pub var dish_number: Size = 0
 pub var seed: Size = 0
 
 live design = @pattern.design(@seed)
-pub live pours = moves.unstopped(@design, @history.moves).pours()
+pub live pours = moves.unstopped(@design, @moves_made).pours()
 pub live coming_pour = next_pour(@pours, after: @minute)
 
 // Until the person takes over, each dish is polished when it's finished, and the next one follows.
@@ -117,7 +118,6 @@ fn may_replace() -> Bool {
 }
 
 pub fn begin(take journal: Journal) {
-  lift()
   (@pattern, @seed) = (journal.pattern, journal.seed)
   @dish_number += 1
   @history = History(saved: journal.moves)
@@ -131,7 +131,7 @@ pub fn save() {
     ..Journal(@pattern, @seed),
     minute: @goal,
     oldest: @oldest,
-    moves: @history.moves,
+    moves: @moves_made,
   }
 
   file = Files.from_bytes("rings-in-the-gel.dish", "application/octet-stream", journal.write())
@@ -141,7 +141,7 @@ pub fn save() {
 
 pub fn toggle_polish() {
   if @is_polished { take_over() } else { @is_polished = true }
-  withdraw()
+  put_away()
 }
 
 fn take_over() {
@@ -162,7 +162,7 @@ pub fn toggle_pause() {
 
 // Pauses the dish at this minute, which it may have to hurry to.
 pub fn go_to(chosen: Minute) {
-  lift()
+  break_off()
   @pace = :paused
   @is_touring = false
   @has_lost_gpu = false
@@ -172,10 +172,10 @@ pub fn go_to(chosen: Minute) {
 
 pub fn note_lost_gpu() { @has_lost_gpu = true }
 
-pub fn whole_design() -> Design { moves.added_to(@design, @history.moves) }
+pub fn whole_design() -> Design { moves.added_to(@design, @moves_made) }
 
 pub fn bookmarks(cues: [Cue]) -> List<Progress> {
-  moves.bookmarks(cues, @history.moves, drawing: @hand.drag, reserved: @history.reserved)
+  moves.bookmarks(cues, @moves_made, @history.under_way)
 }
 
 pub fn report(reached: Minute, has_marks_due: Bool, is_finished: Bool) {
@@ -189,8 +189,14 @@ pub fn report(reached: Minute, has_marks_due: Bool, is_finished: Bool) {
 pub var tool = Tool.dropper
 pub var salt = Salt.rubine
 pub var strength: Strength = 3
-pub var hand = Hand()
 pub var history = History()
+pub live moves_made = @history.moves()
+
+// Where the tool is, unless it has been put away.
+pub var place: Vec2? = none
+
+pub live is_down = @history.under_way is not none
+pub live cursor = Cursor { tool: @tool, place: @place, drag: @history.under_way?.drag }
 
 live portion = Portion { salt: @salt, strength: @strength }
 live grip = Grip { tool: @tool, portion: @portion }
@@ -200,7 +206,7 @@ pub fn is_unsaved() -> Bool { @history.is_unsaved() }
 pub fn pick_up(chosen: Tool) {
   @tool = chosen
   take_over()
-  withdraw()
+  put_away()
 }
 
 pub fn fill_dropper(chosen: Salt) {
@@ -210,73 +216,64 @@ pub fn fill_dropper(chosen: Salt) {
 
 pub fn set_strength(notch: Strength) { @strength = notch }
 
-pub fn dip_edge() {
-  @history.add(:dip(Dip { minute: @minute, portion: @portion }))
-  @edition += 1
-  take_over()
-}
+pub fn dip_edge() { work(:add(:dip(Dip { minute: @minute, portion: @portion }))) }
 
 pub fn stop_design() {
   if @coming_pour is none { return }
-  @history.add(:stop(Stop { minute: @minute }))
-  @edition += 1
+  _ = record(:add(:stop(Stop { minute: @minute })))
   @is_touring = false
 }
 
 // Any press keeps the dish. On a polished one, it only moves the lamp.
-pub fn press(place: Vec2) {
+pub fn press(pointer: Vec2) {
   @is_touring = false
-  lift()
-  if @is_polished {
-    move(place)
-  } else {
-    @history.reserve()
-    make(@hand.press(place, @grip, @minute))
-  }
-
-  @edition += 1
+  touch = aim_at(pointer)
+  if @is_polished { break_off() } else { work(:press(@tool, touch)) }
 }
 
-pub fn move(place: Vec2) { make(@hand.move(place, @grip, @minute)) }
-
-pub fn release() {
-  make(@hand.release(@grip, @minute))
-  @history.let_go()
+pub fn move_to(pointer: Vec2) {
+  touch = aim_at(pointer)
+  if @is_down { work(:move_to(touch)) }
 }
+
+pub fn let_go() { work(:let_go(@grip.touch(@place else return, @minute))) }
 
 // For a key, which is let go at once. A tool that's dragged stays down until the next time.
-pub fn press_or_release(place: Vec2) {
-  if @hand.is_down() {
-    release()
+pub fn press_or_let_go(pointer: Vec2) {
+  if @is_down {
+    let_go()
   } else {
-    press(place)
-    if @tool is :dropper | :tweezers { release() }
+    press(pointer)
+    if @tool is :dropper | :tweezers { let_go() }
   }
 }
 
-pub fn withdraw() {
-  lift()
-  @hand = Hand()
+fn break_off() {
+  if @is_down { work(:break_off(@minute)) }
 }
 
-fn lift() {
-  if @hand.abandon(@minute) is some(drag) { @history.hold(drag) }
-  @history.let_go()
+// Takes the tool off the picture, which breaks off any drag.
+pub fn put_away() {
+  break_off()
+  @place = none
 }
 
-fn make(take drag: Drag?) {
-  @history.hold(drag else return)
-  @edition += 1
-  take_over()
+fn aim_at(pointer: Vec2) -> Touch {
+  touch = @grip.touch(pointer, @minute)
+  @place = touch.place()
+  touch
 }
 
-pub live can_undo = not @hand.is_down() and not @history.moves.is_empty()
-pub live can_redo = not @hand.is_down() and not @history.undone.is_empty()
-
-pub fn undo() {
-  if @can_undo { go_to(@history.undo() else return) }
+fn work(take deed: Deed) {
+  if record(deed) { take_over() }
 }
 
-pub fn redo() {
-  if @can_redo { go_to(@history.redo() else return) }
+fn record(take deed: Deed) -> Bool {
+  is_news = @history.record(deed)
+  if is_news { @edition += 1 }
+  is_news
 }
+
+pub fn undo() { go_to(@history.undo() else return) }
+
+pub fn redo() { go_to(@history.redo() else return) }

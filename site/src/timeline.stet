@@ -60,7 +60,7 @@ view Marks() {
         style.top="{Int(pour.salt) * 4}px"
       ></span>
     }
-    for k, move in studio.history.moves key k {
+    for k, move in studio.moves_made key k {
       <span
         class="move"
         style.left="{percent(move.began())}%"

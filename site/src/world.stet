@@ -5,12 +5,11 @@ import shading { Camera2d, Vec2, abs, black, exp, saturate, sin, smoothstep, vec
 import ./bench
 import ./cell { Cell }
 import ./conservation
-import ./cursor
+import ./cursor { Cursor }
 import ./design { Cue, Design }
 import ./dish { keeps_bands, keeps_salt, pours }
 import ./glow
 import ./growth { Growth, Progress, has_followed }
-import ./hand { Hand, Tool }
 import ./lattice
 import ./lightbox
 import ./salts { Salt }
@@ -156,7 +155,7 @@ pub fn camera_for(picture: Vec2) -> Camera2d {
   Camera2d { top_left: size * -0.5, size }
 }
 
-pub fn World.draw(self, canvas: HTMLCanvasElement, hand: Hand, tool: Tool) {
+pub fn World.draw(self, canvas: HTMLCanvasElement, cursor: Cursor) {
   var frame = Frame.new(canvas)
   camera = camera_for(vec2(F32(frame.width), F32(frame.height)))
   pixel_size = camera.size.y / F32(frame.height)
@@ -171,7 +170,7 @@ pub fn World.draw(self, canvas: HTMLCanvasElement, hand: Hand, tool: Tool) {
     pass.camera = camera
     if @polish < 1 {
       pass.fill(pixel => bench.color_at(pixel.position_2d(), pixel_size, scan, @growth.dish.form))
-      cursor.draw(edit pass, hand, tool, pixel_size)
+      cursor.draw(edit pass, pixel_size)
     }
 
     if halo is some(texture) { @draw_polished(edit pass, pixel_size, scan, texture) }
