@@ -6,11 +6,14 @@ import shading { Vec2, vec2 }
 import widgets/dialog
 import widgets/toasts
 import ./assay { Assay }
+import ./book
 import ./history
 import ./hours
 import ./keys
 import ./panel { Panel }
 import ./studio
+import ./timing
+import ./tools
 import ./world { World, camera_for }
 
 // No control or timer replaces a dish that has unsaved changes, unless the person agrees to it.
@@ -37,7 +40,7 @@ task find_gpu {
       await gpu.lost()
       @has_gpu = none
       @is_drawn = false
-      studio.note_lost_gpu()
+      timing.note_lost_gpu()
     }
 
     await sleep(2s)
@@ -60,7 +63,7 @@ task play {
     if edition_seen != studio.edition {
       cues = studio.whole_design().cues
       bookmarks = studio.bookmarks(cues)
-      world.seek(cues, studio.goal, bookmarks)
+      world.seek(cues, timing.goal, bookmarks)
       edition_seen = studio.edition
     }
 
@@ -70,7 +73,7 @@ task play {
     // If the GPU can't keep up, the dish grows more slowly and the frames keep coming.
     unspent = min(unspent + seconds, 2.25 * tick_seconds)
     while unspent >= tick_seconds {
-      for _ in 0..studio.steps_per_tick {
+      for _ in 0..timing.steps_per_tick(studio.is_polished) {
         if not world.is_behind() { world.step() }
       }
 
@@ -78,15 +81,16 @@ task play {
       unspent -= tick_seconds
     }
 
-    world.animate(F32(seconds), studio.is_polished, studio.place)
+    world.animate(F32(seconds), studio.is_polished, tools.place)
     graphics.resize_to_display(canvas, most_pixels: 2_500_000)
-    world.draw(canvas, studio.cursor)
+    world.draw(canvas, tools.cursor)
     @is_drawn = true
   }
 }
 
 fn report(world: World) {
-  studio.report(world.minute(), world.is_behind(), world.is_finished())
+  timing.note_progress(world.minute(), world.is_behind())
+  if world.is_finished() { book.note_finished() }
 }
 
 action save_picture() {
@@ -114,13 +118,13 @@ view Stage() {
 
   // While the keys have the tool down, a stray move of the mouse mustn't drag it.
   fn has_tool(event: PointerEvent) -> Bool {
-    if @holder is some(id) { id == event.id } else { not studio.is_down }
+    if @holder is some(id) { id == event.id } else { not tools.is_down }
   }
 
   fn leave(event: PointerEvent) {
     if not has_tool(event) { return }
     @holder = none
-    studio.put_away()
+    tools.put_away()
   }
 
   <div class="stage">
@@ -133,28 +137,28 @@ view Stage() {
       on.pointerdown={
         if event.button != 0 or @holder is not none { return }
         @holder = event.id
-        studio.press(place_of(event))
+        tools.press(place_of(event))
       }
-      on.pointermove={if has_tool(event) { studio.move_to(place_of(event)) }}
+      on.pointermove={if has_tool(event) { tools.move_to(place_of(event)) }}
       on.pointerup={
         if @holder != event.id { return }
         @holder = none
-        studio.let_go()
+        tools.let_go()
       }
       on.pointercancel={leave(event)}
       on.pointerleave={leave(event)}
       on.keydown={if @holder is none { keys.steer(event) }}
-      on.blur={if @holder is none { studio.put_away() }}
+      on.blur={if @holder is none { tools.put_away() }}
     ></canvas>
     <p id="steering">{keys.steering}</p>
     if @has_gpu == false {
       <p class="notice" role="alert">"This page needs a browser that has WebGPU."</p>
-    } else if studio.is_hurrying {
+    } else if timing.is_hurrying {
       <p class="notice" role="status">
-        if studio.has_lost_gpu {
+        if timing.has_lost_gpu {
           "The browser took its GPU away, so the dish is growing again."
         } else {
-          "The dish is hurrying to day {hours.day_and_hour(studio.goal)}."
+          "The dish is hurrying to day {hours.day_and_hour(timing.goal)}."
         }
       </p>
     }

@@ -5,8 +5,10 @@ import widgets/shortcuts { Command, Keys }
 import ./hand { Tool }
 import ./lattice
 import ./salts { Salt }
-import ./studio
 import ./timeline
+import ./timing
+import ./tools
+import ./travel
 
 pub type Request = pick_up(Tool) | fill_dropper(Salt) | dip | pause | polish | undo | redo
 
@@ -44,13 +46,13 @@ pub fn press(event: KeyEvent) {
   request = @listener.press(event, @commands) else return
   if event.repeat { return }
   match request {
-    :pick_up(tool) => studio.pick_up(tool)
-    :fill_dropper(salt) => studio.fill_dropper(salt)
-    :dip => studio.dip_edge()
-    :pause => studio.toggle_pause()
-    :polish => studio.toggle_polish()
-    :undo => studio.undo()
-    :redo => studio.redo()
+    :pick_up(tool) => tools.pick_up(tool)
+    :fill_dropper(salt) => tools.fill_dropper(salt)
+    :dip => tools.dip_edge()
+    :pause => timing.toggle_pause()
+    :polish => tools.toggle_polish()
+    :undo => travel.undo()
+    :redo => travel.redo()
   }
 }
 
@@ -62,15 +64,15 @@ pub const steering = "Arrows move the tool, finely with Shift. Space puts it dow
 // Handles a key that's pressed while the dish has the focus.
 pub fn steer(event: KeyEvent) {
   if event.ctrl or event.alt or event.meta { return }
-  @aim = studio.place else @aim
+  @aim = tools.place else @aim
   stride: F32 = if event.shift { 1 } else { 6 }
   match event.key {
     "ArrowLeft" => nudge(vec2(-stride, 0))
     "ArrowRight" => nudge(vec2(stride, 0))
     "ArrowUp" => nudge(vec2(0, -stride))
     "ArrowDown" => nudge(vec2(0, stride))
-    " " | "Enter" => if not event.repeat { studio.press_or_let_go(@aim) }
-    "Escape" => studio.put_away()
+    " " | "Enter" => if not event.repeat { tools.press_or_let_go(@aim) }
+    "Escape" => tools.put_away()
     else => return
   }
 
@@ -79,7 +81,7 @@ pub fn steer(event: KeyEvent) {
 
 fn nudge(offset: Vec2) {
   @aim = (@aim + offset).max(lattice.size * -0.5).min(lattice.size * 0.5)
-  studio.move_to(@aim)
+  tools.move_to(@aim)
 }
 
 pub view KeysButton() {

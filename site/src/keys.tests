@@ -1,7 +1,7 @@
 // Working the page by the keyboard.
 import random
 import test_tabs { css, open_tab, wait }
-import ./studio
+import ./timing
 import ./helpers/page { chosen_pace, drag, hold_key, open_studio, point, switch }
 import ./helpers/pictures { brightness, color, is_gel, is_mat, is_red, redraw, saved_picture }
 
@@ -44,7 +44,7 @@ test "after any use of the controls, the dish is paused or at the pace that was 
         is_paused = not is_paused
       }
       :choose_a_pace => {
-        pace = studio.Pace.all[rng.below(studio.Pace.all.size)]
+        pace = timing.Pace.all[rng.below(timing.Pace.all.size)]
         tab.click(pace.title)
         is_paused = pace == :paused
         if not is_paused { chosen = pace.title }

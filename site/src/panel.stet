@@ -1,13 +1,16 @@
 // The controls beside the dish.
 import uploads { FileButton }
-import widgets/toasts
+import ./book
+import ./files
 import ./hours
-import ./journal { Journal }
 import ./keys { KeysButton }
 import ./patterns { Pattern }
-import ./studio { Pace }
+import ./studio
 import ./timeline { Timeline }
+import ./timing { Pace }
 import ./toolbox { Salts, Tools }
+import ./tools
+import ./travel
 
 pub view Panel(on.save) {
   <aside>
@@ -32,7 +35,7 @@ view PatternBook() {
         <button
           class="small"
           aria-pressed={pattern == studio.pattern}
-          on.click={await studio.start_over(pattern)}
+          on.click={await book.start_over(pattern)}
         >
           {pattern.title}
         </button>
@@ -42,8 +45,8 @@ view PatternBook() {
       <input
         type="checkbox"
         role="switch"
-        checked={studio.is_touring}
-        on.change={studio.set_touring(checked)}
+        checked={book.is_touring}
+        on.change={book.set_switch(checked)}
       />
       "Finish each dish and go on"
     </label>
@@ -52,10 +55,10 @@ view PatternBook() {
 
 view Timing() {
   <section>
-    <h2>"Time" <span class="age">{hours.label(studio.minute)}</span></h2>
+    <h2>"Time" <span class="age">{hours.label(timing.minute)}</span></h2>
     <div class="segmented" role="group" aria-label="Pace">
       for pace in Pace.all {
-        <button aria-pressed={pace == studio.pace} on.click={studio.set_pace(pace)}>
+        <button aria-pressed={pace == timing.pace} on.click={timing.set_pace(pace)}>
           {pace.title}
         </button>
       }
@@ -71,37 +74,24 @@ view Timing() {
           "The design has no more to pour."
         }
       </p>
-      <button class="small" disabled={studio.coming_pour is none} on.click={studio.stop_design()}>
+      <button class="small" disabled={studio.coming_pour is none} on.click={tools.stop_design()}>
         "Stop the design"
       </button>
     </div>
   </section>
 }
 
-fn read_dish(file: File) -> Journal? { journal.read(try await Files.read_bytes(file)) }
-
-action open_dish(file: File) {
-  restart if running
-
-  saved = await read_dish(file) else {
-    toasts.show("That isn't a whole dish that these tools could make.", kind: :error)
-    return
-  }
-
-  await studio.open(saved)
-}
-
 view Finishing(on.save) {
   <footer>
-    <button disabled={not studio.history.can_undo()} on.click={studio.undo()}>"Undo"</button>
-    <button disabled={not studio.history.can_redo()} on.click={studio.redo()}>"Redo"</button>
-    <button class="primary" on.click={studio.toggle_polish()}>
+    <button disabled={not studio.history.can_undo()} on.click={travel.undo()}>"Undo"</button>
+    <button disabled={not studio.history.can_redo()} on.click={travel.redo()}>"Redo"</button>
+    <button class="primary" on.click={tools.toggle_polish()}>
       if studio.is_polished { "Back to the bench" } else { "Polish and light it" }
     </button>
     <div class="files">
       <button class="small" on.click={on.save()}>"Save picture"</button>
-      <button class="small" on.click={studio.save()}>"Save dish"</button>
-      <FileButton class="small" multiple={false} on.files={for file in value { open_dish(file) }}>
+      <button class="small" on.click={files.save()}>"Save dish"</button>
+      <FileButton class="small" multiple={false} on.files={for file in value { files.open(file) }}>
         "Open dish"
       </FileButton>
     </div>

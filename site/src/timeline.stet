@@ -2,6 +2,8 @@
 import icons { Icon }
 import ./hours { Minute }
 import ./studio
+import ./timing
+import ./travel
 
 pub const steering = "On the timeline, arrows go by an hour, and Home and End go to its ends."
 
@@ -15,12 +17,12 @@ pub view Timeline() {
       <input
         type="range"
         aria-label="Timeline"
-        aria-valuetext={hours.label(studio.goal)}
+        aria-valuetext={hours.label(timing.goal)}
         min="0"
         max={studio.end}
-        value={studio.goal}
+        value={timing.goal}
         on.input={go_near(value)}
-        on.click={go_near(studio.goal)}
+        on.click={go_near(timing.goal)}
         on.keydown={steer(event)}
       />
       <Marks/>
@@ -31,19 +33,19 @@ pub view Timeline() {
   </div>
 }
 
-fn go_back() { studio.go_to(hours.before(studio.goal)) }
+fn go_back() { travel.go_to(hours.before(timing.goal)) }
 
-fn go_on() { studio.go_to(hours.after(studio.goal, studio.end)) }
+fn go_on() { travel.go_to(hours.after(timing.goal, studio.end)) }
 
-fn go_near(minute: Minute) { studio.go_to(hours.nearest(minute, studio.end)) }
+fn go_near(minute: Minute) { travel.go_to(hours.nearest(minute, studio.end)) }
 
 fn steer(event: KeyEvent) {
   if event.ctrl or event.alt or event.meta { return }
   match event.key {
     "ArrowLeft" | "ArrowDown" => go_back()
     "ArrowRight" | "ArrowUp" => go_on()
-    "Home" => studio.go_to(0)
-    "End" => studio.go_to(studio.end)
+    "Home" => travel.go_to(0)
+    "End" => travel.go_to(studio.end)
     else => return
   }
 

@@ -3,6 +3,7 @@ import icons { Icon }
 import ./hand { Tool }
 import ./salts { Salt, Solid }
 import ./studio
+import ./tools
 
 table hint(tool: Tool) -> Str {
   :dropper  => "Touch the gel to place a drop."
@@ -17,7 +18,7 @@ pub view Tools() {
     <h2>"Tool"</h2>
     <div class="tiles" role="group" aria-label="Tools">
       for tool in Tool.all {
-        <button class="plain" aria-pressed={tool == studio.tool} on.click={studio.pick_up(tool)}>
+        <button class="plain" aria-pressed={tool == tools.tool} on.click={tools.pick_up(tool)}>
           match tool {
             :dropper => <Icon name={icons.pipette}/>
             :wire => <Icon name={icons.spline}/>
@@ -30,7 +31,7 @@ pub view Tools() {
       }
     </div>
     <p class="hint">
-      if studio.is_polished { "Point at the dish to move the lamp." } else { {hint(studio.tool)} }
+      if studio.is_polished { "Point at the dish to move the lamp." } else { {hint(tools.tool)} }
     </p>
   </section>
 }
@@ -46,17 +47,13 @@ pub view Salts() {
     <h2>"Salt"</h2>
     <div class="tiles" role="group" aria-label="Salts">
       for salt in Salt.all {
-        <button
-          class="plain"
-          aria-pressed={salt == studio.salt}
-          on.click={studio.fill_dropper(salt)}
-        >
+        <button class="plain" aria-pressed={salt == tools.salt} on.click={tools.fill_dropper(salt)}>
           <span class="bead bead-{salt.name}"></span>
           {salt.title}
         </button>
       }
     </div>
-    <p class="recipe">{recipe(studio.salt)}</p>
+    <p class="recipe">{recipe(tools.salt)}</p>
     <div class="dose">
       <label for="strength">"Strength"</label>
       <input
@@ -64,10 +61,10 @@ pub view Salts() {
         type="range"
         min="1"
         max="5"
-        value={studio.strength}
-        on.input={studio.set_strength(value)}
+        value={tools.strength}
+        on.input={tools.set_strength(value)}
       />
-      <button class="small" on.click={studio.dip_edge()}>"Dip the edge"</button>
+      <button class="small" on.click={tools.dip_edge()}>"Dip the edge"</button>
     </div>
   </section>
 }
