@@ -34,6 +34,10 @@ pub type History {
       }
     }
   }
+  // A drag keeps its place until it ends, which the next press may do for it.
+  claim every method except [record, press] {
+    @under_way is none or @under_way?.index == old @under_way?.index
+  }
   // A new move leaves nothing to redo.
   claim every method except [undo, redo] {
     @moves().size == old @moves().size or @undone.is_empty()
@@ -94,8 +98,6 @@ fn History.press(edit self, tool: Tool, touch: Touch) {
 }
 
 fn History.move_to(edit self, touch: Touch) -> Bool {
-  claim @under_way?.index == old @under_way?.index
-
   if edit @under_way is some(current) {
     current.drag.move_to(touch) and current.is_move()
   } else {
