@@ -13,7 +13,7 @@ pub type History {
   finished: List<Move> = [],
   pub readonly under_way: UnderWay? = none,
   pub readonly undone: List<Move> = [],
-  saved: List<Move> = [],
+  pub readonly saved: List<Move> = [],
 }
   claim if @under_way is some(current) { current.index <= @finished.size }
   // A wire's last end isn't joined while it's still being laid.
@@ -56,8 +56,6 @@ pub fn History.moves(self) -> List<Move> {
 
   all
 }
-
-pub fn History.is_unsaved(self) -> Bool { @moves() != @saved }
 
 pub fn History.note_saved(edit self) { @saved = @moves() }
 

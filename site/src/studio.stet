@@ -59,6 +59,7 @@ pub fn undo() -> Minute? { @history.undo() }
 
 pub fn redo() -> Minute? { @history.redo() }
 
-pub fn is_unsaved() -> Bool { @history.is_unsaved() }
+// It reads the live list, so that a touch which changes no move doesn't compare them all again.
+pub fn is_unsaved() -> Bool { @moves_made != @history.saved }
 
 pub fn note_saved() { @history.note_saved() }
