@@ -135,3 +135,33 @@ test "on a phone, the dish and the controls both fit" {
     and not tab.overflows_horizontally(css("aside"))
   expect tab.bounding_box(css("canvas")).width == 360.0
 }
+
+// Going left from the middle, each ring ends dark, and what follows it is paler.
+fn count_rings(tab: BrowserTab) -> Int {
+  seen = List.filled_by(60, k => brightness(color(tab, -F64(k), 0.0)))
+  are_rising = List.filled_by(59, k => seen[k + 1] > seen[k] + 30)
+  List.filled_by(58, k => are_rising[k + 1] and not are_rising[k]).count(is_rim => is_rim)
+}
+
+test "README.md's first dish has red rings that stop at its wire, on the bench and lit" {
+  set_time_limit(40m)
+  tab = open_studio("Blank gel")
+  drag(tab, "Rubine", [(0.0, 0.0)])
+  drag(tab, "Wire", [(24.0, -200.0), (24.0, 200.0)])
+  redraw(tab)
+  expect is_red(color(tab, 0.0, 2.0)) and is_brass(color(tab, 24.0, 0.0))
+
+  tab.click("Steady")
+  expect becomes_true(20s, () => age(tab).starts_with("Day 2"))
+  tab.click("Pause")
+  redraw(tab)
+  expect count_rings(tab) >= 5
+  for x in 30..60 { expect is_gel(color(tab, F64(x), 0.0)) }
+
+  tab.click("Polish and light it")
+  point(tab, 0.0, -30.0)
+  wait(2s)
+  redraw(tab)
+  expect count_rings(tab) >= 5 and is_red(color(tab, -10.0, 0.0))
+  for x in 30..60 { expect is_white(color(tab, F64(x), 0.0)) }
+}
